@@ -1,0 +1,45 @@
+// The frame around every NMEA 0183 sentence: `$`, a body, `*` and a checksum of two hex digits.
+
+// The exclusive or of all the bytes.
+fn checksum(body: [u8]) -> u8 {
+  var sum = u8(0)
+  for byte in body { sum ^= byte }
+  sum
+}
+
+// A `$` or a `*` inside a body means that two sentences have run together.
+fn is_body_byte(byte: u8) -> Bool { ' ' <= byte <= '~' and byte != '$' and byte != '*' }
+
+// Returns none unless the line is one whole sentence with the right checksum.
+pub fn checked_body(line: [u8]) -> [u8]? {
+  if line.size < 4 { return none }
+  star = line.size - 3
+  if line[0] != '$' or line[star] != '*' { return none }
+
+  body = line[1..star]
+  stated = try line[star + 1..].parse_digits(16)
+  if stated == checksum(body) and body.all(is_body_byte) { body } else { none }
+}
+
+// Returns the whole sentence, with its line ending.
+pub fn frame(body: Str) -> Text { "${body}*{Int(checksum(body)).hex(2).upper_ascii()}\r\n" }
+
+// Reads a number such as "07.038" in units of its last allowed decimal place, so that with 3 places
+// that's 7,038. Any further places are dropped.
+pub fn parse_decimal(field: [u8], whole_digits: Int, places: Places) -> Int? {
+  (whole, after_point) = field.cut('.')
+  fraction = after_point else "0".bytes
+  if whole.size != whole_digits or fraction.is_empty() or not fraction.all(b => b.is_digit()) {
+    return none
+  }
+
+  var units = try whole.parse_digits(10)
+  for place in 0..places {
+    digit = if place < fraction.size { try fraction[place].to_digit(10) } else { 0 }
+    units = try (try units.checked_mul(10)).checked_add(digit)
+  }
+
+  units
+}
+
+pub type Places = Int where 0 <= it <= 9

@@ -1,0 +1,24 @@
+// NMEA gives times in UTC, with no date.
+import ./nmea
+
+const ms_per_day = 86_400_000
+
+// Milliseconds since midnight.
+pub type TimeOfDay = Int where 0 <= it < ms_per_day
+
+// Reads hhmmss, which may have a fraction. A leap second counts as the next day's first second.
+pub fn parse(field: [u8]) -> TimeOfDay? {
+  hours = try (try field.slice(0, 2)).parse_digits(10)
+  minutes = try (try field.slice(2, 4)).parse_digits(10)
+  ms = try nmea.parse_decimal(try field.slice(4, field.size), whole_digits: 2, places: 3)
+
+  ms_in_minute = if hours == 23 and minutes == 59 { 61_000 } else { 60_000 }
+  if hours >= 24 or minutes >= 60 or ms >= ms_in_minute { return none }
+  TimeOfDay.of(((hours * 60 + minutes) * 60_000 + ms) % ms_per_day)
+}
+
+expect parse("000000") == 0
+expect parse("123519.25") == 45_319_250
+expect parse("235959.9999") == ms_per_day - 1
+expect parse("235960.5") == 500
+expect parse(each("", "1235", "12351", "1235190", "240000", "126000", "123560", "235961")) is none
