@@ -57,6 +57,16 @@ pub fn Polygon.locate(self, point: Point) -> Location {
 // Why some corners don't make a polygon. An edge is named by the corner where it starts.
 pub type Flaw = too_few_corners | crosses_antimeridian | edges_meet(first: Point, second: Point)
 
+pub Flaw is Shown {
+  fn text(self) -> LogLine {
+    match self {
+      :too_few_corners => "it needs at least three different corners"
+      :crosses_antimeridian => "it can't cross the 180th meridian"
+      :edges_meet(first, second) => "the edges that start at {first} and {second} cross or touch"
+    }
+  }
+}
+
 // The corners may go in either direction, and the first may be repeated at the end.
 pub fn Polygon.new(corners: [Point]) -> Polygon fails Flaw {
   var distinct = copy corners

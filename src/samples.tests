@@ -1,0 +1,15 @@
+// What several modules' tests use.
+
+// A permit file for the square from 61°N 24°E to 62°N 25°E, which accepts RTK positions.
+pub const west_permit = """
+  \{
+    "name": "west",
+    "accepted_qualities": [4, 5],
+    "boundary": [
+      \{ "latitude": 61, "longitude": 24 },
+      \{ "latitude": 61, "longitude": 25 },
+      \{ "latitude": 62, "longitude": 25 },
+      \{ "latitude": 62, "longitude": 24 }
+    ]
+  }
+  """
