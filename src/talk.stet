@@ -44,7 +44,7 @@ fn handle_line(line: [u8]) -> Text? {
   match sentences.parse(line) {
     :stem(stem) => "{stem.number},{announce(stem)}"
     :unreadable_stem => ",REFUSED,unreadable_stem"
-    :unsupported | :damaged => none
+    :gga(_) | :unsupported | :damaged => none
   }
 }
 
