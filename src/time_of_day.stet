@@ -17,8 +17,21 @@ pub fn parse(field: [u8]) -> TimeOfDay? {
   TimeOfDay.of(((hours * 60 + minutes) * 60_000 + ms) % ms_per_day)
 }
 
+// Supplies the date: returns the moment nearest to `now` that has this time of day.
+pub fn nearest(time: TimeOfDay, now: Moment) -> Moment {
+  today = now.round_down(24h) + Duration.from_ms(time)
+  if today - now > 12h { today - 24h } else if now - today > 12h { today + 24h } else { today }
+}
+
 expect parse("000000") == 0
 expect parse("123519.25") == 45_319_250
 expect parse("235959.9999") == ms_per_day - 1
 expect parse("235960.5") == 500
 expect parse(each("", "1235", "12351", "1235190", "240000", "126000", "123560", "235961")) is none
+
+test "a time keeps its meaning across midnight" {
+  midnight = Moment.epoch() + 24h * 20_000
+  expect nearest(ms_per_day - 1_000, now: midnight + 1s) == midnight - 1s
+  expect nearest(1_000, now: midnight - 1s) == midnight + 1s
+  expect nearest(1_000, now: midnight + 11h) == midnight + 1s
+}

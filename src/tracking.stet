@@ -1,0 +1,63 @@
+// The machine's latest position. Datagrams can be delayed, repeated and reordered, so "latest" goes
+// by the time in each report, and not by when it arrives.
+import ./permits { Quality }
+import ./points { Point }
+import ./sentences { Report }
+import ./time_of_day
+
+// How far the machine's clock may be ahead of the server's.
+pub const max_clock_lead = 2s
+
+pub data Fix { taken_at: Moment, quality: Quality, point: Point }
+
+// Why there's no position. A case's name is the reason that's reported.
+pub type Gap =
+  | no_position  // Nothing has been reported that's newer than the server's start.
+  | no_fix       // The receiver says that it doesn't know.
+  | unreadable_position
+  | conflicting_positions  // Two different reports have the same time.
+  | clock_mismatch         // A report is dated in the server's future.
+
+pub type Position = known(Fix) | unknown(Gap)
+
+// `as_of` is the time of the report that `position` came from.
+pub type Tracker { pub readonly as_of: Moment, pub readonly position: Position }
+
+// A report from before the start is ignored, since an earlier run may have heard a newer one.
+pub fn Tracker.new(started_at: Moment) -> Tracker {
+  Tracker { as_of: started_at, position: :unknown(:no_position) }
+}
+
+pub fn Tracker.hear(edit self, report: Report, now: Moment) {
+  // The server's clock has been set back. Every report would look old until it had caught up.
+  if is_in_future(@as_of, now) {
+    self = Tracker { as_of: now, position: :unknown(:clock_mismatch) }
+  }
+
+  match report {
+    :fix(time, quality, point) => {
+      taken_at = time_of_day.nearest(time, now)
+      @hear_dated(taken_at, :known(Fix { taken_at, quality, point }), now)
+    }
+    :no_fix(some(time)) => @hear_dated(time_of_day.nearest(time, now), :unknown(:no_fix), now)
+    :no_fix(none) => @withdraw(:no_fix, now)
+    :unreadable => @withdraw(:unreadable_position, now)
+  }
+}
+
+pub fn is_in_future(moment: Moment, now: Moment) -> Bool { moment - now > max_clock_lead }
+
+fn Tracker.hear_dated(edit self, taken_at: Moment, position: Position, now: Moment) {
+  if is_in_future(taken_at, now) {
+    @withdraw(:clock_mismatch, now)
+  } else if taken_at > @as_of {
+    self = Tracker { as_of: taken_at, position }
+  } else if taken_at == @as_of and @position is :known(_) and position != @position {
+    @position = :unknown(:conflicting_positions)
+  }
+}
+
+// A report with no usable time may be the newest, so no earlier position can be trusted after it.
+fn Tracker.withdraw(edit self, gap: Gap, now: Moment) {
+  self = Tracker { as_of: max(@as_of, now), position: :unknown(gap) }
+}

@@ -1,0 +1,63 @@
+// Times are in seconds from a midnight, and a place is just a longitude.
+fn at(second: Int) -> Moment {
+  Moment.epoch() + 24h * 20_000 + Duration.from_seconds(second)
+}
+
+fn point(place: u8) -> Point { Point { latitude: 0, longitude: place } }
+
+fn fix(second: Int, place: u8) -> Report { :fix(second.floor_mod(86_400) * 1_000, 4, point(place)) }
+
+fn known(second: Int, place: u8) -> Position {
+  :known(Fix { taken_at: at(second), quality: 4, point: point(place) })
+}
+
+// Each report is paired with the time when it arrives.
+fn position_after(reports: [(Report, Int)]) -> Position {
+  var tracker = Tracker(at(-100))
+  for (report, arrival) in reports { tracker.hear(report, at(arrival)) }
+  tracker.position
+}
+
+expect position_after([]) == :unknown(:no_position)
+expect position_after([(fix(-101, 1), -99)]) == :unknown(:no_position)
+
+test "a repeat keeps its first time" {
+  expect position_after([(fix(1, 7), 1), (fix(1, 7), 60)]) == known(1, 7)
+}
+
+type Second = Int where -5 <= it <= 5
+
+test "the newest report wins in any order, even across midnight" (seconds: List<Second>) {
+  newest = seconds.max() else return
+  reports = seconds.map(second => (fix(second, u8(second + 5)), 5))
+  expect position_after(reports) == known(newest, u8(newest + 5))
+}
+
+test "a doubtful report withdraws the position until there's a newer one" {
+  (doubtful, gap) = each(
+    (Report.no_fix(2_000), Gap.no_fix),
+    (Report.no_fix(none), Gap.no_fix),
+    (Report.unreadable, Gap.unreadable_position),
+    (fix(1, 8), Gap.conflicting_positions),
+    (fix(5, 7), Gap.clock_mismatch),
+    (fix(3_600, 7), Gap.clock_mismatch),
+  )
+  reports = [(fix(1, 7), 1), (doubtful, 2), (fix(1, 7), 2), (fix(3, 9), 3)]
+  expect position_after(reports[..2]) == :unknown(gap)
+  expect position_after(reports[..3]) == :unknown(gap)
+  expect position_after(reports) == known(3, 9)
+}
+
+test "a late report of no fix doesn't withdraw a newer position" {
+  expect position_after([(fix(2, 7), 2), (:no_fix(1_000), 3)]) == known(2, 7)
+}
+
+test "the machine's clock may be a little ahead" {
+  expect position_after([(fix(2, 7), 0)]) == known(2, 7)
+  expect position_after([(fix(2, 7), 0), (:unreadable, 0), (fix(2, 7), 1)])
+    == :unknown(:unreadable_position)
+}
+
+test "tracking goes on after the server's clock is set back" {
+  expect position_after([(:no_fix(none), 3_600), (fix(1, 7), 1), (fix(2, 8), 2)]) == known(2, 8)
+}
