@@ -1,4 +1,4 @@
-// stand-logger --listen HOST:PORT --data FOLDER
+// stand-logger --listen HOST:PORT --permit FILE --data FOLDER
 //
 // A UDP server that logs the stems that a harvester fells inside its permit area. README.md
 // describes the sentences.
@@ -9,22 +9,24 @@ import serving
 import system
 import tasks
 import server/saved_state
+import ./permits { Permit }
 import ./state { database }
 import ./talk
 
 data Options is cli.Cli {
   listen: net.Address,  // where the machine sends its datagrams
+  permit: cli.File,     // the active permit, in JSON
   data: cli.File,       // the folder that holds the log
 }
 
 // Returns the exit code.
-fn run(options: Options) -> u8 {
+fn run(options: Options, permit: Permit) -> u8 {
   socket = net.listen_udp(options.listen.host, options.listen.port)
   Console.line("listening on {options.listen}")
 
   was_told_to_stop = tasks.cancel_when(
     () => {
-      talk.serve(socket)
+      talk.serve(socket, permit)
       tasks.is_canceled()
     },
     () => { _ = Signal.wait_for_term() },
@@ -37,8 +39,9 @@ fn run(options: Options) -> u8 {
 fn main() -> u8 {
   system.private_file_modes()
   options = cli.read<Options>("stand-logger")
+  permit = permits.load(options.permit.path())
   _serving = serving.begin()
   with saved_state.Store = database.open_in(options.data.path()) {
-    database.upkeep().run(() => run(options))
+    database.upkeep().run(() => run(options, permit))
   }
 }

@@ -1,17 +1,25 @@
 // These tests run the real main on a simulated network, disk and clock.
+import tasks
 import server/scenarios {
-  checkpoint, power_loss, send_sigterm, set_disk_fault, start, stored_rows, udp_connect_to,
-  write_bytes,
+  checkpoint, move_clock, power_loss, send_sigterm, set_disk_fault, start, stored_rows,
+  udp_connect_to, wait, write_bytes,
 }
 import ./nmea
+import ./samples { west_permit }
 
 with scenarios
 
 fn with_server(scene: fn()) {
-  scenarios.run(main, settings: ["--listen", "127.0.0.1:8090", "--data", "data"], () => {
-    udp_connect_to("machine", 8090)
-    scene()
-  })
+  scenarios.run(
+    main,
+    settings: ["--listen", "127.0.0.1:8090", "--permit", "permit.json", "--data", "data"],
+    files: [("permit.json", west_permit)],
+    () => {
+      udp_connect_to("machine", 8090)
+      wait(1s)
+      scene()
+    },
+  )
 }
 
 // Sends one datagram, and returns the reply, which is empty if there wasn't one.
@@ -20,6 +28,123 @@ fn send(datagram: Str, from: Str = "machine", patience: Duration = 100ms) -> Tex
 }
 
 fn reply(fields: Str) -> Text { nmea.frame("PHRVR,{fields}") }
+
+// The machine's clock, as hhmmss.sss.
+fn clock(offset: Duration = 0s) -> Text {
+  "{Moment.from_ms(checkpoint().at) + offset}"[11..23].replace(":", "")
+}
+
+// Longitudes, which are named for where they lie in the west permit.
+const inside = "02430.000"
+const boundary = "02500.000"
+const outside = "02530.000"
+
+fn gga(longitude: Str, quality: Int = 4, offset: Duration = 0s) -> Text {
+  nmea.frame("GNGGA,{clock(offset)},6130.000,N,{longitude},E,{quality},12,0.8,120.5,M,19.1,M,,")
+}
+
+fn stem(number: Int) -> Text { nmea.frame("PHRVS,{number},{clock()}") }
+
+test "a stem is logged only from a good position, and otherwise the reason is given" {
+  with_server(() => {
+    expect send(gga(inside)) == ""
+    expect send(stem(1)) == reply("1,LOGGED")
+    expect send(gga(outside) + stem(2)) == reply("2,REFUSED,outside_permit")
+    expect send(gga(boundary) + stem(3)) == reply("3,REFUSED,on_boundary")
+    expect send(gga(inside, quality: 1) + stem(4)) == reply("4,REFUSED,unaccepted_quality")
+    expect send(gga(inside, quality: 0) + stem(5)) == reply("5,REFUSED,no_fix")
+    expect send(gga("east") + stem(6)) == reply("6,REFUSED,unreadable_position")
+    expect send(gga(inside, offset: 1h) + stem(7)) == reply("7,REFUSED,clock_mismatch")
+    expect send(gga(inside) + gga(outside) + stem(8)) == reply("8,REFUSED,conflicting_positions")
+    expect send(gga(inside, quality: 5) + stem(9)) == reply("9,LOGGED")
+  })
+}
+
+test "a position goes stale, and a repeat of it doesn't refresh it" {
+  with_server(() => {
+    position = gga(inside)
+    _ = send(position)
+    wait(4s)
+    expect send(stem(1)) == reply("1,LOGGED")
+    wait(1s)
+    expect send(position + stem(2)) == reply("2,REFUSED,stale_position")
+  })
+}
+
+test "a late position doesn't put the machine back inside, even after a restart" {
+  with_server(() => {
+    late = gga(inside)
+    wait(1s)
+    expect send(gga(outside) + late + stem(1)) == reply("1,REFUSED,outside_permit")
+    power_loss()
+    start([])
+    expect send(late + stem(2)) == reply("2,REFUSED,no_position")
+  })
+}
+
+test "a tree that was felled outside isn't logged once the machine is back inside" {
+  with_server(() => {
+    (repeated, held_up) = (stem(1), stem(2))
+    expect send(gga(outside) + repeated) == reply("1,REFUSED,outside_permit")
+    expect send(gga(inside) + repeated) == reply("1,REFUSED,outside_permit")
+    wait(6s)
+    expect send(gga(inside) + held_up) == reply("2,REFUSED,stem_time_mismatch")
+  })
+}
+
+test "a position with a bad checksum neither moves the machine nor refreshes it" {
+  with_server(() => {
+    _ = send(gga(inside))
+    expect send(gga(inside).replace(inside, outside) + stem(1)) == reply("1,LOGGED")
+    wait(6s)
+    expect send(gga(outside).replace(outside, inside) + stem(2))
+      == reply("2,REFUSED,stale_position")
+  })
+}
+
+test "a logged stem is counted once, however late its datagram is repeated" {
+  with_server(() => {
+    datagram = gga(inside) + stem(1)
+    for delay in [0s, 1s, 13h, 11h] {
+      move_clock(delay)
+      expect send(datagram) == reply("1,LOGGED")
+    }
+
+    expect stored_rows("stems").size == 1
+  })
+}
+
+test "when several senders use one number at once, just one stem is logged" {
+  with_server(() => {
+    _ = send(gga(inside))
+    replies = simulate(only: [], () => tasks.map_index(3, i => {
+      udp_connect_to("sender-{i}", 8090)
+      send(nmea.frame("PHRVS,1,{clock(100ms * i)}"), from: "sender-{i}", patience: 2s)
+    }))
+
+    expect replies.count(it => it == reply("1,LOGGED")) == 1
+    expect replies.count(it => it == reply("1,REFUSED,number_in_use")) == 2
+  })
+}
+
+test "whatever fails, a verdict that was sent is kept, and the stem is recorded once" {
+  with_server(() => {
+    announcement = stem(1)
+    first = simulate(() => send(gga(inside) + announcement, patience: 2s))
+
+    // A stem that wasn't saved is now too late to be logged.
+    wait(10s)
+    udp_connect_to("later", 8090)
+    second = send(gga(inside) + announcement, from: "later", patience: 2s)
+    expect second == reply("1,LOGGED") or second == reply("1,REFUSED,stem_time_mismatch")
+    expect first == second or first == reply("1,RETRY") or first == ""
+
+    power_loss()
+    start([])
+    expect send(announcement, from: "later", patience: 2s) == second
+    expect stored_rows("stems").size == 1
+  })
+}
 
 test "a stem is refused while there's no position" {
   with_server(() => {

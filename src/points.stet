@@ -30,9 +30,7 @@ pub fn degrees_text(coordinate: Longitude) -> Text {
   (F64(coordinate) / F64(per_degree)).to_fixed(9)
 }
 
-pub Point is Shown {
-  fn text(self) -> Text { "{degrees_text(@latitude)} {degrees_text(@longitude)}" }
-}
+pub fn Point.degrees_text(self) -> Text { "{degrees_text(@latitude)} {degrees_text(@longitude)}" }
 
 expect Point.from_degrees(61.5, -0.000000001)
   == Point { latitude: 61 * per_degree + 30 * per_minute, longitude: -60 }

@@ -62,7 +62,8 @@ pub Flaw is Shown {
     match self {
       :too_few_corners => "it needs at least three different corners"
       :crosses_antimeridian => "it can't cross the 180th meridian"
-      :edges_meet(first, second) => "the edges that start at {first} and {second} cross or touch"
+      :edges_meet(first, second) =>
+        "the edges that start at {first.degrees_text()} and {second.degrees_text()} cross or touch"
     }
   }
 }

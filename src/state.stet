@@ -1,11 +1,20 @@
 // The saved record of every stem that has been announced.
 import server/saved_state
 import server/store
+import ./permits { Permit, PermitName }
 import ./sentences { Stem, StemNumber }
 import ./time_of_day { TimeOfDay }
+import ./tracking { Fix, Position }
 import ./verdicts { Verdict }
 
-pub data Entry { judged_at: Moment, verdict: Verdict }
+// A verdict, and what it was based on.
+pub data Entry {
+  felled_at: Moment,
+  judged_at: Moment,
+  permit: PermitName,
+  fix: Fix?,
+  verdict: Verdict,
+}
 
 // Refused stems are kept too, so that a repeat isn't judged again. The key has the stem's time,
 // which tells a repeat from another tree that was given the same number.
@@ -23,16 +32,24 @@ pub State is saved_state.Stored {
 }
 
 // Judges a stem and records the verdict. A repeat gets its first verdict, and changes nothing.
-pub fn State.announce(edit self, stem: Stem, now: Moment) -> Verdict {
+pub fn State.announce(
+  edit self,
+  stem: Stem,
+  position: Position,
+  permit: Permit,
+  now: Moment,
+) -> Verdict {
   key = (stem.number, stem.time)
   if @stems.get(key) is some(entry) { return entry.verdict }
 
+  felled_at = time_of_day.nearest(stem.time, now)
   verdict: Verdict = if @stems.count_under(stem.number) > 0 {
     :refused(:number_in_use)
   } else {
-    :refused(:no_position)
+    verdicts.judge(felled_at, position, permit, now)
   }
 
-  @stems.insert(key, Entry { judged_at: now, verdict })
+  fix: Fix? = if position is :known(known) { known } else { none }
+  @stems.insert(key, Entry { felled_at, judged_at: now, permit: permit.name, fix, verdict })
   verdict
 }

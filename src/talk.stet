@@ -3,8 +3,10 @@ import net
 import tasks
 import server/rules
 import ./nmea
+import ./permits { Permit }
 import ./sentences { Stem }
 import ./state { database }
+import ./tracking { Position, Tracker }
 
 // A sentence has about 80 bytes. A longer datagram than this is dropped.
 const max_datagram_size = 8_192
@@ -12,13 +14,14 @@ const save_timeout = 10s
 
 // Handles one datagram at a time, so that a stem is judged by the positions that came before it.
 // Returns when it's canceled, or if the socket fails.
-pub fn serve(socket: net.Socket) {
+pub fn serve(socket: net.Socket, permit: Permit) {
+  var tracker = Tracker(Clock.now())
   loop {
     var datagram = List<u8>()
     match Udp.receive(socket, edit datagram, max_datagram_size) {
       // A shutdown waits for the datagram that's in hand.
       :ok(_, sender) => tasks.uncanceled(save_timeout, () => {
-        replies = handle_datagram(datagram)
+        replies = handle_datagram(datagram, edit tracker, permit)
 
         // If the reply is lost, the machine sends its stem again.
         if not replies.is_empty() { _ = Udp.reply(socket, sender, replies) }
@@ -29,10 +32,10 @@ pub fn serve(socket: net.Socket) {
   }
 }
 
-fn handle_datagram(datagram: [u8]) -> Text {
+fn handle_datagram(datagram: [u8], edit tracker: Tracker, permit: Permit) -> Text {
   var replies = ""
   for line in datagram.split('\n') {
-    reply = handle_line(line.strip_suffix("\r") else line) else continue
+    reply = handle_line(line.strip_suffix("\r") else line, edit tracker, permit) else continue
     replies.add(nmea.frame("PHRVR,{reply}"))
   }
 
@@ -40,18 +43,22 @@ fn handle_datagram(datagram: [u8]) -> Text {
 }
 
 // Returns the fields of the reply, if there is one.
-fn handle_line(line: [u8]) -> Text? {
+fn handle_line(line: [u8], edit tracker: Tracker, permit: Permit) -> Text? {
   match sentences.parse(line) {
-    :stem(stem) => "{stem.number},{announce(stem)}"
+    :gga(report) => {
+      tracker.hear(report, Clock.now())
+      none
+    }
+    :stem(stem) => "{stem.number},{announce(stem, tracker.position, permit)}"
     :unreadable_stem => ",REFUSED,unreadable_stem"
-    :gga(_) | :unsupported | :damaged => none
+    :unsupported | :damaged => none
   }
 }
 
-fn announce(stem: Stem) -> Text {
+fn announce(stem: Stem, position: Position, permit: Permit) -> Text {
   verdict = database.change(
     rules.no_caller(),
-    (state, tx) => state.announce(stem, tx.now),
+    (state, tx) => state.announce(stem, position, permit, tx.now),
   ) catch e {
     Log.line("can't save stem {stem.number}: {e}")
     return "RETRY"
@@ -59,6 +66,6 @@ fn announce(stem: Stem) -> Text {
 
   match verdict {
     :logged => "LOGGED"
-    :refused(reason) => "REFUSED,{reason.name}"
+    :refused(refusal) => "REFUSED,{refusal.reason()}"
   }
 }
