@@ -9,7 +9,8 @@ import serving
 import system
 import tasks
 import server/saved_state
-import ./permits { Permit }
+import ./active_permit { ActivePermit }
+import ./permits
 import ./state { database }
 import ./talk
 
@@ -19,17 +20,25 @@ data Options is cli.Cli {
   data: cli.File,       // the folder that holds the log
 }
 
+// The work that goes on beside the socket's loop.
+fn run_until_told_to_stop(permit_file: Path) {
+  tasks.cancel_when(
+    () => { _ = Signal.wait_for_term() },
+    () => active_permit.follow_file(permit_file),
+  )
+}
+
 // Returns the exit code.
-fn run(options: Options, permit: Permit) -> u8 {
-  socket = net.listen_udp(options.listen.host, options.listen.port)
-  Console.line("listening on {options.listen}")
+fn run(address: net.Address, permit_file: Path) -> u8 {
+  socket = net.listen_udp(address.host, address.port)
+  Console.line("listening on {address}")
 
   was_told_to_stop = tasks.cancel_when(
     () => {
-      talk.serve(socket, permit)
+      talk.serve(socket)
       tasks.is_canceled()
     },
-    () => { _ = Signal.wait_for_term() },
+    () => run_until_told_to_stop(permit_file),
   )
   if was_told_to_stop { 0 } else { io.report(1, "stand-logger: the socket failed") }
 }
@@ -39,9 +48,11 @@ fn run(options: Options, permit: Permit) -> u8 {
 fn main() -> u8 {
   system.private_file_modes()
   options = cli.read<Options>("stand-logger")
-  permit = permits.load(options.permit.path())
+  permit_file = options.permit.path()
+  permit = permits.load(permit_file)
   _serving = serving.begin()
-  with saved_state.Store = database.open_in(options.data.path()) {
-    database.upkeep().run(() => run(options, permit))
+  with saved_state.Store = database.open_in(options.data.path()),
+      ActivePermit = active_permit.Slot(permit) {
+    database.upkeep().run(() => run(options.listen, permit_file))
   }
 }

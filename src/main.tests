@@ -1,8 +1,8 @@
 // These tests run the real main on a simulated network, disk and clock.
 import tasks
 import server/scenarios {
-  checkpoint, move_clock, power_loss, send_sigterm, set_disk_fault, start, stored_rows,
-  udp_connect_to, wait, write_bytes,
+  becomes_true, checkpoint, move_clock, power_loss, reload_config, send_sigterm, set_disk_fault,
+  start, stored_rows, udp_connect_to, wait, write_bytes, write_file,
 }
 import ./nmea
 import ./samples { west_permit }
@@ -202,5 +202,46 @@ test "a shutdown is prompt and clean" {
     since = checkpoint()
     send_sigterm()
     expect since.exit_codes() == [0] and checkpoint().at - since.at < 1000
+  })
+}
+
+// The square next to the west permit's, on the `outside` side. It accepts plain GPS too.
+fn east_permit() -> Text {
+  west_permit.replace("west", "east").replace("24", "26").replace("[4, 5]", "[1, 4]")
+}
+
+test "replacing the file switches the permit, and earlier verdicts stand" {
+  with_server(() => {
+    (logged, refused) = (stem(1), stem(2))
+    expect send(gga(inside) + logged) == reply("1,LOGGED")
+    expect send(gga(outside) + refused) == reply("2,REFUSED,outside_permit")
+
+    write_file("permit.json", east_permit())
+    wait(3s)
+    expect send(stem(3)) == reply("3,LOGGED")
+    expect send(logged + refused) == reply("1,LOGGED") + reply("2,REFUSED,outside_permit")
+    expect send(gga(outside, quality: 1) + stem(4)) == reply("4,LOGGED")
+    expect send(gga(inside) + stem(5)) == reply("5,REFUSED,outside_permit")
+  })
+}
+
+test "a position that was inside the last permit is judged by the new one" {
+  with_server(() => {
+    _ = send(gga(inside))
+    reload_config([("permit.json", east_permit())])
+    expect send(stem(1)) == reply("1,REFUSED,outside_permit")
+  })
+}
+
+test "a permit file with a mistake is reported, and can't replace a permit or start the server" {
+  with_server(() => {
+    since = checkpoint()
+    reload_config([("permit.json", east_permit().replace("62", "92"))])
+    expect becomes_true(5s, () => since.was_logged("isn't a latitude and a longitude"))
+    expect send(gga(inside) + stem(1)) == reply("1,LOGGED")
+
+    send_sigterm()
+    start([])
+    expect since.exit_codes() == [0, 2]
   })
 }

@@ -2,8 +2,8 @@
 import net
 import tasks
 import server/rules
+import ./active_permit { ActivePermit }
 import ./nmea
-import ./permits { Permit }
 import ./sentences { Stem }
 import ./state { database }
 import ./tracking { Position, Tracker }
@@ -14,14 +14,14 @@ const save_timeout = 10s
 
 // Handles one datagram at a time, so that a stem is judged by the positions that came before it.
 // Returns when it's canceled, or if the socket fails.
-pub fn serve(socket: net.Socket, permit: Permit) {
+pub fn serve(socket: net.Socket) {
   var tracker = Tracker(Clock.now())
   loop {
     var datagram = List<u8>()
     match Udp.receive(socket, edit datagram, max_datagram_size) {
       // A shutdown waits for the datagram that's in hand.
       :ok(_, sender) => tasks.uncanceled(save_timeout, () => {
-        replies = handle_datagram(datagram, edit tracker, permit)
+        replies = handle_datagram(datagram, edit tracker)
 
         // If the reply is lost, the machine sends its stem again.
         if not replies.is_empty() { _ = Udp.reply(socket, sender, replies) }
@@ -32,10 +32,10 @@ pub fn serve(socket: net.Socket, permit: Permit) {
   }
 }
 
-fn handle_datagram(datagram: [u8], edit tracker: Tracker, permit: Permit) -> Text {
+fn handle_datagram(datagram: [u8], edit tracker: Tracker) -> Text {
   var replies = ""
   for line in datagram.split('\n') {
-    reply = handle_line(line.strip_suffix("\r") else line, edit tracker, permit) else continue
+    reply = handle_line(line.strip_suffix("\r") else line, edit tracker) else continue
     replies.add(nmea.frame("PHRVR,{reply}"))
   }
 
@@ -43,19 +43,20 @@ fn handle_datagram(datagram: [u8], edit tracker: Tracker, permit: Permit) -> Tex
 }
 
 // Returns the fields of the reply, if there is one.
-fn handle_line(line: [u8], edit tracker: Tracker, permit: Permit) -> Text? {
+fn handle_line(line: [u8], edit tracker: Tracker) -> Text? {
   match sentences.parse(line) {
     :gga(report) => {
       tracker.hear(report, Clock.now())
       none
     }
-    :stem(stem) => "{stem.number},{announce(stem, tracker.position, permit)}"
+    :stem(stem) => "{stem.number},{announce(stem, tracker.position)}"
     :unreadable_stem => ",REFUSED,unreadable_stem"
     :unsupported | :damaged => none
   }
 }
 
-fn announce(stem: Stem, position: Position, permit: Permit) -> Text {
+fn announce(stem: Stem, position: Position) -> Text {
+  permit = ActivePermit.get()
   verdict = database.change(
     rules.no_caller(),
     (state, tx) => state.announce(stem, position, permit, tx.now),
