@@ -10,6 +10,7 @@ import system
 import tasks
 import server/saved_state
 import ./active_permit { ActivePermit }
+import ./log_files { LogFiles }
 import ./permits
 import ./state { database }
 import ./talk
@@ -20,27 +21,22 @@ data Options is cli.Cli {
   data: cli.File,       // the folder that holds the log
 }
 
-// The work that goes on beside the socket's loop.
-fn run_until_told_to_stop(permit_file: Path) {
-  tasks.cancel_when(
-    () => { _ = Signal.wait_for_term() },
-    () => active_permit.follow_file(permit_file),
-  )
-}
-
 // Returns the exit code.
-fn run(address: net.Address, permit_file: Path) -> u8 {
+fn run(address: net.Address, permit_file: Path, log_folder: Path) -> u8 {
   socket = net.listen_udp(address.host, address.port)
   Console.line("listening on {address}")
 
-  was_told_to_stop = tasks.cancel_when(
-    () => {
-      talk.serve(socket)
-      tasks.is_canceled()
-    },
-    () => run_until_told_to_stop(permit_file),
+  // The first of these to end cancels the others.
+  var files = LogFiles(log_folder)
+  (_, _, _, signal) = tasks.race(
+    () => files.keep_up_to_date(),
+    () => active_permit.follow_file(permit_file),
+    () => talk.serve(socket),
+    () => Signal.wait_for_term(),
   )
-  if was_told_to_stop { 0 } else { io.report(1, "stand-logger: the socket failed") }
+
+  files.update()
+  if signal is :stop { 0 } else { io.report(1, "stand-logger: the socket failed") }
 }
 
 // The exit code is 2 for a bad setting, 3 if the data is in use, 4 if it's damaged, and 1 for any
@@ -50,9 +46,9 @@ fn main() -> u8 {
   options = cli.read<Options>("stand-logger")
   permit_file = options.permit.path()
   permit = permits.load(permit_file)
+  data = options.data.path()
   _serving = serving.begin()
-  with saved_state.Store = database.open_in(options.data.path()),
-      ActivePermit = active_permit.Slot(permit) {
-    database.upkeep().run(() => run(options.listen, permit_file))
+  with saved_state.Store = database.open_in(data), ActivePermit = active_permit.Slot(permit) {
+    database.upkeep().run(() => run(options.listen, permit_file, "{data}/log"))
   }
 }

@@ -1,8 +1,8 @@
 // These tests run the real main on a simulated network, disk and clock.
 import tasks
 import server/scenarios {
-  becomes_true, checkpoint, move_clock, power_loss, reload_config, send_sigterm, set_disk_fault,
-  start, stored_rows, udp_connect_to, wait, write_bytes, write_file,
+  becomes_true, checkpoint, move_clock, power_loss, read_file, reload_config, remove_file,
+  send_sigterm, set_disk_fault, start, stored_rows, udp_connect_to, wait, write_bytes, write_file,
 }
 import ./nmea
 import ./samples { west_permit }
@@ -243,5 +243,66 @@ test "a permit file with a mistake is reported, and can't replace a permit or st
     send_sigterm()
     start([])
     expect since.exit_codes() == [0, 2]
+  })
+}
+
+// ## The log's files
+
+// A scene begins on 2027-03-01.
+fn log_rows(kind: Str, date: Str = "2027-03-01") -> List<Text> {
+  text = read_file("data/log/{date}-{kind}.csv") else return []
+  text.lines()[1..].map(line => "{line}")
+}
+
+fn numbers_in(kind: Str, date: Str = "2027-03-01") -> List<Text> {
+  log_rows(kind, date).map(row => "{row.cut(',').0}")
+}
+
+test "each stem is listed once, with its permit and position, in the file for its verdict" {
+  with_server(() => {
+    expect send(stem(1)) == reply("1,REFUSED,no_position")
+    time = "{Moment.from_ms(checkpoint().at)}"
+    datagram = gga(inside) + stem(2)
+    for _ in 0..2 { expect send(datagram) == reply("2,LOGGED") }
+    expect send(gga(outside) + stem(3)) == reply("3,REFUSED,outside_permit")
+    wait(2s)
+
+    expect log_rows("harvest") is [logged]
+      and logged.starts_with("2,{time},2027-03-01T")
+      and logged.ends_with(",west,{time},61.500000000,24.500000000,4")
+    expect log_rows("refused") is [first, second]
+      and first.ends_with(",west,,,,,no_position")
+      and second.ends_with(",61.500000000,25.500000000,4,outside_permit")
+  })
+}
+
+test "each day has its own files, and a start writes them again" {
+  with_server(() => {
+    expect send(gga(inside) + stem(1)) == reply("1,LOGGED")
+    move_clock(48h)
+    expect send(gga(inside) + stem(2)) == reply("2,LOGGED")
+    send_sigterm()
+    expect numbers_in("harvest") == ["1"] and numbers_in("harvest", "2027-03-03") == ["2"]
+
+    remove_file("data/log/2027-03-01-harvest.csv")
+    start([])
+    expect becomes_true(2s, () => numbers_in("harvest") == ["1"])
+  })
+}
+
+test "whatever fails, the files catch up with the verdicts" {
+  with_server(() => {
+    announcement = stem(1)
+    simulate(() => {
+      _ = send(gga(inside) + announcement)
+      wait(1s)
+    })
+
+    wait(10s)
+    udp_connect_to("later", 8090)
+    was_logged = send(announcement, from: "later", patience: 2s) == reply("1,LOGGED")
+    wait(2s)
+    expect numbers_in(if was_logged { "harvest" } else { "refused" }) == ["1"]
+    expect numbers_in(if was_logged { "refused" } else { "harvest" }).is_empty()
   })
 }

@@ -1,4 +1,5 @@
 // The saved record of every stem that has been announced.
+import time
 import server/saved_state
 import server/store
 import ./permits { Permit, PermitName }
@@ -16,9 +17,17 @@ pub data Entry {
   verdict: Verdict,
 }
 
-// Refused stems are kept too, so that a repeat isn't judged again. The key has the stem's time,
-// which tells a repeat from another tree that was given the same number.
-pub type State { stems: store.Table<(StemNumber, TimeOfDay), Entry> = store.Table() }
+// The stem's time tells a repeat from another tree that was given the same number.
+type StemKey = (StemNumber, TimeOfDay)
+
+data StemIndexes { day: store.Index<time.Date> }
+
+StemIndexes is store.Indexes<StemKey, Entry> {
+  fn add_keys(edit self, _key: StemKey, entry: Entry) { @day.add(time.date(entry.judged_at)) }
+}
+
+// Refused stems are kept too, so that a repeat isn't judged again.
+pub type State { stems: store.Table<StemKey, Entry, store.InMemory, StemIndexes> = store.Table() }
 
 pub State is store.Tables
 
@@ -52,4 +61,23 @@ pub fn State.announce(
   fix: Fix? = if position is :known(known) { known } else { none }
   @stems.insert(key, Entry { felled_at, judged_at: now, permit: permit.name, fix, verdict })
   verdict
+}
+
+// ## Reading by day
+
+// The days, in UTC, on which any stem was judged.
+pub fn State.days(self) -> List<time.Date> {
+  var days = List<time.Date>()
+  loop {
+    var later = @stems.all_by(it => it.day).after(days.last())
+    first = later.next() else return days
+    days.push(time.date(first.value().judged_at))
+  }
+}
+
+pub fn State.count_on(self, day: time.Date) -> Int { @stems.count_by(it => it.day, day) }
+
+// They're in the order of their numbers.
+pub fn State.stems_on(self, day: time.Date) -> List<(StemNumber, Entry)> {
+  @stems.all_with_key(it => it.day, day).map(row => (row.key().0, row.value()))
 }
