@@ -1,5 +1,7 @@
 // A permit's area. Its edges are straight lines in latitude and longitude, and the arithmetic is
 // exact, so rounding never moves a point across one.
+must not panic
+
 import ./points { Point }
 
 // The last corner is joined to the first.
@@ -33,6 +35,9 @@ fn Edge.has(self, point: Point) -> Bool {
 // A corner at the point's own latitude counts as south of it, so that where two edges meet there,
 // the boundary isn't counted twice.
 fn Edge.passes_east_of(self, point: Point) -> Bool {
+  claim result == (rises_east_of(point, @from, @to) or rises_east_of(point, @to, @from))
+  claim if result { max(@from.longitude, @to.longitude) > point.longitude }
+
   match (@from.latitude > point.latitude, @to.latitude > point.latitude) {
     (false, true) => @side(point) > 0
     (true, false) => @side(point) < 0
@@ -40,16 +45,84 @@ fn Edge.passes_east_of(self, point: Point) -> Bool {
   }
 }
 
-// A point is inside if a walk due east from it crosses the boundary an odd number of times.
 pub fn Polygon.locate(self, point: Point) -> Location {
+  claim (result is :inside) == @encloses(point)
+  claim (result is :on_boundary) == @touches(point)
+
+  // However the crossings are counted, a point that's beyond all the corners is never inside.
+  claim if result is :inside {
+    @corners.any(corner => corner.latitude > point.latitude)
+      and @corners.any(corner => corner.latitude <= point.latitude)
+      and @corners.any(corner => corner.longitude > point.longitude)
+      and @corners.any(corner => corner.longitude < point.longitude)
+  }
+
   var is_inside = false
   for at in 0..@corners.size {
+    invariant is_inside == (@crossings(point, at) % 2 == 1)
+    invariant every i in 0..at { not lies_between(point, @corners[i], @corner_after(i)) }
+    invariant if is_inside { @corners.any(corner => corner.longitude > point.longitude) }
+
+    // With no corner to the west, each pass over the point's latitude is a crossing, and a closed
+    // boundary makes an even number of those.
+    invariant if at > 0 and @corners.all(corner => corner.longitude >= point.longitude) {
+      is_inside
+        == ((@corners[0].latitude > point.latitude)
+          != (@corner_after(at - 1).latitude > point.latitude))
+    }
+
     edge = @edge(at)
     if edge.has(point) { return :on_boundary }
     if edge.passes_east_of(point) { is_inside = not is_inside }
   }
 
   if is_inside { :inside } else { :outside }
+}
+
+// ## What "inside" means
+
+// A point is inside if it's off the boundary, and a walk due east from it crosses the boundary an
+// odd number of times.
+pub spec fn Polygon.encloses(self, point: Point) -> Bool {
+  not @touches(point) and @crossings(point, @corners.size) % 2 == 1
+}
+
+spec fn Polygon.touches(self, point: Point) -> Bool {
+  any i in 0..@corners.size { lies_between(point, @corners[i], @corner_after(i)) }
+}
+
+// Counts the crossings of the first few edges.
+spec fn Polygon.crossings(self, point: Point, edges: Int) -> Int {
+  claim result >= 0
+
+  if not (0 < edges <= @corners.size) { return 0 }
+  (a, b) = (@corners[edges - 1], @corner_after(edges - 1))
+  is_crossed = rises_east_of(point, a, b) or rises_east_of(point, b, a)
+  @crossings(point, edges - 1) + if is_crossed { 1 } else { 0 }
+}
+
+spec fn Polygon.corner_after(self, i: Int) -> Point {
+  require 0 <= i < @corners.size
+
+  if i + 1 < @corners.size { @corners[i + 1] } else { @corners[0] }
+}
+
+// The line from `south` to `north` reaches the point's latitude, and is east of the point there.
+// Its longitude there is a weighted average of its ends', and both sides are multiplied by the
+// weights' sum.
+spec fn rises_east_of(point: Point, south: Point, north: Point) -> Bool {
+  (below, above) = (point.latitude - south.latitude, north.latitude - point.latitude)
+  below >= 0
+    and above > 0
+    and south.longitude * above + north.longitude * below > point.longitude * (above + below)
+}
+
+// The point is in line with `a` and `b`, and isn't beyond either.
+spec fn lies_between(point: Point, a: Point, b: Point) -> Bool {
+  (a.longitude - point.longitude) * (b.latitude - point.latitude)
+      == (b.longitude - point.longitude) * (a.latitude - point.latitude)
+    and min(a.latitude, b.latitude) <= point.latitude <= max(a.latitude, b.latitude)
+    and min(a.longitude, b.longitude) <= point.longitude <= max(a.longitude, b.longitude)
 }
 
 // ## Checking the corners
