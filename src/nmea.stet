@@ -1,10 +1,32 @@
 // The frame around every NMEA 0183 sentence: `$`, a body, `*` and a checksum of two hex digits.
+must not panic
 
 // The exclusive or of all the bytes.
 fn checksum(body: [u8]) -> u8 {
+  claim result == exclusive_or(body)
+
   var sum = u8(0)
-  for byte in body { sum ^= byte }
+  for at, byte in body {
+    invariant sum == exclusive_or(body[..at])
+
+    sum ^= byte
+  }
+
   sum
+}
+
+spec fn exclusive_or(bytes: [u8]) -> u8 {
+  last = bytes.last() else return 0
+  exclusive_or(bytes[..bytes.size - 1]) ^ last
+}
+
+pub spec fn has_right_checksum(line: [u8]) -> Bool {
+  line.size >= 4
+    and line[0] == '$'
+    and line[line.size - 3] == '*'
+    and line[line.size - 2].to_digit(16) is some(high)
+    and line[line.size - 1].to_digit(16) is some(low)
+    and 16 * high + low == exclusive_or(line[1..line.size - 3])
 }
 
 // A `$` or a `*` inside a body means that two sentences have run together.
@@ -12,6 +34,11 @@ fn is_body_byte(byte: u8) -> Bool { ' ' <= byte <= '~' and byte != '$' and byte 
 
 // Returns none unless the line is one whole sentence with the right checksum.
 pub fn checked_body(line: [u8]) -> [u8]? {
+  claim if result is some(body) { has_right_checksum(line) and body == line[1..line.size - 3] }
+  claim if has_right_checksum(line) and line[1..line.size - 3].all(byte => is_body_byte(byte)) {
+    result is not none
+  }
+
   if line.size < 4 { return none }
   star = line.size - 3
   if line[0] != '$' or line[star] != '*' { return none }

@@ -87,7 +87,7 @@ pub spec fn Polygon.encloses(self, point: Point) -> Bool {
   not @touches(point) and @crossings(point, @corners.size) % 2 == 1
 }
 
-spec fn Polygon.touches(self, point: Point) -> Bool {
+pub spec fn Polygon.touches(self, point: Point) -> Bool {
   any i in 0..@corners.size { lies_between(point, @corners[i], @corner_after(i)) }
 }
 

@@ -1,4 +1,6 @@
 // What the machine's sentences mean.
+must not panic
+
 import ./nmea
 import ./permits { Quality }
 import ./points { Latitude, Longitude, Point }
@@ -23,6 +25,8 @@ pub type Sentence =
   | damaged  // It has a bad checksum, or none.
 
 pub fn parse(line: [u8]) -> Sentence {
+  claim (result is :damaged) == (nmea.checked_body(line) is none)
+
   body = nmea.checked_body(line) else return :damaged
   (address, rest) = body.cut(',')
   fields = (rest else []).split(',').list()

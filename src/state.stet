@@ -36,7 +36,16 @@ pub const database = saved_state.Database<State>.new()
 pub State is saved_state.Stored {
   fn rules(before: State, after: State, edit tx: saved_state.Tx) {
     verdicts_are_final = after.stems.all_old_rows(before.stems, _ => false)
-    tx.guard_rule("a verdict is never changed or removed", verdicts_are_final)
+    kept_verdicts = tx.keeps_rule("a verdict is never changed or removed", verdicts_are_final)
+    proved require kept_verdicts
+
+    // A stem is logged only if it's the first with its number, so no number is logged twice.
+    numbers_are_new = after.stems.all_changes(before.stems, (key, _, entry) => {
+      entry?.verdict is not some(:logged) or after.stems.count_under(key.0) == 1
+    })
+
+    kept_numbers = tx.keeps_rule("no stem number is logged twice", numbers_are_new)
+    proved require kept_numbers
   }
 }
 
@@ -48,6 +57,19 @@ pub fn State.announce(
   permit: Permit,
   now: Moment,
 ) -> Verdict {
+  spec id = (stem.number, stem.time)
+  spec is_new_number = (old @stems).count_under(stem.number) == 0
+  spec is_permitted =
+    verdicts.is_permitted(time_of_day.nearest(stem.time, now), position, permit, now)
+
+  claim @stems.row(id) is some(saved) and saved.verdict == result
+  claim @stems.differs_only_at(old @stems, id)
+  claim if (old @stems).row(id) is some(first) {
+    @stems.row(id) == first
+  } else {
+    (result is :logged) == (is_new_number and is_permitted)
+  }
+
   key = (stem.number, stem.time)
   if @stems.get(key) is some(entry) { return entry.verdict }
 

@@ -44,6 +44,10 @@ fn handle_datagram(datagram: [u8], edit tracker: Tracker) -> Text {
 
 // Returns the fields of the reply, if there is one.
 fn handle_line(line: [u8], edit tracker: Tracker) -> Text? {
+  claim if not nmea.has_right_checksum(line) {
+    tracker == old tracker and announce never called and result is none
+  }
+
   match sentences.parse(line) {
     :gga(report) => {
       tracker.hear(report, Clock.now())

@@ -1,4 +1,6 @@
 // NMEA gives times in UTC, with no date.
+must not panic
+
 import ./nmea
 
 const ms_per_day = 86_400_000
@@ -19,6 +21,11 @@ pub fn parse(field: [u8]) -> TimeOfDay? {
 
 // Supplies the date: returns the moment nearest to `now` that has this time of day.
 pub fn nearest(time: TimeOfDay, now: Moment) -> Moment {
+  // A Moment is clamped at the ends of its range, which are 18,000 years away.
+  claim if now.micros().abs() < 1 << 58 {
+    result.micros().floor_mod(86_400_000_000) == time * 1_000 and (result - now).abs() <= 12h
+  }
+
   today = now.round_down(24h) + Duration.from_ms(time)
   if today - now > 12h { today - 24h } else if now - today > 12h { today + 24h } else { today }
 }

@@ -1,5 +1,7 @@
 // The machine's latest position. Datagrams can be delayed, repeated and reordered, so "latest" goes
 // by the time in each report, and not by when it arrives.
+must not panic
+
 import ./permits { Quality }
 import ./points { Point }
 import ./sentences { Report }
@@ -22,6 +24,7 @@ pub type Position = known(Fix) | unknown(Gap)
 
 // `as_of` is the time of the report that `position` came from.
 pub type Tracker { pub readonly as_of: Moment, pub readonly position: Position }
+  claim if @position is :known(fix) { fix.taken_at == @as_of }
 
 // A report from before the start is ignored, since an earlier run may have heard a newer one.
 pub fn Tracker.new(started_at: Moment) -> Tracker {
@@ -29,6 +32,34 @@ pub fn Tracker.new(started_at: Moment) -> Tracker {
 }
 
 pub fn Tracker.hear(edit self, report: Report, now: Moment) {
+  // Unless the server's clock has been set back, the tracker never goes back in time.
+  claim if old @as_of - now <= 2s { @as_of >= old @as_of }
+
+  // A position is only ever replaced by a newer one, which is just what the report says.
+  claim if @position is :known(fix) and @position != old @position {
+    report is :fix(time, quality, point)
+      and fix == Fix { taken_at: time_of_day.nearest(time, now), quality, point }
+      and (fix.taken_at > old @as_of or old @as_of - now > 2s)
+  }
+
+  // A newer position is always taken, unless it's dated in the future.
+  claim if report is :fix(time, quality, point) {
+    taken_at = time_of_day.nearest(time, now)
+    if taken_at > old @as_of and taken_at - now <= 2s {
+      @position == :known(Fix { taken_at, quality, point })
+    }
+  }
+
+  // A position outlasts a report only if that's an older one, or a repeat.
+  claim if @position is :known(fix) {
+    match report {
+      :fix(time, quality, point) => time_of_day.nearest(time, now) < fix.taken_at
+        or fix == Fix { taken_at: time_of_day.nearest(time, now), quality, point }
+      :no_fix(some(time)) => time_of_day.nearest(time, now) < fix.taken_at
+      :no_fix(none) | :unreadable => false
+    }
+  }
+
   // The server's clock has been set back. Every report would look old until it had caught up.
   if is_in_future(@as_of, now) {
     self = Tracker { as_of: now, position: :unknown(:clock_mismatch) }
@@ -48,6 +79,8 @@ pub fn Tracker.hear(edit self, report: Report, now: Moment) {
 pub fn is_in_future(moment: Moment, now: Moment) -> Bool { moment - now > max_clock_lead }
 
 fn Tracker.hear_dated(edit self, taken_at: Moment, position: Position, now: Moment) {
+  proved require if position is :known(fix) { fix.taken_at == taken_at }
+
   if is_in_future(taken_at, now) {
     @withdraw(:clock_mismatch, now)
   } else if taken_at > @as_of {
