@@ -197,6 +197,21 @@ test "a stem that can't be saved is asked for again" {
   })
 }
 
+test "a shutdown waits for a stem that's being saved" {
+  with_server(() => {
+    set_disk_fault(:slow(300ms))
+    (answer, _) = tasks.all(
+      () => send(gga(inside) + stem(1), patience: 5s),
+      () => {
+        wait(100ms)
+        send_sigterm()
+      },
+    )
+    expect answer == reply("1,LOGGED")
+    expect numbers_in("harvest") == ["1"]
+  })
+}
+
 test "a shutdown is prompt and clean" {
   with_server(() => {
     since = checkpoint()
