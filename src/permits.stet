@@ -1,4 +1,5 @@
 // Where the contractor may fell, and which positions can be trusted to show it.
+import cores
 import json { Json }
 import settings
 import ./points { Point }
@@ -32,7 +33,11 @@ data PermitFile is Json {
 }
 
 pub fn load(path: Path) -> Permit {
-  settings.json_file<PermitFile>(path, max_file_size).to_permit()
+  file = settings.json_file<PermitFile>(path, max_file_size)
+
+  // A huge, jagged boundary can take a minute to check, and positions mustn't go stale meanwhile.
+  cores.compute(() => file.to_permit())
+    else fail settings.invalid("the permit", "its check was interrupted")
 }
 
 fn PermitFile.to_permit(self) -> Permit {

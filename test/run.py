@@ -44,15 +44,18 @@ def check(datagram, *replies):
     assert reply == "".join(frame(f"PHRVR,{fields}") for fields in replies), reply
 
 
-def save_permit(name, longitude, corner_count):
+def circle(longitude, corner_count):
     angles = [2 * math.pi * i / corner_count for i in range(corner_count)]
-    boundary = [
-        {
-            "latitude": round(61.5 + 0.4 * math.sin(angle), 9),
-            "longitude": round(longitude + 0.4 * math.cos(angle), 9),
-        }
-        for angle in angles
-    ]
+    return [(61.5 + 0.4 * math.sin(angle), longitude + 0.4 * math.cos(angle)) for angle in angles]
+
+
+# This is the slowest shape to check, since all of its teeth span the same latitudes.
+def comb(corner_count):
+    return [(11 + i % 2, 24 + i / 100_000) for i in range(corner_count)] + [(10, 26), (10, 23)]
+
+
+def save_permit(name, corners):
+    boundary = [{"latitude": round(north, 9), "longitude": round(east, 9)} for north, east in corners]
     # The age is generous, so that a slow machine doesn't change a verdict.
     permit = {"name": name, "accepted_qualities": [4], "max_age_seconds": 600, "boundary": boundary}
     with open("permit.new", "w") as file:
@@ -75,7 +78,7 @@ def rows(kind):
     return found
 
 
-save_permit("west", 24.5, corner_count=4)
+save_permit("west", circle(24.5, corner_count=4))
 server = start()
 try:
     logged, refused = stem(1), stem(2)
@@ -89,7 +92,7 @@ try:
     check(gga(INSIDE) + logged + refused, "1,LOGGED", "2,REFUSED,outside_permit")
 
     # This permit is near the limit of 4 MiB.
-    save_permit("east", 25.5, corner_count=74_000)
+    save_permit("east", circle(25.5, corner_count=74_000))
     assert any("active permit is east" in line for line in server.stderr)
 
     # Empty, binary and oversized datagrams get no reply. The last one is as large as is allowed.
@@ -99,11 +102,18 @@ try:
     full = gga(OUTSIDE) + "".join(stem(number) for number in numbers)
     check(full.ljust(8192, "\n"), *(f"{number},LOGGED" for number in numbers))
 
+    # While a permit is being checked, the last one stays active, and nothing waits for the check.
+    save_permit("comb", comb(corner_count=90_000))
+    time.sleep(3)
+    machine.settimeout(10)
+    check(gga(INSIDE) + stem(4), "4,REFUSED,outside_permit")
+
     server.terminate()
-    assert server.wait(60) == 0
+    assert server.wait(10) == 0
 finally:
     server.kill()
 
 expected = [("1", "west")] + [(str(number), "east") for number in numbers]
 assert [(row["stem"], row["permit"]) for row in rows("harvest")] == expected
-assert [(row["stem"], row["reason"]) for row in rows("refused")] == [("2", "outside_permit")]
+expected = [("2", "west", "outside_permit"), ("4", "east", "outside_permit")]
+assert [(row["stem"], row["permit"], row["reason"]) for row in rows("refused")] == expected
