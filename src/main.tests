@@ -180,6 +180,14 @@ test "a datagram may hold several sentences, and only its stems are answered" {
   })
 }
 
+test "a stem that can't be read is reported to the contractor too" {
+  with_server(() => {
+    since = checkpoint()
+    expect send(gga(inside) + nmea.frame("PHRVS,17,noon")) == reply(",REFUSED,unreadable_stem")
+    expect since.was_logged("PHRVS,17,noon") and stored_rows("stems").is_empty()
+  })
+}
+
 test "a stem with a bad checksum gets no reply, and isn't recorded" {
   with_server(() => {
     expect send(nmea.frame("PHRVS,1,090000").replace(",1,", ",2,")) == ""

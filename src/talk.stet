@@ -54,7 +54,11 @@ fn handle_line(line: [u8], edit tracker: Tracker) -> Text? {
       none
     }
     :stem(stem) => "{stem.number},{announce(stem, tracker.position)}"
-    :unreadable_stem => ",REFUSED,unreadable_stem"
+    :unreadable_stem => {
+      // With no number or time it can't be saved, so this is the contractor's only trace of it.
+      Log.line("refused an unreadable stem: {line.utf8_lossy()}")
+      ",REFUSED,unreadable_stem"
+    }
     :unsupported | :damaged => none
   }
 }
