@@ -59,15 +59,20 @@ pub fn State.announce(
 ) -> Verdict {
   spec id = (stem.number, stem.time)
   spec is_new_number = (old @stems).count_under(stem.number) == 0
-  spec is_permitted =
-    verdicts.is_permitted(time_of_day.nearest(stem.time, now), position, permit, now)
+  spec felled = time_of_day.nearest(stem.time, now)
 
   claim @stems.row(id) is some(saved) and saved.verdict == result
   claim @stems.differs_only_at(old @stems, id)
   claim if (old @stems).row(id) is some(first) {
     @stems.row(id) == first
   } else {
-    (result is :logged) == (is_new_number and is_permitted)
+    (result is :logged) == (is_new_number and verdicts.is_permitted(felled, position, permit, now))
+      and result
+        == if is_new_number {
+          verdicts.judge(felled, position, permit, now)
+        } else {
+          :refused(:number_in_use)
+        }
   }
 
   key = (stem.number, stem.time)
