@@ -16,3 +16,20 @@
 4. A sentence with a bad checksum changes nothing.
 5. A late or repeated position never replaces a newer one, and never looks fresher than it is.
 6. Once the machine has been told a stem's verdict, that verdict is never lost or changed.
+
+## Other rules
+- A stem is judged by the position and the permit that the server has when the stem arrives. So one
+  that's delayed by less than `max_age_seconds` may be judged by a position from after its felling.
+- A time with no date is taken as the nearest one to the server's clock. So a GGA that's replayed a
+  whole day later can't be told from a new one.
+- A GGA that's unreadable, has no time or is dated in the future withdraws the position, until one
+  comes that's dated after its arrival.
+- The position isn't saved. After a start, stems are refused until a new one arrives.
+- A stem number is a whole number from 0 to 2^63 - 1, and leading zeros don't matter.
+- Only GGA's first six fields are read. Times are kept to a millisecond, GGA's minutes to nine
+  places, and a permit's degrees are rounded to nine.
+- A sentence can't be split between datagrams. The replies to one datagram are sent as one.
+- A permit's edges are straight in latitude and longitude. Its boundary has no holes, and can't
+  cross or touch itself, or cross the 180th meridian. Its file may have 4 MiB, and its name 200 bytes.
+- The server won't start without a valid permit. Removing the file later leaves the last one active.
+- Only the server's user can read the data folder, including the CSV files.

@@ -1,3 +1,115 @@
 # Harvester NMEA Stand Logger
-A UDP server that follows a tree harvester's NMEA 0183 position reports, and logs a felled stem only
-if a trustworthy position lies inside the active permit area.
+A UDP server that follows a tree harvester's NMEA 0183 position reports. It logs a felled stem only
+if the machine's latest position is recent, of an accepted quality and inside the active permit area.
+Any other stem is refused, with the reason.
+
+## Running it
+Write the permit, in decimal degrees, with north and east positive:
+
+```sh
+cat > permit.json <<'END'
+{
+  "name": "Stand 114",
+  "accepted_qualities": [4, 5],
+  "max_age_seconds": 5,
+  "boundary": [
+    { "latitude": 61.498, "longitude": 24.495 },
+    { "latitude": 61.498, "longitude": 24.505 },
+    { "latitude": 61.502, "longitude": 24.505 },
+    { "latitude": 61.502, "longitude": 24.495 }
+  ]
+}
+END
+stet build
+tmp/main --listen 127.0.0.1:10110 --permit permit.json --data data
+```
+
+Then play the machine, from bash in another terminal:
+
+```sh
+sentence() {
+  local sum=0 byte
+  for byte in $(printf %s "$1" | od -An -v -tu1); do sum=$((sum ^ byte)); done
+  printf '$%s*%02X\r\n' "$1" "$sum"
+}
+exec 3<> /dev/udp/127.0.0.1/10110
+now=$(date -u +%H%M%S)
+sentence "GNGGA,$now,6130.000,N,02430.000,E,4,12,0.8,120.5,M,19.1,M,," >&3
+sentence "PHRVS,17,$now" >&3
+head -n 1 <&3                        # $PHRVR,17,LOGGED*4A
+sleep 2; cat data/log/*-harvest.csv
+```
+
+**Keep the server's clock right,** as with NTP, since a position's age is measured from the UTC time
+in its sentence. **Keep the port on a private network,** since there's no sign-in.
+
+## The permit
+- `accepted_qualities` has GGA's codes, from 1 to 9. The usual ones are 1 for plain GPS, 2 for
+  differential, 4 for RTK fixed and 5 for RTK float.
+- `max_age_seconds` is how old a position may be, from 1 to 3,600. It's 5 if it's left out.
+- `boundary` lists the corners in order, in either direction. A point exactly on it is refused.
+
+To switch permits, rename a new file over the old one. The server checks every second, or at SIGHUP,
+and prints the active permit's name. If the new file has a mistake, it prints that, and **the old
+permit stays active**.
+
+## The sentences
+A datagram has one or more lines, and at most 8,192 bytes. A line with a bad or missing checksum is
+ignored, as is any sentence but these:
+
+| Sentence | Meaning |
+|-|-|
+| `$GPGGA,…*hh` | A position, from any talker, such as GP or GN. It gets no reply. |
+| `$PHRVS,17,093015.25*hh` | Stem 17 was felled at 09:30:15.25 UTC. The fraction is optional. |
+
+The machine should send the same stem sentence again until it gets a verdict, which is on disk before
+it's sent. A repeat always gets the same one.
+
+| Reply | Meaning |
+|-|-|
+| `$PHRVR,17,LOGGED*hh` | The stem is in the harvest log. |
+| `$PHRVR,17,REFUSED,reason*hh` | It isn't, and never will be. |
+| `$PHRVR,17,RETRY*hh` | There's no verdict yet, because saving failed. |
+
+| Reason | Meaning |
+|-|-|
+| `number_in_use` | An earlier stem, logged or refused, has this number and another time. |
+| `no_position` | No position is dated after the server's start. |
+| `no_fix` | The latest GGA has quality 0. |
+| `unreadable_position` | The latest GGA has a right checksum and a wrong field. |
+| `conflicting_positions` | The latest two GGAs have the same time, and differ. |
+| `clock_mismatch` | The latest GGA is dated over 2 seconds ahead of the server's clock. |
+| `stale_position` | The position is older than `max_age_seconds`. |
+| `stem_time_mismatch` | The stem's time is further than that from the position's. |
+| `unaccepted_quality` | The permit doesn't accept the position's quality. |
+| `on_boundary`, `outside_permit` | The position isn't inside the permit area. |
+| `unreadable_stem` | The stem sentence has a wrong field. This reply has no number, and the refusal is printed and not saved. |
+
+## The log
+The verdicts are saved in the `--data` folder. About a second later they're copied to
+`log/DATE-harvest.csv` and `log/DATE-refused.csv` there, by the UTC day on which they were judged.
+Both have these columns, and the second adds `reason`:
+
+    stem,felled_at,judged_at,permit,position_at,latitude,longitude,quality
+
+The server overwrites those files, and writes them all again when it starts, so edit only a copy.
+
+## What's proved, and what's tested
+These are proved for every input, taking the store library's word for what its tables do:
+- Given a position, a permit and the time, a newly announced stem is logged exactly when its number
+  is unused and the position is recent, near the stem's time, of an accepted quality and inside the
+  polygon. If it's refused for its number, or for the position's age, time, quality or place,
+  that reason is true.
+- "Inside" is exact: off the boundary, with an odd number of crossings due east. A point that's
+  further north, south, east or west than every corner is never inside.
+- A repeated stem gets its first verdict. No change to the saved data alters or removes a verdict, or
+  logs a number twice. Those two are also checked at every save.
+- A line with a bad checksum doesn't change the position, announce a stem or get a reply.
+- Unless the server's clock is set back, a position is only replaced by a newer one. It keeps the
+  time in its report, and outlasts only older reports and its own repeats.
+- Parsing a sentence, tracking and judging never crash.
+
+The rest is only tested: reading the fields of sentences and permits, refusing a boundary that crosses
+itself, saying why there's no position, giving each stem the current position and permit, switching
+permits, the replies, the CSV files, and that verdicts survive crashes, power failures and a full
+disk.
