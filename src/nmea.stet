@@ -6,11 +6,7 @@ fn checksum(body: [u8]) -> u8 {
   claim result == exclusive_or(body)
 
   var sum = u8(0)
-  for at, byte in body {
-    invariant sum == exclusive_or(body[..at])
-
-    sum ^= byte
-  }
+  for byte in body { sum ^= byte }
 
   sum
 }

@@ -61,7 +61,6 @@ pub fn Polygon.locate(self, point: Point) -> Location {
   for at in 0..@corners.size {
     invariant is_inside == (@crossings(point, at) % 2 == 1)
     invariant every i in 0..at { not lies_between(point, @corners[i], @corner_after(i)) }
-    invariant if is_inside { @corners.any(corner => corner.longitude > point.longitude) }
 
     // With no corner to the west, each pass over the point's latitude is a crossing, and a closed
     // boundary makes an even number of those.
