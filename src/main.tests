@@ -55,6 +55,7 @@ test "a stem is logged only from a good position, and otherwise the reason is gi
     expect send(gga(inside, quality: 0) + stem(5)) == reply("5,REFUSED,no_fix")
     expect send(gga("east") + stem(6)) == reply("6,REFUSED,unreadable_position")
     expect send(gga(inside, offset: 1h) + stem(7)) == reply("7,REFUSED,clock_mismatch")
+    wait(2s)
     expect send(gga(inside) + gga(outside) + stem(8)) == reply("8,REFUSED,conflicting_positions")
     expect send(gga(inside, quality: 5) + stem(9)) == reply("9,LOGGED")
   })
@@ -79,6 +80,17 @@ test "a late position doesn't put the machine back inside, even after a restart"
     power_loss()
     start([])
     expect send(late + stem(2)) == reply("2,REFUSED,no_position")
+  })
+}
+
+test "a late position from a machine whose clock is ahead doesn't undo a lost fix" {
+  with_server(() => {
+    _ = send(gga(inside, offset: 1s))
+    late = gga(inside, offset: 1.4s)
+    _ = send("$GPGGA,,,,,,0,00,99.99,,,,,,*48\r\n")
+    expect send(late + stem(1)) == reply("1,REFUSED,no_fix")
+    wait(500ms)
+    expect send(gga(inside, offset: 1.5s) + stem(2)) == reply("2,LOGGED")
   })
 }
 

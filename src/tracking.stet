@@ -22,7 +22,8 @@ pub type Gap =
 
 pub type Position = known(Fix) | unknown(Gap)
 
-// `as_of` is the time of the report that `position` came from.
+// `as_of` is the latest time, by the machine's clock, at which the report that `position` came from
+// can have been made.
 pub type Tracker { pub readonly as_of: Moment, pub readonly position: Position }
   claim if @position is :known(fix) { fix.taken_at == @as_of }
 
@@ -34,6 +35,14 @@ pub fn Tracker.new(started_at: Moment) -> Tracker {
 pub fn Tracker.hear(edit self, report: Report, now: Moment) {
   // Unless the server's clock has been set back, the tracker never goes back in time.
   claim if old @as_of - now <= 2s { @as_of >= old @as_of }
+
+  // However far ahead the machine's clock is, up to the limit, a report with no time counts as
+  // newer than all that the machine made before it.
+  claim if report is :no_fix(none) | :unreadable {
+    every lead: Duration {
+      if lead <= 2s { @as_of >= now + lead }
+    }
+  }
 
   // A position is only ever replaced by a newer one, which is just what the report says.
   claim if @position is :known(fix) and @position != old @position {
@@ -91,6 +100,7 @@ fn Tracker.hear_dated(edit self, taken_at: Moment, position: Position, now: Mome
 }
 
 // A report with no usable time may be the newest, so no earlier position can be trusted after it.
+// If the machine's clock is ahead, an earlier position can be dated after this report's arrival.
 fn Tracker.withdraw(edit self, gap: Gap, now: Moment) {
-  self = Tracker { as_of: max(@as_of, now), position: :unknown(gap) }
+  self = Tracker { as_of: max(@as_of, now + max_clock_lead), position: :unknown(gap) }
 }

@@ -42,10 +42,16 @@ test "a doubtful report withdraws the position until there's a newer one" {
     (fix(5, 7), Gap.clock_mismatch),
     (fix(3_600, 7), Gap.clock_mismatch),
   )
-  reports = [(fix(1, 7), 1), (doubtful, 2), (fix(1, 7), 2), (fix(3, 9), 3)]
+  reports = [(fix(1, 7), 1), (doubtful, 2), (fix(1, 7), 2), (fix(6, 9), 6)]
   expect position_after(reports[..2]) == :unknown(gap)
   expect position_after(reports[..3]) == :unknown(gap)
-  expect position_after(reports) == known(3, 9)
+  expect position_after(reports) == known(6, 9)
+}
+
+test "after a report with no time, a position has to be dated over 2 seconds after its arrival" {
+  undated = each(Report.no_fix(none), Report.unreadable)
+  expect position_after([(undated, 0), (fix(each(1, 2), 7), 1)]) is :unknown(_)
+  expect position_after([(undated, 0), (fix(3, 7), 1)]) == known(3, 7)
 }
 
 test "a late report of no fix doesn't withdraw a newer position" {
