@@ -24,7 +24,8 @@
   whole day later can't be told from a new one.
 - A GGA that's unreadable, has no time or is dated in the future withdraws the position, until one
   comes that's dated over 2 seconds after its arrival, since the machine's clock may be that far ahead.
-- The position isn't saved. After a start, stems are refused until a new one arrives.
+- The position isn't saved. A start waits 2 seconds before it listens, and ignores any position
+  that's dated before then. Stems are refused until a newer one arrives.
 - A stem number is a whole number from 0 to 2^63 - 1, and leading zeros don't matter.
 - Only GGA's first six fields are read. Times are kept to a millisecond, GGA's minutes to nine
   places, and a permit's degrees are rounded to nine.

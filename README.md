@@ -24,7 +24,7 @@ stet build
 tmp/main --listen 127.0.0.1:10110 --permit permit.json --data data
 ```
 
-Then play the machine, from bash in another terminal:
+It prints `listening on` after 2 seconds. Then play the machine, from bash in another terminal:
 
 ```sh
 sentence() {
@@ -74,7 +74,7 @@ it's sent. A repeat always gets the same one.
 | Reason | Meaning |
 |-|-|
 | `number_in_use` | An earlier stem, logged or refused, has this number and another time. |
-| `no_position` | No position is dated after the server's start. |
+| `no_position` | No position is dated after the server began to listen. |
 | `no_fix` | The latest GGA has quality 0. |
 | `unreadable_position` | The latest GGA has a right checksum and a wrong field. |
 | `conflicting_positions` | The latest two GGAs have the same time, and differ. |

@@ -14,6 +14,7 @@ import ./log_files { LogFiles }
 import ./permits
 import ./state { database }
 import ./talk
+import ./tracking
 
 data Options is cli.Cli {
   listen: net.Address,  // where the machine sends its datagrams
@@ -23,6 +24,11 @@ data Options is cli.Cli {
 
 // Returns the exit code.
 fn run(address: net.Address, permit_file: Path, log_folder: Path) -> u8 {
+  // The tracker takes no position for this long after a start. A stem that came meanwhile would be
+  // refused for good, but one that isn't heard is sent again.
+  started_at = Clock.now()
+  _ = tasks.sleep(tracking.max_clock_lead)
+
   socket = net.listen_udp(address.host, address.port)
   Console.line("listening on {address}")
 
@@ -31,7 +37,7 @@ fn run(address: net.Address, permit_file: Path, log_folder: Path) -> u8 {
   (_, _, _, signal) = tasks.race(
     () => files.keep_up_to_date(),
     () => active_permit.follow_file(permit_file),
-    () => talk.serve(socket),
+    () => talk.serve(socket, started_at),
     () => Signal.wait_for_term(),
   )
 

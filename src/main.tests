@@ -94,6 +94,19 @@ test "a late position from a machine whose clock is ahead doesn't undo a lost fi
   })
 }
 
+test "a late position from a machine whose clock is ahead isn't taken after a quick restart" {
+  with_server(() => {
+    late = gga(inside, offset: 1.9s)
+    _ = send(gga(outside, offset: 2s))
+    power_loss()
+    start([])
+    expect send(late + stem(1)) == reply("1,REFUSED,no_position")
+
+    // The server doesn't listen until it can take a new position.
+    expect send(gga(inside) + stem(2)) == reply("2,LOGGED")
+  })
+}
+
 test "a tree that was felled outside isn't logged once the machine is back inside" {
   with_server(() => {
     (repeated, held_up) = (stem(1), stem(2))

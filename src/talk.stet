@@ -14,8 +14,8 @@ const save_timeout = 10s
 
 // Handles one datagram at a time, so that a stem is judged by the positions that came before it.
 // Returns when it's canceled, or if the socket fails.
-pub fn serve(socket: net.Socket) {
-  var tracker = Tracker(Clock.now())
+pub fn serve(socket: net.Socket, started_at: Moment) {
+  var tracker = Tracker(started_at)
   loop {
     var datagram = List<u8>()
     match Udp.receive(socket, edit datagram, max_datagram_size) {

@@ -27,9 +27,12 @@ pub type Position = known(Fix) | unknown(Gap)
 pub type Tracker { pub readonly as_of: Moment, pub readonly position: Position }
   claim if @position is :known(fix) { fix.taken_at == @as_of }
 
-// A report from before the start is ignored, since an earlier run may have heard a newer one.
+// A report that may be from before the start is ignored, since an earlier run may have heard a
+// newer one.
 pub fn Tracker.new(started_at: Moment) -> Tracker {
-  Tracker { as_of: started_at, position: :unknown(:no_position) }
+  claim result.as_of == started_at + 2s and result.position == :unknown(:no_position)
+
+  Tracker { as_of: started_at + max_clock_lead, position: :unknown(:no_position) }
 }
 
 pub fn Tracker.hear(edit self, report: Report, now: Moment) {

@@ -19,7 +19,8 @@ fn position_after(reports: [(Report, Int)]) -> Position {
 }
 
 expect position_after([]) == :unknown(:no_position)
-expect position_after([(fix(-101, 1), -99)]) == :unknown(:no_position)
+expect position_after([(fix(each(-101, -99, -98), 1), -99)]) == :unknown(:no_position)
+expect position_after([(fix(-97, 1), -99)]) == known(-97, 1)
 
 test "a repeat keeps its first time" {
   expect position_after([(fix(1, 7), 1), (fix(1, 7), 60)]) == known(1, 7)
