@@ -24,6 +24,9 @@
   whole day later can't be told from a new one.
 - A GGA that's unreadable, has no time or is dated in the future withdraws the position, until one
   comes that's dated over 2 seconds after its arrival, since the machine's clock may be that far ahead.
+  If it's dated up to a minute ahead, the next position also has to be dated after it.
+- If the server's clock is set back, so that the position is over 2 seconds ahead of it, the position
+  is withdrawn, and the next has to be newer. If that would take over a minute, tracking starts afresh.
 - The position isn't saved. A start waits 2 seconds before it listens, and ignores any position
   that's dated before then. Stems are refused until a newer one arrives.
 - A stem number is a whole number from 0 to 2^63 - 1, and leading zeros don't matter.

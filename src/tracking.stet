@@ -10,6 +10,10 @@ import ./time_of_day
 // How far the machine's clock may be ahead of the server's.
 pub const max_clock_lead = 2s
 
+// The tracker waits this long at most for the server's clock to reach a time that it has seen. A
+// time that's further ahead is taken for a mistake, or one wild report could stop a day's work.
+const max_wait = 1m
+
 pub data Fix { taken_at: Moment, quality: Quality, point: Point }
 
 // Why there's no position. A case's name is the reason that's reported.
@@ -36,8 +40,17 @@ pub fn Tracker.new(started_at: Moment) -> Tracker {
 }
 
 pub fn Tracker.hear(edit self, report: Report, now: Moment) {
-  // Unless the server's clock has been set back, the tracker never goes back in time.
-  claim if old @as_of - now <= 2s { @as_of >= old @as_of }
+  // The tracker never goes back in time, unless the server's clock has been set far back.
+  claim if old @as_of - now <= 1m { @as_of >= old @as_of }
+
+  // It's never more than a minute ahead of the server's clock, so no report stops it for longer.
+  claim @as_of - now <= 1m
+
+  // A report that's dated up to a minute ahead counts as newer than all that's dated before it.
+  claim if report is :fix(time, _, _) | :no_fix(some(time)) {
+    made_at = time_of_day.nearest(time, now)
+    if made_at - now <= 1m { @as_of >= made_at }
+  }
 
   // However far ahead the machine's clock is, up to the limit, a report with no time counts as
   // newer than all that the machine made before it.
@@ -51,7 +64,7 @@ pub fn Tracker.hear(edit self, report: Report, now: Moment) {
   claim if @position is :known(fix) and @position != old @position {
     report is :fix(time, quality, point)
       and fix == Fix { taken_at: time_of_day.nearest(time, now), quality, point }
-      and (fix.taken_at > old @as_of or old @as_of - now > 2s)
+      and fix.taken_at > old @as_of
   }
 
   // A newer position is always taken, unless it's dated in the future.
@@ -72,9 +85,12 @@ pub fn Tracker.hear(edit self, report: Report, now: Moment) {
     }
   }
 
-  // The server's clock has been set back. Every report would look old until it had caught up.
-  if is_in_future(@as_of, now) {
-    self = Tracker { as_of: now, position: :unknown(:clock_mismatch) }
+  // In both cases the server's clock has been set back. After a long step, every report would look
+  // old until it had caught up.
+  if @as_of - now > max_wait {
+    self = Tracker { as_of: now + max_clock_lead, position: :unknown(:clock_mismatch) }
+  } else if @position is :known(_) and is_in_future(@as_of, now) {
+    @withdraw(:clock_mismatch, now)
   }
 
   match report {
@@ -95,6 +111,9 @@ fn Tracker.hear_dated(edit self, taken_at: Moment, position: Position, now: Mome
 
   if is_in_future(taken_at, now) {
     @withdraw(:clock_mismatch, now)
+
+    // An older report from the same clock could be held up until it no longer looks early.
+    if taken_at - now <= max_wait { @as_of = max(@as_of, taken_at) }
   } else if taken_at > @as_of {
     self = Tracker { as_of: taken_at, position }
   } else if taken_at == @as_of and @position is :known(_) and position != @position {

@@ -66,5 +66,19 @@ test "the machine's clock may be a little ahead" {
 }
 
 test "tracking goes on after the server's clock is set back" {
-  expect position_after([(:no_fix(none), 3_600), (fix(1, 7), 1), (fix(2, 8), 2)]) == known(2, 8)
+  expect position_after([(fix(3_600, 8), 3_600), (fix(each(1, 3), 7), 1)]) is :unknown(_)
+  expect position_after([(:no_fix(none), 3_600), (fix(1, 7), 1), (fix(4, 8), 4)]) == known(4, 8)
+}
+
+test "a report that's dated too far ahead still outranks older ones, for up to a minute" {
+  expect position_after([(:no_fix(4_000), 0), (fix(3, 7), 1)]) == :unknown(:clock_mismatch)
+  expect position_after([(fix(60, 8), 0), (fix(each(59, 60), 7), 59)]) == :unknown(:clock_mismatch)
+  expect position_after([(fix(60, 8), 0), (fix(61, 7), 61)]) == known(61, 7)
+  expect position_after([(fix(61, 8), 0), (fix(3, 7), 3)]) == known(3, 7)
+}
+
+test "a small step back of the server's clock doesn't let a late position in" {
+  reports = [(fix(10, 8), 10), (fix(9, 7), 7), (fix(11, 9), 9)]
+  expect position_after(reports[..2]) == :unknown(:clock_mismatch)
+  expect position_after(reports) == known(11, 9)
 }
