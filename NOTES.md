@@ -7,6 +7,9 @@
   outside the permit would be logged once the machine had driven back in.
 - **Do stem numbers start again for each permit?** Here they don't. Otherwise a datagram that was
   repeated after a switch would count its tree twice.
+- **May a report with no usable time cost stems?** Here it may. A GGA that has no time or is unreadable
+  could be the machine's last word, so it withdraws the position for about 2 seconds, even if it's
+  really late or a repeat. A stem in that time is refused for good, since rule 1 comes first.
 
 ## Rules that must always hold
 1. A stem is logged only if the machine's latest position is recent, of a quality that the active
@@ -14,14 +17,15 @@
 2. Any other stem is refused, and I'm told why.
 3. No tree is counted twice, however often or late its datagram arrives.
 4. A sentence with a bad checksum changes nothing.
-5. A late or repeated position never replaces a newer one, and never looks fresher than it is.
+5. A late or repeated position never replaces a newer one, and never looks fresher than it is. Nor
+   does a report whose time shows it to be late or a repeat withdraw a good position.
 6. Once the machine has been told a stem's verdict, that verdict is never lost or changed.
 
 ## Other rules
 - A stem is judged by the position and the permit that the server has when the stem arrives. So one
   that's delayed by less than `max_age_seconds` may be judged by a position from after its felling.
 - A time with no date is taken as the nearest one to the server's clock. So a GGA that's replayed a
-  whole day later can't be told from a new one.
+  whole day later can't be told from a new one, and one that's 12 to 24 hours late looks early.
 - A GGA that's unreadable, has no time or is dated in the future withdraws the position, until one
   comes that's dated over 2 seconds after its arrival, since the machine's clock may be that far ahead.
   If it's dated up to a minute ahead, the next position also has to be dated after it.

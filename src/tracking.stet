@@ -47,10 +47,7 @@ pub fn Tracker.hear(edit self, report: Report, now: Moment) {
   claim @as_of - now <= 1m
 
   // A report that's dated up to a minute ahead counts as newer than all that's dated before it.
-  claim if report is :fix(time, _, _) | :no_fix(some(time)) {
-    made_at = time_of_day.nearest(time, now)
-    if made_at - now <= 1m { @as_of >= made_at }
-  }
+  claim if report_time(report, now) is some(made_at) and made_at - now <= 1m { @as_of >= made_at }
 
   // However far ahead the machine's clock is, up to the limit, a report with no time counts as
   // newer than all that the machine made before it.
@@ -76,12 +73,24 @@ pub fn Tracker.hear(edit self, report: Report, now: Moment) {
   }
 
   // A position outlasts a report only if that's an older one, or a repeat.
-  claim if @position is :known(fix) {
-    match report {
-      :fix(time, quality, point) => time_of_day.nearest(time, now) < fix.taken_at
-        or fix == Fix { taken_at: time_of_day.nearest(time, now), quality, point }
-      :no_fix(some(time)) => time_of_day.nearest(time, now) < fix.taken_at
-      :no_fix(none) | :unreadable => false
+  claim if @position is :known(fix) { is_late_or_repeat(report, fix, now) }
+
+  // Those never cost the machine its position, unless the server's clock has been set back.
+  claim if old @position is :known(fix) and fix.taken_at - now <= 2s {
+    if is_late_or_repeat(report, fix, now) { self == old self }
+  }
+
+  // When a position is lost, or the reason for having none changes, that reason is true.
+  claim if @position is :unknown(gap) and @position != old @position {
+    dated = report_time(report, now)
+    match gap {
+      :no_position => false
+      :no_fix => report is :no_fix(_)
+      :unreadable_position => report is :unreadable
+      :conflicting_positions => old @position is :known(fix)
+        and dated == fix.taken_at
+        and not is_late_or_repeat(report, fix, now)
+      :clock_mismatch => old @as_of - now > 2s or (dated is some(made_at) and made_at - now > 2s)
     }
   }
 
@@ -102,6 +111,20 @@ pub fn Tracker.hear(edit self, report: Report, now: Moment) {
     :no_fix(none) => @withdraw(:no_fix, now)
     :unreadable => @withdraw(:unreadable_position, now)
   }
+}
+
+spec fn report_time(report: Report, now: Moment) -> Moment? {
+  match report {
+    :fix(time, _, _) | :no_fix(some(time)) => time_of_day.nearest(time, now)
+    :no_fix(none) | :unreadable => none
+  }
+}
+
+// The report is dated before the fix, or says just the same.
+spec fn is_late_or_repeat(report: Report, fix: Fix, now: Moment) -> Bool {
+  made_at = report_time(report, now) else return false
+  made_at < fix.taken_at
+    or (report is :fix(_, quality, point) and fix == Fix { taken_at: made_at, quality, point })
 }
 
 pub fn is_in_future(moment: Moment, now: Moment) -> Bool { moment - now > max_clock_lead }

@@ -82,3 +82,48 @@ test "a small step back of the server's clock doesn't let a late position in" {
   expect position_after(reports[..2]) == :unknown(:clock_mismatch)
   expect position_after(reports) == known(11, 9)
 }
+
+// ## A machine on a bad network
+// This goes by the order in which the reports were really made, and not by their times.
+
+type Kind = good | lost | lost_with_no_time | garbled
+type Lateness = Int where 0 <= it <= 3  // How many newer reports the machine has made.
+type Event = make(Kind) | deliver(Lateness) | pause
+type LeadTenths = Int where -20 <= it <= 20
+
+test "the position is the machine's last word, whatever is lost, late or repeated" (
+  lead: LeadTenths,
+  events: List<Event>,
+) {
+  var now = at(-1), tracker = Tracker(at(-100)), made = List<(Report, Fix?)>()
+  var last_word = -1, doubted_at = at(-100)
+  for event in events {
+    now += 100ms
+    match event {
+      :make(kind) => {
+        taken_at = now + 100ms * lead
+        time = taken_at.ms().floor_mod(86_400_000)
+        place = point(u8.wrap(made.size))
+        made.push(match kind {
+          :good => (:fix(time, 4, place), Fix { taken_at, quality: 4, point: place })
+          :lost => (:no_fix(time), none)
+          :lost_with_no_time => (:no_fix(none), none)
+          :garbled => (:unreadable, none)
+        })
+      }
+      :deliver(lateness) => {
+        index = made.size - 1 - lateness
+        (report, _) = made.get(index) else continue
+        tracker.hear(report, now)
+        last_word = max(last_word, index)
+        if report is :no_fix(none) | :unreadable { doubted_at = now }
+
+        match made[last_word].1 {
+          some(good) if good.taken_at - doubted_at > 2s => expect tracker.position == :known(good)
+          else => expect tracker.position is :unknown(_)
+        }
+      }
+      :pause => now += 1s
+    }
+  }
+}
