@@ -50,14 +50,28 @@ pub fn frame(body: Str) -> Text { "${body}*{Int(checksum(body)).hex(2).upper_asc
 // Reads a number such as "07.038" in units of its last allowed decimal place, so that with 3 places
 // that's 7,038. Any further places are dropped.
 pub fn parse_decimal(field: [u8], whole_digits: Int, places: Places) -> Int? {
+  claim if result is some(units) { units == decimal_units(field, whole_digits, places) }
+  claim if decimal_units(field, whole_digits, places) is some(units) and units < 1 << 63 {
+    result is not none
+  }
+
   (whole, after_point) = field.cut('.')
   fraction = after_point else "0".bytes
   if whole.size != whole_digits or fraction.is_empty() or not fraction.all(b => b.is_digit()) {
     return none
   }
 
+  spec digits = kept_digits(field, whole_digits, places)
+  proof valued_on(digits, 10, whole_digits)
+  prove digits[..whole_digits] == whole
   var units = try whole.parse_digits(10)
   for place in 0..places {
+    invariant units == value_of_digits(digits[..whole_digits + place], 10)
+
+    proof valued_on(digits, 10, whole_digits + place + 1)
+    prove digits[..whole_digits + place + 1][..whole_digits + place]
+      == digits[..whole_digits + place]
+
     digit = if place < fraction.size { try fraction[place].to_digit(10) } else { 0 }
     units = try (try units.checked_mul(10)).checked_add(digit)
   }
@@ -66,3 +80,24 @@ pub fn parse_decimal(field: [u8], whole_digits: Int, places: Places) -> Int? {
 }
 
 pub type Places = Int where 0 <= it <= 9
+
+pub spec fn are_digits(bytes: [u8]) -> Bool {
+  bytes.size > 0 and every byte in bytes { '0' <= byte <= '9' }
+}
+
+// A decimal has just so many digits, and then either nothing, or a point and more digits.
+pub spec fn decimal_units(field: [u8], whole_digits: Int, places: Places) -> Int? {
+  if not (0 < whole_digits <= field.size and are_digits(field[..whole_digits])) { return none }
+
+  rest = field[whole_digits..]
+  if rest.size > 0 and not (rest[0] == '.' and are_digits(rest[1..])) { return none }
+  value_of_digits(kept_digits(field, whole_digits, places), 10)
+}
+
+// The digits without the point, padded with zeros or cut to that many places.
+spec fn kept_digits(field: [u8], whole_digits: Int, places: Places) -> [u8] {
+  require 0 <= whole_digits <= field.size
+
+  fraction = field[min(whole_digits + 1, field.size)..]
+  field[..whole_digits] + (fraction + repeated_byte('0', places))[..places]
+}

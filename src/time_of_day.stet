@@ -10,6 +10,8 @@ pub type TimeOfDay = Int where 0 <= it < ms_per_day
 
 // Reads hhmmss, which may have a fraction. A leap second counts as the next day's first second.
 pub fn parse(field: [u8]) -> TimeOfDay? {
+  claim result == written_in(field)
+
   hours = try (try field.slice(0, 2)).parse_digits(10)
   minutes = try (try field.slice(2, 4)).parse_digits(10)
   ms = try nmea.parse_decimal(try field.slice(4, field.size), whole_digits: 2, places: 3)
@@ -17,6 +19,22 @@ pub fn parse(field: [u8]) -> TimeOfDay? {
   ms_in_minute = if hours == 23 and minutes == 59 { 61_000 } else { 60_000 }
   if hours >= 24 or minutes >= 60 or ms >= ms_in_minute { return none }
   TimeOfDay.of(((hours * 60 + minutes) * 60_000 + ms) % ms_per_day)
+}
+
+// The milliseconds since midnight that a field stands for.
+pub spec fn written_in(field: [u8]) -> Int? {
+  if field.size < 6 or not nmea.are_digits(field[..4]) { return none }
+
+  hours = 10 * (field[0] - '0') + (field[1] - '0')
+  minutes = 10 * (field[2] - '0') + (field[3] - '0')
+  ms = nmea.decimal_units(field[4..], 2, 3) else return none
+  if hours <= 23 and minutes <= 59 and ms < 60_000 {
+    hours * 3_600_000 + minutes * 60_000 + ms
+  } else if hours == 23 and minutes == 59 and ms < 61_000 {
+    ms - 60_000
+  } else {
+    none
+  }
 }
 
 // Supplies the date: returns the moment nearest to `now` that has this time of day.
