@@ -26,6 +26,7 @@ pub type Sentence =
 
 pub fn parse(line: [u8]) -> Sentence {
   claim (result is :damaged) == (nmea.checked_body(line) is none)
+  claim if nmea.checked_body(line) is some(checked) { result == meaning(checked.parts(',')) }
 
   body = nmea.checked_body(line) else return :damaged
   (address, rest) = body.cut(',')
@@ -41,6 +42,8 @@ pub fn parse(line: [u8]) -> Sentence {
 }
 
 fn parse_stem(fields: [[u8]]) -> Stem? {
+  claim result == stem_meaning(fields)
+
   [number, time] = fields else return none
   Stem { number: try StemNumber.of(try number.parse_digits(10)), time: try time_of_day.parse(time) }
 }
@@ -51,6 +54,8 @@ fn is_gga(address: [u8]) -> Bool {
 }
 
 fn parse_gga(fields: [[u8]]) -> Report? {
+  claim (result else :unreadable) == gga_meaning(fields)
+
   [time, latitude, north_south, longitude, east_west, quality, ..] = fields else return none
   code = try quality.parse_digits(10)
 
@@ -79,4 +84,62 @@ fn parse_coordinate(
 
   size = degrees * points.per_degree + minutes
   if hemisphere == positive { size } else if hemisphere == negative { -size } else { none }
+}
+
+// ## What the fields mean
+// This states the format for the claims above, and shares no code or constants with the parser.
+
+spec fn meaning(parts: [[u8]]) -> Sentence {
+  [address, ..] = parts else return :unsupported
+  if address == "PHRVS" {
+    if stem_meaning(parts[1..]) is some(stem) { :stem(stem) } else { :unreadable_stem }
+  } else if address.size == 5 and address[0] != 'P' and address[2..] == "GGA" {
+    :gga(gga_meaning(parts[1..]))
+  } else {
+    :unsupported
+  }
+}
+
+spec fn stem_meaning(fields: [[u8]]) -> Stem? {
+  if fields.size != 2 or not nmea.are_digits(fields[0]) { return none }
+
+  number = value_of_digits(fields[0], 10)
+  time = time_of_day.written_in(fields[1]) else return none
+  if number < 1 << 63 { Stem { number, time } } else { none }
+}
+
+// The fields are the time, the latitude, N or S, the longitude, E or W, and the quality.
+spec fn gga_meaning(fields: [[u8]]) -> Report {
+  if fields.size < 6 or not nmea.are_digits(fields[5]) { return :unreadable }
+
+  quality = value_of_digits(fields[5], 10)
+  time = time_of_day.written_in(fields[0]) else {
+    return if quality == 0 { :no_fix(none) } else { :unreadable }
+  }
+
+  if quality == 0 { return :no_fix(time) }
+
+  from_equator = angle(fields[1], 2) else return :unreadable
+  from_greenwich = angle(fields[3], 3) else return :unreadable
+  is_valid = quality <= 9
+    and from_equator <= 90 * 60_000_000_000
+    and from_greenwich <= 180 * 60_000_000_000
+    and (fields[2] == "N" or fields[2] == "S")
+    and (fields[4] == "E" or fields[4] == "W")
+  if not is_valid { return :unreadable }
+
+  latitude = if fields[2] == "S" { -from_equator } else { from_equator }
+  longitude = if fields[4] == "W" { -from_greenwich } else { from_greenwich }
+  :fix(time, quality, Point { latitude, longitude })
+}
+
+// Some digits of degrees and then a decimal of minutes, in billionths of a minute.
+spec fn angle(field: [u8], degree_digits: Size) -> Int? {
+  claim if result is some(size) { size >= 0 }
+
+  if field.size < degree_digits or not nmea.are_digits(field[..degree_digits]) { return none }
+
+  minutes = nmea.decimal_units(field[degree_digits..], 2, 9) else return none
+  if minutes >= 60_000_000_000 { return none }
+  value_of_digits(field[..degree_digits], 10) * 60_000_000_000 + minutes
 }
