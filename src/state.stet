@@ -75,6 +75,25 @@ pub fn State.announce(
         }
   }
 
+  // A new verdict is saved with just what it was judged by.
+  claim if (old @stems).row(id) is none {
+    @stems.row(id) is some(saved)
+      and saved.felled_at == felled
+      and saved.judged_at == now
+      and saved.permit == permit.name
+      and match position {
+        :known(fix) => saved.fix == fix
+        :unknown(_) => saved.fix is none
+      }
+  }
+
+  // So a logged stem's own entry is evidence enough that the permit allowed it.
+  claim if (old @stems).row(id) is none and result is :logged {
+    @stems.row(id) is some(saved)
+      and saved.fix is some(fix)
+      and verdicts.is_permitted(saved.felled_at, :known(fix), permit, saved.judged_at)
+  }
+
   key = (stem.number, stem.time)
   if @stems.get(key) is some(entry) { return entry.verdict }
 
