@@ -9,11 +9,23 @@ pub shared port ActivePermit = Slot { get, set }
 
 pub type Slot { permit: Frozen<Permit> }
 
-pub fn Slot.new(take permit: Permit) -> Slot { Slot { permit: Frozen.of(permit) } }
+pub fn Slot.new(take permit: Permit) -> Slot {
+  claim result.permit.value == permit
 
-fn Slot.get(self) -> Frozen<Permit> { @permit }
+  Slot { permit: Frozen.of(permit) }
+}
 
-fn Slot.set(edit self, take permit: Frozen<Permit>) { @permit = permit }
+fn Slot.get(self) -> Frozen<Permit> {
+  claim result == @permit
+
+  @permit
+}
+
+fn Slot.set(edit self, take permit: Frozen<Permit>) {
+  claim @permit == permit
+
+  @permit = permit
+}
 
 // Runs until it's canceled. If the file has a mistake, that's logged and the last permit stays.
 pub fn follow_file(path: Path) {
@@ -22,6 +34,9 @@ pub fn follow_file(path: Path) {
     check_interval,
     _ => permits.load(path),
     permit => {
+      claim ActivePermit.set.calls.size == 1
+      claim before ActivePermit.set(active) { active.value == permit }
+
       Log.line("the active permit is {permit.name}")
       ActivePermit.set(Frozen.of(permit))
     },

@@ -16,6 +16,13 @@ import ./state { database }
 import ./talk
 import ./tracking
 
+// The claims in talk.stet cover every stem, since there's no other way to one.
+claim never uses saved_state.Database.change except [talk.announce]
+claim never uses talk.announce except [talk.serve]
+
+// Only the permit file can switch the permit.
+claim never uses ActivePermit.set except [active_permit.follow_file]
+
 data Options is cli.Cli {
   listen: net.Address,  // where the machine sends its datagrams
   permit: cli.File,     // the active permit, in JSON

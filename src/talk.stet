@@ -2,11 +2,13 @@
 import net
 import tasks
 import server/rules
+import server/saved_state
 import ./active_permit { ActivePermit }
 import ./nmea
 import ./sentences { Stem }
-import ./state { database }
+import ./state { database, State }
 import ./tracking { Position, Tracker }
+import ./verdicts { Verdict }
 
 // A sentence has about 80 bytes. A longer datagram than this is dropped.
 const max_datagram_size = 8_192
@@ -15,6 +17,29 @@ const save_timeout = 10s
 // Handles one datagram at a time, so that a stem is judged by the positions that came before it.
 // Returns when it's canceled, or if the socket fails.
 pub fn serve(socket: net.Socket, started_at: Moment) {
+  // There's one tracker, and only hearing a report changes it.
+  claim before handle_line(_, current) {
+    if Tracker.hear called {
+      last Tracker.hear(heard) returned _ and current == heard
+    } else {
+      current == Tracker(started_at)
+    }
+  }
+
+  // A stem gets the position that the last GGA left, whichever datagram that was in.
+  claim before announce(_, position) {
+    if Tracker.hear called {
+      last Tracker.hear(heard) returned _ and position == heard.position
+    } else {
+      position == :unknown(:no_position)
+    }
+  }
+
+  // What's handled is the datagram that has just arrived.
+  claim before handle_datagram(handled, _) {
+    last Udp.receive(_, received, _) returned :ok(_, _) and handled == received
+  }
+
   var tracker = Tracker(started_at)
   loop {
     var datagram = List<u8>()
@@ -33,8 +58,18 @@ pub fn serve(socket: net.Socket, started_at: Moment) {
 }
 
 fn handle_datagram(datagram: [u8], edit tracker: Tracker) -> Text {
+  // Every line is handled, in order, so a stem isn't judged without the GGA that's before it.
+  spec lines = datagram.parts('\n')
+  claim handle_line.calls.size == lines.size
+  claim before handle_line(line, _) {
+    lines.get(handle_line.calls.size) is some(next) and (line == next or line + "\r" == next)
+  }
+
   var replies = ""
   for line in datagram.split('\n') {
+    invariant handle_line.calls.size <= lines.size
+    invariant _rest.remaining() == lines[handle_line.calls.size..]
+
     reply = handle_line(line.strip_suffix("\r") else line, edit tracker) else continue
     replies.add(nmea.frame("PHRVR,{reply}"))
   }
@@ -46,6 +81,22 @@ fn handle_datagram(datagram: [u8], edit tracker: Tracker) -> Text {
 fn handle_line(line: [u8], edit tracker: Tracker) -> Text? {
   claim if not nmea.has_right_checksum(line) {
     tracker == old tracker and announce never called and result is none
+  }
+
+  // Each GGA is heard once, just as it was read.
+  claim before Tracker.hear(heard, report, now) {
+    heard == old tracker and sentences.parse(line) == :gga(report) and Clock.now returned now
+  }
+
+  claim Tracker.hear.calls.size == if sentences.parse(line) is :gga(_) { 1 } else { 0 }
+
+  // Each stem is announced just as it was read, and the reply has its number and its answer.
+  claim before announce(stem, position) {
+    sentences.parse(line) == :stem(stem) and position == (old tracker).position
+  }
+
+  claim if sentences.parse(line) is :stem(stem) {
+    last announce returned answer and result == "{stem.number},{answer}"
   }
 
   match sentences.parse(line) {
@@ -64,11 +115,28 @@ fn handle_line(line: [u8], edit tracker: Tracker) -> Text? {
 }
 
 fn announce(stem: Stem, position: Position) -> Text {
+  claim before State.announce(_, judged, at, by, _) {
+    judged == stem
+      and at == position
+      and any ActivePermit.get returned active { active.value == by }
+  }
+
+  // The machine is only told a verdict that has been saved.
+  claim (result == "RETRY" and saved_state.Database.change failed _)
+    or any saved_state.Database<State>.change<Verdict>(_, _) returned verdict {
+      match verdict {
+        :logged => result == "LOGGED"
+        :refused(refusal) => result == "REFUSED,{refusal.reason()}"
+      }
+    }
+
   permit = ActivePermit.get()
-  verdict = database.change(
-    rules.no_caller(),
-    (state, tx) => state.announce(stem, position, permit, tx.now),
-  ) catch e {
+  verdict = database.change(rules.no_caller(), (state, tx) => {
+    claim before State.announce(now: judged_at) { judged_at == (old tx).now }
+    claim last State.announce returned result
+
+    state.announce(stem, position, permit, tx.now)
+  }) catch e {
     Log.line("can't save stem {stem.number}: {e}")
     return "RETRY"
   }
