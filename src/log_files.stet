@@ -6,7 +6,7 @@ import tasks
 import time
 import ./points
 import ./sentences { StemNumber }
-import ./state { database, Entry, State }
+import ./state { database, Entry, SavedStem, State }
 
 const update_interval = 1s
 
@@ -40,6 +40,16 @@ pub fn LogFiles.update(edit self) {
 }
 
 fn LogFiles.write_changed_days(edit self, state: State) {
+  claim never uses files except [io.make_folders, io.save]
+
+  // Each file gets its own day's stems, of its own kind.
+  claim before io.save(path, text) {
+    last State.stems_on(source, day) returned stems
+      and identical(source, state)
+      and ((path == harvest_path(old @folder, day) and reads_as(text, harvest_table(stems)))
+        or (path == refused_path(old @folder, day) and reads_as(text, refused_table(stems))))
+  }
+
   // The latest day comes first, since it's the one that someone is likely to be waiting for.
   for day in state.days().reversed() {
     count = state.count_on(day)
@@ -47,39 +57,73 @@ fn LogFiles.write_changed_days(edit self, state: State) {
 
     stems = state.stems_on(day)
     io.make_folders(@folder)
-    io.save("{@folder}/{day}-harvest.csv", harvest_csv(stems))
-    io.save("{@folder}/{day}-refused.csv", refused_csv(stems))
+    io.save(harvest_path(@folder, day), harvest_csv(stems))
+    io.save(refused_path(@folder, day), refused_csv(stems))
     @stems_written[day] = count
   }
 }
+
+fn harvest_path(folder: Path, day: time.Date) -> Path { "{folder}/{day}-harvest.csv" }
+fn refused_path(folder: Path, day: time.Date) -> Path { "{folder}/{day}-refused.csv" }
 
 const columns: List<Text> = [
   "stem", "felled_at", "judged_at", "permit", "position_at", "latitude", "longitude", "quality",
 ]
 
-fn harvest_csv(stems: [(StemNumber, Entry)]) -> Text {
-  var sheet = csv.Writer.for_people(',')
-  sheet.write_row(columns)
-  for (number, entry) in stems {
-    if entry.verdict is :logged { sheet.write_row(cells(number, entry)) }
-  }
+fn harvest_csv(stems: [SavedStem]) -> Text {
+  claim reads_as(result, harvest_table(stems))
 
-  sheet.take_text()
-}
+  var sheet = new_sheet(columns)
+  for at, ((number, _), entry) in stems {
+    invariant holds(sheet, harvest_table(stems[..at]))
 
-fn refused_csv(stems: [(StemNumber, Entry)]) -> Text {
-  var sheet = csv.Writer.for_people(',')
-  sheet.write_row(columns + ["reason"])
-  for (number, entry) in stems {
-    if entry.verdict is :refused(refusal) {
-      sheet.write_row(cells(number, entry) + ["{refusal.reason()}"])
+    if entry.verdict is :logged {
+      add_row(edit sheet, cells(number, entry), proof_only(harvest_table(stems[..at])))
     }
   }
 
   sheet.take_text()
 }
 
+fn refused_csv(stems: [SavedStem]) -> Text {
+  claim reads_as(result, refused_table(stems))
+
+  var sheet = new_sheet(columns + ["reason"])
+  for at, ((number, _), entry) in stems {
+    invariant holds(sheet, refused_table(stems[..at]))
+
+    if entry.verdict is :refused(refusal) {
+      row = cells(number, entry) + ["{refusal.reason()}"]
+      add_row(edit sheet, row, proof_only(refused_table(stems[..at])))
+    }
+  }
+
+  sheet.take_text()
+}
+
+fn new_sheet(heading: [Text]) -> csv.Writer {
+  claim if heading.size > 0 { holds(result, [heading]) }
+
+  var sheet = csv.Writer.for_people(',')
+  add_row(edit sheet, heading, proof_only([]))
+  sheet
+}
+
+fn add_row(edit sheet: csv.Writer, row: [Text], so_far: ProofOnly<List<List<Text>>>) {
+  proved require holds(sheet, so_far)
+  claim if row.size > 0 { holds(sheet, so_far + [row]) }
+
+  spec before = sheet.pending_text()
+  sheet.write_row(row)
+  proof if row.size > 0 {
+    csv.written_table_grows(sheet.pending_text(), before, so_far + [row], so_far.size, sheet)
+  }
+}
+
 fn cells(number: StemNumber, entry: Entry) -> List<Text> {
+  claim result.size == columns.size
+  claim every at, heading in columns { belongs_under(heading, result[at], number, entry) }
+
   position: List<Text> = match entry.fix {
     some(fix) => [
       "{fix.taken_at}",
@@ -92,4 +136,46 @@ fn cells(number: StemNumber, entry: Entry) -> List<Text> {
 
   stem: List<Text> = ["{number}", "{entry.felled_at}", "{entry.judged_at}", entry.permit]
   stem + position
+}
+
+// ## What the files should say
+
+spec fn harvest_table(stems: [SavedStem]) -> [List<Text>] {
+  logged = stems.filter(((_, entry)) => entry.verdict is :logged)
+  [columns] + logged.map(((key, entry)) => cells(key.0, entry))
+}
+
+spec fn refused_table(stems: [SavedStem]) -> [List<Text>] {
+  refused = stems.filter(((_, entry)) => entry.verdict is not :logged)
+  [columns + ["reason"]] + refused.map(((key, entry)) => cells(key.0, entry) + [reason(entry)])
+}
+
+spec fn reason(entry: Entry) -> Text {
+  if entry.verdict is :refused(refusal) { refusal.reason() } else { "" }
+}
+
+spec fn belongs_under(heading: Str, cell: Str, number: StemNumber, entry: Entry) -> Bool {
+  match (heading, entry.fix) {
+    ("stem", _) => cell == "{number}"
+    ("felled_at", _) => cell == "{entry.felled_at}"
+    ("judged_at", _) => cell == "{entry.judged_at}"
+    ("permit", _) => cell == entry.permit
+    ("position_at", some(fix)) => cell == "{fix.taken_at}"
+    ("latitude", some(fix)) => cell == points.degrees_text(fix.point.latitude)
+    ("longitude", some(fix)) => cell == points.degrees_text(fix.point.longitude)
+    ("quality", some(fix)) => cell == "{fix.quality}"
+    (_, none) => cell == ""
+    else => false
+  }
+}
+
+// A CSV reader finds just this table in the text, whatever commas or line breaks its cells have.
+spec fn reads_as(text: [u8], table: [List<Text>]) -> Bool {
+  csv.is_written_table(text, table, ',', for_people: true)
+}
+
+spec fn holds(sheet: csv.Writer, table: [List<Text>]) -> Bool {
+  sheet.separator_byte() == ','
+    and sheet.escapes_formulas()
+    and reads_as(sheet.pending_text(), table)
 }

@@ -20,6 +20,8 @@ pub data Entry {
 // The stem's time tells a repeat from another tree that was given the same number.
 type StemKey = (StemNumber, TimeOfDay)
 
+pub type SavedStem = (StemKey, Entry)
+
 data StemIndexes { day: store.Index<time.Date> }
 
 StemIndexes is store.Indexes<StemKey, Entry> {
@@ -124,6 +126,21 @@ pub fn State.days(self) -> List<time.Date> {
 pub fn State.count_on(self, day: time.Date) -> Int { @stems.count_by(it => it.day, day) }
 
 // They're in the order of their numbers.
-pub fn State.stems_on(self, day: time.Date) -> List<(StemNumber, Entry)> {
-  @stems.all_with_key(it => it.day, day).map(row => (row.key().0, row.value()))
+pub fn State.stems_on(self, day: time.Date) -> List<SavedStem> {
+  // It has each stem that was judged on that day, just once, as it was saved, and no others.
+  claim every key: StemKey {
+    if @stems.row(key) is some(entry) and time.date(entry.judged_at) == day {
+      result.has((key, entry))
+    }
+  }
+
+  claim every (key, entry) in result {
+    @stems.row(key) == entry and time.date(entry.judged_at) == day
+  }
+
+  claim every i in 0..result.size {
+    every j in 0..i { result[i].0 != result[j].0 }
+  }
+
+  @stems.all_with_key(it => it.day, day).to_list()
 }
