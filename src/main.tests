@@ -1,4 +1,5 @@
 // These tests run the real main on a simulated network, disk and clock.
+import csv
 import tasks
 import server/scenarios {
   becomes_true, checkpoint, move_clock, power_loss, read_file, reload_config, remove_file,
@@ -335,6 +336,39 @@ test "each day has its own files, and a start writes them again" {
     remove_file("data/log/2027-03-01-harvest.csv")
     start([])
     expect becomes_true(2s, () => numbers_in("harvest") == ["1"])
+  })
+}
+
+test "a later stem is added to its day's file, even if that isn't the latest day" {
+  with_server(() => {
+    for number, step in [0h, 48h, -24h, -24h] {
+      move_clock(step)
+      _ = send(gga(inside))
+      wait(3s)
+      expect send(gga(inside) + stem(number)) == reply("{number},LOGGED")
+      wait(2s)
+    }
+
+    expect numbers_in("harvest") == ["0", "3"]
+    expect numbers_in("harvest", "2027-03-02") == ["2"]
+    expect numbers_in("harvest", "2027-03-03") == ["1"]
+  })
+}
+
+test "a row names the permit that judged it, and that name can't add a row or a column" {
+  with_server(() => {
+    expect send(gga(inside) + stem(1)) == reply("1,LOGGED")
+    south_west = west_permit.replace(": 6", ": -6").replace(": 2", ": -2")
+    reload_config([("permit.json", south_west.replace("west", `a,\"b\"\n9`))])
+    position = nmea.frame("GPGGA,{clock()},6115.000,S,02445.000,W,5")
+    expect send(position + stem(2)) == reply("2,LOGGED")
+    wait(2s)
+
+    text = read_file("data/log/2027-03-01-harvest.csv") else ""
+    expect csv.rows(text, ',') is [_, first, second]
+      and first[3] == "west"
+      and second[3] == "a,\"b\"\n9"
+      and second[5..].join(" ") == "-61.250000000 -24.750000000 5"
   })
 }
 

@@ -43,3 +43,8 @@ test "degrees are kept exactly, to nine places" {
   expect Point.from_degrees(0.0, text.to_float() else panic("a number")) is some(point)
     and degrees_text(point.longitude) == text
 }
+
+test "a coordinate is written to the nearest ninth place" (coordinate: Longitude) {
+  expect degrees_text(coordinate).replace(".", "").to_int() is some(nanodegrees)
+    and (60 * nanodegrees - coordinate).abs() <= 30
+}

@@ -59,3 +59,17 @@ test "only a number's first announcement can be logged" (announcements: List<Ann
   logged = state.stems_on(time.date(now)).filter(((_, entry)) => entry.verdict is :logged)
   expect logged.size == firsts.count((_, first) => first.is_inside)
 }
+
+type Hour = Int where -100 <= it <= 100
+
+test "the days are those on which a stem was judged, each with its count" (hours: List<Hour>) {
+  var state = State {}, counts = Map<time.Date, Int>()
+  for number, hour in hours {
+    judged_at = Moment.epoch() + 1h * hour
+    state.stems.put((number, 0), Entry { ..logged_entry, judged_at })
+    counts.increment(time.date(judged_at))
+  }
+
+  expect state.days() == counts.keys().sorted()
+  expect counts.all((day, count) => state.count_on(day) == count)
+}
