@@ -41,6 +41,21 @@ pub fn load(path: Path) -> Permit {
 }
 
 fn PermitFile.to_permit(self) -> Permit {
+  claim if succeeds {
+    result.name == @name
+      and result.accepted_qualities == @accepted_qualities
+      and result.max_age == 1s * @max_age_seconds
+  }
+
+  // The area is made from the file's corners, in order, each with its latitude first.
+  claim before Polygon.new(given) {
+    given.size == @boundary.size and every at, corner in @boundary {
+      given[at] == Point.from_degrees(corner.latitude, corner.longitude)
+    }
+  }
+
+  claim if succeeds { last Polygon.new returned made and result.area == made }
+
   if @accepted_qualities.is_empty() {
     fail settings.invalid("the permit's accepted_qualities", "can't be empty")
   }

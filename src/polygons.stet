@@ -142,6 +142,12 @@ pub Flaw is Shown {
 
 // The corners may go in either direction, and the first may be repeated at the end.
 pub fn Polygon.new(corners: [Point]) -> Polygon fails Flaw {
+  // Only repeats are dropped, and the order is kept.
+  claim if succeeds {
+    kept = corners.deduped()
+    result.corners == if kept.first() == kept.last() { kept[..max(kept.size - 1, 0)] } else { kept }
+  }
+
   var distinct = copy corners
   distinct.dedup()
   if distinct.first() == distinct.last() { _ = distinct.pop() }
