@@ -46,6 +46,12 @@ pub fn Tracker.hear(edit self, report: Report, now: Moment) {
   // It's never more than a minute ahead of the server's clock, so no report stops it for longer.
   claim @as_of - now <= 1m
 
+  // Nor does a report hold up new positions for longer than its own time calls for.
+  claim @as_of <= old @as_of
+    or @as_of == report_time(report, now)
+    or (@as_of == now + 2s
+      and (report_time(report, now) is not some(made_at) or made_at - now > 2s))
+
   // A report that's dated up to a minute ahead counts as newer than all that's dated before it.
   claim if report_time(report, now) is some(made_at) and made_at - now <= 1m { @as_of >= made_at }
 
