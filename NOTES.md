@@ -10,6 +10,9 @@
 - **May a report with no usable time cost stems?** Here it may. A GGA that has no time or is unreadable
   could be the machine's last word, so it withdraws the position for about 2 seconds, even if it's
   really late or a repeat. A stem in that time is refused for good, since rule 1 comes first.
+- **How far ahead can the machine's clock be?** Here 2 seconds. If it's further ahead, stems are
+  refused, and rule 5 still holds up to a minute, though not across a restart or a GGA with no time.
+  A time beyond that is taken for a mistake and forgotten, so that it can't stop a day's work.
 
 ## Rules that must always hold
 1. A stem is logged only if the machine's latest position is recent, of a quality that the active
@@ -40,4 +43,5 @@
 - A permit's edges are straight in latitude and longitude. Its boundary has no holes, and can't
   cross or touch itself, or cross the 180th meridian. Its file may have 4 MiB, and its name 200 bytes.
 - The server won't start without a valid permit. Removing the file later leaves the last one active.
+- In the CSV files, a permit name that a spreadsheet would run as a formula has a `'` put before it.
 - Only the server's user can read the data folder, including the CSV files.

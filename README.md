@@ -78,12 +78,15 @@ it's sent. A repeat always gets the same one.
 | `no_fix` | The latest GGA has quality 0. |
 | `unreadable_position` | The latest GGA has a right checksum and a wrong field. |
 | `conflicting_positions` | The latest two GGAs have the same time, and differ. |
-| `clock_mismatch` | The latest GGA is dated over 2 seconds ahead of the server's clock. |
+| `clock_mismatch` | The latest GGA is dated over 2 seconds ahead of the server's clock, or that was set back. |
 | `stale_position` | The position is older than `max_age_seconds`. |
 | `stem_time_mismatch` | The stem's time is further than that from the position's. |
 | `unaccepted_quality` | The permit doesn't accept the position's quality. |
 | `on_boundary`, `outside_permit` | The position isn't inside the permit area. |
 | `unreadable_stem` | The stem sentence has a wrong field. This reply has no number, and the refusal is printed and not saved. |
+
+After a GGA that's unreadable, has no time or is dated too far ahead, its reason stands for about 2
+seconds more, since a position in that time may be an older one. NOTES.md has the exact rule.
 
 ## The log
 The verdicts are saved in the `--data` folder. About a second later they're copied to
@@ -95,21 +98,49 @@ Both have these columns, and the second adds `reason`:
 The server overwrites those files, and writes them all again when it starts, so edit only a copy.
 
 ## What's proved, and what's tested
-These are proved for every input, taking the store library's word for what its tables do:
-- Given a position, a permit and the time, a newly announced stem is logged exactly when its number
-  is unused and the position is recent, near the stem's time, of an accepted quality and inside the
-  polygon. If it's refused for its number, or for the position's age, time, quality or place,
-  that reason is true.
+These are proved for every input, taking the word of the store and the other libraries for what
+they do. "The position" is the latest one that the server has received.
+
+**Reading**
+- A line with a bad checksum doesn't change the position, announce a stem or get a reply.
+- A GGA's time, coordinates, hemispheres and quality, and a stem's number and time, are read just as
+  they're written, to a millisecond and to nine places of a minute. A well-formed one is always read,
+  and any other is unreadable. With quality 0, the coordinates aren't looked at.
+- A datagram's lines are handled in order, and none is skipped.
+
+**Tracking,** unless the server's clock is set back
+- A position keeps the time in its report, and is only replaced by a newer one. A newer one is always
+  taken, unless it's dated over 2 seconds ahead, or within a wait that's described below.
+- A report that's dated before the position, or repeats it, changes nothing. Any other report replaces
+  or withdraws it, and the reason for a withdrawal is true.
+- After a start, or a GGA that's unreadable or has no time, the server waits for a position that's
+  dated over 2 seconds later. So a late one can't get in, if the machine's clock is at most that far
+  ahead. After a GGA that's dated further ahead, it waits for a newer one, or for just those 2 seconds
+  if it's over a minute ahead.
+
+**Judging**
+- Each new stem is judged by the position that the last GGA left, and by the permit that's active when
+  its line is handled. Nothing else saves a stem, and nothing that's received can switch the permit.
+- It's logged exactly when its number is unused and the position is recent, near the stem's time, of
+  an accepted quality and inside the polygon. If it's refused for one of those, that reason is true.
 - "Inside" is exact: off the boundary, with an odd number of crossings due east. A point that's
   further north, south, east or west than every corner is never inside.
-- A repeated stem gets its first verdict. No change to the saved data alters or removes a verdict, or
-  logs a number twice. Those two are also checked at every save.
-- A line with a bad checksum doesn't change the position, announce a stem or get a reply.
-- Unless the server's clock is set back, a position is only replaced by a newer one. It keeps the
-  time in its report, and outlasts only older reports and its own repeats.
+- Once its file has been decoded, a permit has that file's name, qualities, age and corners.
 - Parsing a sentence, tracking and judging never crash.
 
-The rest is only tested: reading the fields of sentences and permits, refusing a boundary that crosses
-itself, saying why there's no position, giving each stem the current position and permit, switching
-permits, the replies, the CSV files, and that verdicts survive crashes, power failures and a full
-disk.
+**Recording**
+- A stem is saved with the position, permit name and times that it was judged by.
+- Its answer is the verdict that was saved, and is `RETRY` only if saving failed.
+- A repeated stem gets its first verdict. No change to the saved data alters or removes a verdict, or
+  logs a number twice. Those two are also checked at every save.
+- When a day's harvest file is written, it lists each stem that was logged that day, once, and no
+  others, with each saved value under its heading. The same goes for the refused stems' file.
+
+The rest is only tested:
+- Decoding a permit's JSON, rounding its degrees, refusing a boundary that crosses itself, and making
+  the file's permit the active one, at a start or when it's replaced.
+- That every datagram is handled, the words for the reasons, and framing and sending the replies.
+- That every day's files are written and kept up to date, their names, and the digits of their degrees.
+- That tracking recovers after the server's clock is set back, and that the server doesn't listen
+  until it can take a position.
+- That verdicts survive crashes, power failures and a full disk.
