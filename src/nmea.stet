@@ -63,14 +63,11 @@ pub fn parse_decimal(field: [u8], whole_digits: Int, places: Places) -> Int? {
 
   spec digits = kept_digits(field, whole_digits, places)
   proof valued_on(digits, 10, whole_digits)
-  prove digits[..whole_digits] == whole
   var units = try whole.parse_digits(10)
   for place in 0..places {
     invariant units == value_of_digits(digits[..whole_digits + place], 10)
 
     proof valued_on(digits, 10, whole_digits + place + 1)
-    prove digits[..whole_digits + place + 1][..whole_digits + place]
-      == digits[..whole_digits + place]
 
     digit = if place < fraction.size { try fraction[place].to_digit(10) } else { 0 }
     units = try (try units.checked_mul(10)).checked_add(digit)
