@@ -105,7 +105,7 @@ they do. "The position" is the latest one that the server has received.
 - A line with a bad checksum doesn't change the position, announce a stem or get a reply.
 - A GGA's time, coordinates, hemispheres and quality, and a stem's number and time, are read just as
   they're written, to a millisecond and to nine places of a minute. A well-formed one is always read,
-  and any other is unreadable. With quality 0, the coordinates aren't looked at.
+  and any other is unreadable. One with quality 0 means no fix, even with a bad time or coordinates.
 - A datagram's lines are handled in order, and none is skipped.
 
 **Tracking,** unless the server's clock is set back
