@@ -108,6 +108,24 @@ test "a late position from a machine whose clock is ahead isn't taken after a qu
   })
 }
 
+test "a repeat of an old, unreadable GGA doesn't cost a stem" {
+  with_server(() => {
+    garbled = gga("east")
+    _ = send(garbled)
+    wait(4s)
+    expect send(gga(inside) + garbled + stem(1)) == reply("1,LOGGED")
+  })
+}
+
+test "a late position from a machine whose clock is far ahead doesn't undo an unreadable GGA" {
+  with_server(() => {
+    late = gga(inside, offset: 4s)
+    _ = send(gga("east", offset: 5s))
+    wait(2.5s)
+    expect send(late + stem(1)) == reply("1,REFUSED,clock_mismatch")
+  })
+}
+
 test "a tree that was felled outside isn't logged once the machine is back inside" {
   with_server(() => {
     (repeated, held_up) = (stem(1), stem(2))
