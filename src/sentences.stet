@@ -17,6 +17,15 @@ pub type Report =
   | no_fix(time: TimeOfDay?)  // A receiver that has just started doesn't know the time either.
   | unreadable                // It has the right checksum, but its fields are wrong.
 
+// When the machine made the report, if it says.
+pub spec fn Report.time(self) -> TimeOfDay? {
+  match self {
+    :fix(time, _, _) => time
+    :no_fix(time) => time
+    :unreadable => none
+  }
+}
+
 pub type Sentence =
   | gga(Report)
   | stem(Stem)
@@ -27,6 +36,12 @@ pub type Sentence =
 pub fn parse(line: [u8]) -> Sentence {
   claim (result is :damaged) == (nmea.checked_body(line) is none)
   claim if nmea.checked_body(line) is some(checked) { result == meaning(checked.parts(',')) }
+
+  // A GGA keeps its time whatever its other fields hold, since that's how a late one is known.
+  claim if result is :gga(report) and nmea.checked_body(line) is some(checked) {
+    report.time()
+      == if checked.parts(',') is [_, time, ..] { time_of_day.written_in(time) } else { none }
+  }
 
   body = nmea.checked_body(line) else return :damaged
   (address, rest) = body.cut(',')

@@ -57,7 +57,7 @@ pub fn Tracker.hear(edit self, report: Report, now: Moment) {
 
   // However far ahead the machine's clock is, up to the limit, a report with no time counts as
   // newer than all that the machine made before it.
-  claim if report is :no_fix(none) | :unreadable {
+  claim if report.time() is none {
     every lead: Duration {
       if lead <= 2s { @as_of >= now + lead }
     }
@@ -120,10 +120,7 @@ pub fn Tracker.hear(edit self, report: Report, now: Moment) {
 }
 
 spec fn report_time(report: Report, now: Moment) -> Moment? {
-  match report {
-    :fix(time, _, _) | :no_fix(some(time)) => time_of_day.nearest(time, now)
-    :no_fix(none) | :unreadable => none
-  }
+  time_of_day.nearest(try report.time(), now)
 }
 
 // The report is dated before the fix, or says just the same.
