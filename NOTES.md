@@ -7,9 +7,9 @@
   outside the permit would be logged once the machine had driven back in.
 - **Do stem numbers start again for each permit?** Here they don't. Otherwise a datagram that was
   repeated after a switch would count its tree twice.
-- **May a report with no usable time cost stems?** Here it may. A GGA that has no time or is unreadable
-  could be the machine's last word, so it withdraws the position for about 2 seconds, even if it's
-  really late or a repeat. A stem in that time is refused for good, since rule 1 comes first.
+- **May a report with no usable time cost stems?** Here it may. A GGA whose time is missing or
+  unreadable could be the machine's last word, so it withdraws the position for about 2 seconds, even
+  if it's really late or a repeat. A stem in that time is refused for good, since rule 1 comes first.
 - **How far ahead can the machine's clock be?** Here 2 seconds. If it's further ahead, stems are
   refused, and rule 5 still holds up to a minute, though not across a restart or a GGA with no time.
   A time beyond that is taken for a mistake and forgotten, so that it can't stop a day's work.
@@ -29,7 +29,8 @@
   that's delayed by less than `max_age_seconds` may be judged by a position from after its felling.
 - A time with no date is taken as the nearest one to the server's clock. So a GGA that's replayed a
   whole day later can't be told from a new one, and one that's 12 to 24 hours late looks early.
-- A GGA that's unreadable, has no time or is dated in the future withdraws the position, until one
+- A GGA with a good time and another wrong field is ordered by that time, like any other.
+- A GGA that has no readable time or is dated in the future withdraws the position, until one
   comes that's dated over 2 seconds after its arrival, since the machine's clock may be that far ahead.
   If it's dated up to a minute ahead, the next position also has to be dated after it.
 - If the server's clock is set back, so that the position is over 2 seconds ahead of it, the position

@@ -85,7 +85,7 @@ it's sent. A repeat always gets the same one.
 | `on_boundary`, `outside_permit` | The position isn't inside the permit area. |
 | `unreadable_stem` | The stem sentence has a wrong field. This reply has no number, and the refusal is printed and not saved. |
 
-After a GGA that's unreadable, has no time or is dated too far ahead, its reason stands for about 2
+After a GGA that has no readable time or is dated too far ahead, its reason stands for about 2
 seconds more, since a position in that time may be an older one. NOTES.md has the exact rule.
 
 ## The log
@@ -106,6 +106,7 @@ they do. "The position" is the latest one that the server has received.
 - A GGA's time, coordinates, hemispheres and quality, and a stem's number and time, are read just as
   they're written, to a millisecond and to nine places of a minute. A well-formed one is always read,
   and any other is unreadable. One with quality 0 means no fix, even with a bad time or coordinates.
+- A GGA keeps its time even if another of its fields is wrong.
 - A datagram's lines are handled in order, and none is skipped.
 
 **Tracking,** unless the server's clock is set back
@@ -113,7 +114,7 @@ they do. "The position" is the latest one that the server has received.
   taken, unless it's dated over 2 seconds ahead, or within a wait that's described below.
 - A report that's dated before the position, or repeats it, changes nothing. Any other report replaces
   or withdraws it, and the reason for a withdrawal is true.
-- After a start, or a GGA that's unreadable or has no time, the server waits for a position that's
+- After a start, or a GGA with no readable time, the server waits for a position that's
   dated over 2 seconds later. So a late one can't get in, if the machine's clock is at most that far
   ahead. After a GGA that's dated further ahead, it waits for a newer one, or for just those 2 seconds
   if it's over a minute ahead.

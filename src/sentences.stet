@@ -14,15 +14,14 @@ pub data Stem { number: StemNumber, time: TimeOfDay }
 // What a GGA sentence says about the machine's position.
 pub type Report =
   | fix(time: TimeOfDay, quality: Quality, point: Point)
-  | no_fix(time: TimeOfDay?)  // A receiver that has just started doesn't know the time either.
-  | unreadable                // It has the right checksum, but its fields are wrong.
+  | no_fix(time: TimeOfDay?)      // A receiver that has just started doesn't know the time either.
+  | unreadable(time: TimeOfDay?)  // It has the right checksum, but a field is wrong.
 
 // When the machine made the report, if it says.
 pub spec fn Report.time(self) -> TimeOfDay? {
   match self {
     :fix(time, _, _) => time
-    :no_fix(time) => time
-    :unreadable => none
+    :no_fix(time) | :unreadable(time) => time
   }
 }
 
@@ -50,7 +49,7 @@ pub fn parse(line: [u8]) -> Sentence {
   if address == "PHRVS" {
     :stem(parse_stem(fields) else return :unreadable_stem)
   } else if is_gga(address) {
-    :gga(parse_gga(fields) else :unreadable)
+    :gga(parse_gga(fields))
   } else {
     :unsupported
   }
@@ -68,21 +67,26 @@ fn is_gga(address: [u8]) -> Bool {
   address.size == 5 and address.ends_with("GGA") and not address.starts_with("P")
 }
 
-fn parse_gga(fields: [[u8]]) -> Report? {
-  claim (result else :unreadable) == gga_meaning(fields)
+fn parse_gga(fields: [[u8]]) -> Report {
+  claim result == gga_meaning(fields)
 
-  [time, latitude, north_south, longitude, east_west, quality, ..] = fields else return none
+  time = time_of_day.parse(fields.first() else return :unreadable(none))
+  parse_position(time, fields) else :unreadable(time)
+}
+
+fn parse_position(time: TimeOfDay?, fields: [[u8]]) -> Report? {
+  [_, latitude, north_south, longitude, east_west, quality, ..] = fields else return none
   code = try quality.parse_digits(10)
 
   // With no fix, many receivers go on sending their last coordinates.
-  if code == 0 { return :no_fix(time_of_day.parse(time)) }
+  if code == 0 { return :no_fix(time) }
 
   point = Point {
     latitude: try Latitude.of(try parse_coordinate(latitude, 2, north_south, "N", "S")),
     longitude: try Longitude.of(try parse_coordinate(longitude, 3, east_west, "E", "W")),
   }
 
-  :fix(try time_of_day.parse(time), try Quality.of(code), point)
+  :fix(try time, try Quality.of(code), point)
 }
 
 // Reads degrees and minutes that are run together, so that 4807.038 is 48° 7.038'.
@@ -125,27 +129,27 @@ spec fn stem_meaning(fields: [[u8]]) -> Stem? {
 
 // The fields are the time, the latitude, N or S, the longitude, E or W, and the quality.
 spec fn gga_meaning(fields: [[u8]]) -> Report {
-  if fields.size < 6 or not nmea.are_digits(fields[5]) { return :unreadable }
+  if fields.is_empty() { return :unreadable(none) }
+
+  time = time_of_day.written_in(fields[0])
+  if fields.size < 6 or not nmea.are_digits(fields[5]) { return :unreadable(time) }
 
   quality = value_of_digits(fields[5], 10)
-  time = time_of_day.written_in(fields[0]) else {
-    return if quality == 0 { :no_fix(none) } else { :unreadable }
-  }
-
   if quality == 0 { return :no_fix(time) }
 
-  from_equator = angle(fields[1], 2) else return :unreadable
-  from_greenwich = angle(fields[3], 3) else return :unreadable
+  taken_at = time else return :unreadable(none)
+  from_equator = angle(fields[1], 2) else return :unreadable(time)
+  from_greenwich = angle(fields[3], 3) else return :unreadable(time)
   is_valid = quality <= 9
     and from_equator <= 90 * 60_000_000_000
     and from_greenwich <= 180 * 60_000_000_000
     and (fields[2] == "N" or fields[2] == "S")
     and (fields[4] == "E" or fields[4] == "W")
-  if not is_valid { return :unreadable }
+  if not is_valid { return :unreadable(time) }
 
   latitude = if fields[2] == "S" { -from_equator } else { from_equator }
   longitude = if fields[4] == "W" { -from_greenwich } else { from_greenwich }
-  :fix(time, quality, Point { latitude, longitude })
+  :fix(taken_at, quality, Point { latitude, longitude })
 }
 
 // Some digits of degrees and then a decimal of minutes, in billionths of a minute.

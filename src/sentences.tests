@@ -28,9 +28,10 @@ expect parse_body(textbook_gga.replace("GPGGA", each("PXGGA", "GGA", "GPSGGA")))
 expect parse("$GPGGA,,,,,,0,00,99.99,,,,,,*48") == :gga(:no_fix(none))
 expect parse_body(textbook_gga.replace(",E,1,", ",E,0,")) == :gga(:no_fix(45_319_000))
 
-test "a GGA sentence with a wrong field gives no position" {
+expect parse_body(each("GPGGA", textbook_gga.replace("123519", ""))) == :gga(:unreadable(none))
+
+test "a GGA sentence with a wrong field gives its time, and no position" {
   (part, replacement) = each(
-    ("123519", ""),
     ("4807.038", ""),
     ("4807.038", "4860.000"),
     ("4807.038", "9000.001"),
@@ -44,7 +45,7 @@ test "a GGA sentence with a wrong field gives no position" {
     (",E,1,", ",E,10,"),
     (",1,08,0.9,545.4,M,46.9,M,,", ""),
   )
-  expect parse_body(textbook_gga.replace(part, replacement)) == :gga(:unreadable)
+  expect parse_body(textbook_gga.replace(part, replacement)) == :gga(:unreadable(45_319_000))
 }
 
 fn coordinate_field(coordinate: Longitude, degree_digits: Int) -> Text {

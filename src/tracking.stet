@@ -92,7 +92,7 @@ pub fn Tracker.hear(edit self, report: Report, now: Moment) {
     match gap {
       :no_position => false
       :no_fix => report is :no_fix(_)
-      :unreadable_position => report is :unreadable
+      :unreadable_position => report is :unreadable(_)
       :conflicting_positions => old @position is :known(fix)
         and dated == fix.taken_at
         and not is_late_or_repeat(report, fix, now)
@@ -115,7 +115,9 @@ pub fn Tracker.hear(edit self, report: Report, now: Moment) {
     }
     :no_fix(some(time)) => @hear_dated(time_of_day.nearest(time, now), :unknown(:no_fix), now)
     :no_fix(none) => @withdraw(:no_fix, now)
-    :unreadable => @withdraw(:unreadable_position, now)
+    :unreadable(some(time)) =>
+      @hear_dated(time_of_day.nearest(time, now), :unknown(:unreadable_position), now)
+    :unreadable(none) => @withdraw(:unreadable_position, now)
   }
 }
 

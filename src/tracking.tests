@@ -38,7 +38,8 @@ test "a doubtful report withdraws the position until there's a newer one" {
   (doubtful, gap) = each(
     (Report.no_fix(2_000), Gap.no_fix),
     (Report.no_fix(none), Gap.no_fix),
-    (Report.unreadable, Gap.unreadable_position),
+    (Report.unreadable(2_000), Gap.unreadable_position),
+    (Report.unreadable(none), Gap.unreadable_position),
     (fix(1, 8), Gap.conflicting_positions),
     (fix(5, 7), Gap.clock_mismatch),
     (fix(3_600, 7), Gap.clock_mismatch),
@@ -50,18 +51,19 @@ test "a doubtful report withdraws the position until there's a newer one" {
 }
 
 test "after a report with no time, a position has to be dated over 2 seconds after its arrival" {
-  undated = each(Report.no_fix(none), Report.unreadable)
+  undated = each(Report.no_fix(none), Report.unreadable(none))
   expect position_after([(undated, 0), (fix(each(1, 2), 7), 1)]) is :unknown(_)
   expect position_after([(undated, 0), (fix(3, 7), 1)]) == known(3, 7)
 }
 
-test "a late report of no fix doesn't withdraw a newer position" {
-  expect position_after([(fix(2, 7), 2), (:no_fix(1_000), 3)]) == known(2, 7)
+test "a late report with no position doesn't withdraw a newer one" {
+  late = each(Report.no_fix(1_000), Report.unreadable(1_000))
+  expect position_after([(fix(2, 7), 2), (late, 3)]) == known(2, 7)
 }
 
 test "the machine's clock may be a little ahead" {
   expect position_after([(fix(2, 7), 0)]) == known(2, 7)
-  expect position_after([(fix(2, 7), 0), (:unreadable, 0), (fix(2, 7), 1)])
+  expect position_after([(fix(2, 7), 0), (:unreadable(none), 0), (fix(2, 7), 1)])
     == :unknown(:unreadable_position)
 }
 
@@ -86,7 +88,7 @@ test "a small step back of the server's clock doesn't let a late position in" {
 // ## A machine on a bad network
 // This goes by the order in which the reports were really made, and not by their times.
 
-type Kind = good | lost | lost_with_no_time | garbled
+type Kind = good | lost | lost_with_no_time | garbled | garbled_with_no_time
 type Lateness = Int where 0 <= it <= 3  // How many newer reports the machine has made.
 type Event = make(Kind) | deliver(Lateness) | pause
 type LeadTenths = Int where -20 <= it <= 20
@@ -108,7 +110,8 @@ test "the position is the machine's last word, whatever is lost, late or repeate
           :good => (:fix(time, 4, place), Fix { taken_at, quality: 4, point: place })
           :lost => (:no_fix(time), none)
           :lost_with_no_time => (:no_fix(none), none)
-          :garbled => (:unreadable, none)
+          :garbled => (:unreadable(time), none)
+          :garbled_with_no_time => (:unreadable(none), none)
         })
       }
       :deliver(lateness) => {
@@ -116,7 +119,7 @@ test "the position is the machine's last word, whatever is lost, late or repeate
         (report, _) = made.get(index) else continue
         tracker.hear(report, now)
         last_word = max(last_word, index)
-        if report is :no_fix(none) | :unreadable { doubted_at = now }
+        if report is :no_fix(none) | :unreadable(none) { doubted_at = now }
 
         match made[last_word].1 {
           some(good) if good.taken_at - doubted_at > 2s => expect tracker.position == :known(good)
