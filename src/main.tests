@@ -300,6 +300,20 @@ test "a position that was inside the last permit is judged by the new one" {
   })
 }
 
+test "a permit that's replaced while the server waits to listen judges the first stem" {
+  with_server(() => {
+    power_loss()
+    _ = tasks.all(
+      () => start([]),
+      () => {
+        wait(400ms)
+        write_file("permit.json", east_permit())
+      },
+    )
+    expect send(gga(inside) + stem(1)) == reply("1,REFUSED,outside_permit")
+  })
+}
+
 test "a permit file with a mistake is reported, and can't replace a permit or start the server" {
   with_server(() => {
     since = checkpoint()
