@@ -314,6 +314,24 @@ test "a permit that's replaced while the server waits to listen judges the first
   })
 }
 
+test "whenever a permit is replaced, it judges every stem from about a second later" {
+  replaced_after = 250ms * each(0..16)
+  with_server(() => {
+    power_loss()
+    _ = tasks.all(
+      () => start([]),
+      () => {
+        wait(replaced_after)
+        remove_file("permit.json")
+        write_file("permit.json", east_permit())
+        wait(1.1s)
+      },
+    )
+    expect send(gga(inside) + stem(1)) == reply("1,REFUSED,outside_permit")
+    expect send(gga(outside) + stem(2)) == reply("2,LOGGED")
+  })
+}
+
 test "a permit file with a mistake is reported, and can't replace a permit or start the server" {
   with_server(() => {
     since = checkpoint()
