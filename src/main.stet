@@ -30,7 +30,7 @@ data Options is cli.Cli {
 }
 
 // Returns the exit code.
-fn run(address: net.Address, permit_file: Path, log_folder: Path) -> u8 {
+fn run(address: net.Address, log_folder: Path) -> u8 {
   // The tracker takes no position for this long after a start. A stem that came meanwhile would be
   // refused for good, but one that isn't heard is sent again.
   started_at = Clock.now()
@@ -41,9 +41,8 @@ fn run(address: net.Address, permit_file: Path, log_folder: Path) -> u8 {
 
   // The first of these to end cancels the others.
   var files = LogFiles(log_folder)
-  (_, _, _, signal) = tasks.race(
+  (_, _, signal) = tasks.race(
     () => files.keep_up_to_date(),
-    () => active_permit.follow_file(permit_file),
     () => talk.serve(socket, started_at),
     () => Signal.wait_for_term(),
   )
@@ -62,6 +61,13 @@ fn main() -> u8 {
   data = options.data.path()
   _serving = serving.begin()
   with saved_state.Store = database.open_in(data), ActivePermit = active_permit.Slot(permit) {
-    database.upkeep().run(() => run(options.listen, permit_file, "{data}/log"))
+    // The file is followed during the wait before listening too, or the first stems could be judged
+    // by a permit that was replaced meanwhile.
+    database.upkeep().run(
+      () => tasks.cancel_when(
+        () => run(options.listen, "{data}/log"),
+        () => active_permit.follow_file(permit_file),
+      )
+    )
   }
 }
