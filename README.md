@@ -55,7 +55,8 @@ permit stays active**.
 
 ## The sentences
 A datagram has one or more lines, and at most 8,192 bytes. A line with a bad or missing checksum is
-ignored, as is any sentence but these:
+ignored. So is one with a second `$` or `*` or a byte that isn't printable ASCII, and any sentence
+but these:
 
 | Sentence | Meaning |
 |-|-|
@@ -103,6 +104,8 @@ they do. "The position" is the latest one that the server has received.
 
 **Reading**
 - A line with a bad checksum doesn't change the position, announce a stem or get a reply.
+- A line with a right checksum is always read, unless it has a second `$` or `*` or a byte that isn't
+  printable ASCII.
 - A GGA's time, coordinates, hemispheres and quality, and a stem's number and time, are read just as
   they're written, to a millisecond and to nine places of a minute. A well-formed one is always read,
   and any other is unreadable. One with quality 0 means no fix, even with a bad time or coordinates.

@@ -31,8 +31,9 @@ fn is_body_byte(byte: u8) -> Bool { ' ' <= byte <= '~' and byte != '$' and byte 
 // Returns none unless the line is one whole sentence with the right checksum.
 pub fn checked_body(line: [u8]) -> [u8]? {
   claim if result is some(body) { has_right_checksum(line) and body == line[1..line.size - 3] }
-  claim if has_right_checksum(line) and line[1..line.size - 3].all(byte => is_body_byte(byte)) {
-    result is not none
+  claim if has_right_checksum(line) {
+    (result is not none)
+      == every byte in line[1..line.size - 3] { byte is ' '..='~' and byte is not '$' | '*' }
   }
 
   if line.size < 4 { return none }
