@@ -63,6 +63,9 @@ pub fn Tracker.hear(edit self, report: Report, now: Moment) {
     }
   }
 
+  // So does one that's dated too far ahead to be believed.
+  claim if report_time(report, now) is some(made_at) and made_at - now > 2s { @as_of >= now + 2s }
+
   // A position is only ever replaced by a newer one, which is just what the report says.
   claim if @position is :known(fix) and @position != old @position {
     report is :fix(time, quality, point)
@@ -84,6 +87,11 @@ pub fn Tracker.hear(edit self, report: Report, now: Moment) {
   // Those never cost the machine its position, unless the server's clock has been set back.
   claim if old @position is :known(fix) and fix.taken_at - now <= 2s {
     if is_late_or_repeat(report, fix, now) { self == old self }
+  }
+
+  // Nor does an older report change the reason for having none.
+  claim if report_time(report, now) is some(made_at) and made_at < old @as_of {
+    if old @as_of - now <= 2s { self == old self }
   }
 
   // When a position is lost, or the reason for having none changes, that reason is true.
