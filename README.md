@@ -135,6 +135,7 @@ they do. "The position" is the latest one that the server has received.
 **Recording**
 - A stem is saved with the position, permit name and times that it was judged by.
 - Its answer is the verdict that was saved, and is `RETRY` only if saving failed.
+- An unreadable stem is always refused, and a line that isn't a stem gets no reply.
 - A repeated stem gets its first verdict. No change to the saved data alters or removes a verdict, or
   logs a number twice. Those two are also checked at every save.
 - When a day's harvest file is written, it lists each stem that was logged that day, once, and no

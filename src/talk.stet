@@ -99,6 +99,13 @@ fn handle_line(line: [u8], edit tracker: Tracker) -> Text? {
     last announce returned answer and result == "{stem.number},{answer}"
   }
 
+  // No other line can get a reply that passes for a stem's verdict.
+  claim match sentences.parse(line) {
+    :stem(_) => true
+    :unreadable_stem => result == ",REFUSED,unreadable_stem"
+    :gga(_) | :unsupported | :damaged => result is none
+  }
+
   match sentences.parse(line) {
     :gga(report) => {
       tracker.hear(report, Clock.now())
