@@ -5,6 +5,19 @@
   report a position or use up a stem number, so the port belongs on a private network.
 - **Is a refusal final?** Here it is. If a repeated datagram were judged again, a tree that was felled
   outside the permit would be logged once the machine had driven back in.
+- **Should a delayed stem be judged by where the machine was when it felled it?** Here it's judged by
+  the latest position, as the spec says. So a tree that's felled outside is logged if its first
+  datagram is lost or gets `RETRY`, and the machine is inside when it resends within
+  `max_age_seconds`. And if the network, the disk or the server is out for longer than that, the trees
+  felled meanwhile are refused for good. Keeping a history of positions could mend both.
+- **Should a broken or removed permit file stop the logging?** Here it doesn't, and trees are still
+  logged under the last permit. So there's no way to revoke one but to replace it or stop the server.
+- **Can the machine send two different GGAs with one time?** Here they conflict, so a machine with two
+  receivers, or several reports a second and whole-second times, has most of its stems refused.
+- **Can a sentence carry a date?** Here none does, and a time is taken as the nearest one to the
+  server's clock. So a GGA that's replayed a whole day later is taken as new, and can get a stem
+  logged. One that's 12 to 24 hours late looks early, and withdraws the position. And a tree with an
+  earlier day's number and exact time is taken for a repeat.
 - **Do stem numbers start again for each permit?** Here they don't. Otherwise a datagram that was
   repeated after a switch would count its tree twice.
 - **May a report with no usable time cost stems?** Here it may. A GGA whose time is missing or
@@ -25,10 +38,10 @@
 6. Once the machine has been told a stem's verdict, that verdict is never lost or changed.
 
 ## Other rules
-- A stem is judged by the position and the permit that the server has when the stem arrives. So one
-  that's delayed by less than `max_age_seconds` may be judged by a position from after its felling.
-- A time with no date is taken as the nearest one to the server's clock. So a GGA that's replayed a
-  whole day later can't be told from a new one, and one that's 12 to 24 hours late looks early.
+- Lines are handled one at a time, so a slow save holds up those behind it. A stem is judged by the
+  position that came before it, and by the permit and the clock when its turn comes.
+- A datagram that takes over 10 seconds to save gets no reply, so the machine has to send it again.
+- A leap second counts as the next day's first second.
 - A GGA with a good time and another wrong field is ordered by that time, like any other.
 - A GGA that has no readable time or is dated in the future withdraws the position, until one
   comes that's dated over 2 seconds after its arrival, since the machine's clock may be that far ahead.
@@ -43,6 +56,7 @@
 - A sentence can't be split between datagrams. The replies to one datagram are sent as one.
 - A permit's edges are straight in latitude and longitude. Its boundary has no holes, and can't
   cross or touch itself, or cross the 180th meridian. Its file may have 4 MiB, and its name 200 bytes.
-- The server won't start without a valid permit. Removing the file later leaves the last one active.
+- The server won't start without a valid permit. A new one is active once it has been checked, which
+  can take seconds for tens of thousands of corners, or over a minute if they form a long zigzag.
 - In the CSV files, a permit name that a spreadsheet would run as a formula has a `'` put before it.
 - Only the server's user can read the data folder, including the CSV files.

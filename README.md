@@ -129,7 +129,8 @@ they do. "The position" is the latest one that the server has received.
   an accepted quality and inside the polygon. If it's refused for one of those, that reason is true.
 - "Inside" is exact: off the boundary, with an odd number of crossings due east. A point that's
   further north, south, east or west than every corner is never inside.
-- Once its file has been decoded, a permit has that file's name, qualities, age and corners.
+- Once its file has been decoded, a permit has that file's name, qualities and age, and its corners
+  in order. Converting a corner's degrees is only tested.
 - Parsing a sentence, tracking and judging never crash.
 
 **Recording**
@@ -142,10 +143,10 @@ they do. "The position" is the latest one that the server has received.
   others, with each saved value under its heading. The same goes for the refused stems' file.
 
 The rest is only tested:
-- Decoding a permit's JSON, rounding its degrees, refusing a boundary that crosses itself, and making
+- Decoding a permit's JSON, accepting a sound boundary and refusing one that crosses itself, and making
   the file's permit the active one, at a start or when it's replaced.
 - That every datagram is handled, the words for the reasons, and framing and sending the replies.
-- That every day's files are written and kept up to date, their names, and the digits of their degrees.
+- That every day's files are written and kept up to date, their names, and how degrees are written.
 - That tracking recovers after the server's clock is set back, and that the server doesn't listen
   until it can take a position.
 - That verdicts survive crashes, power failures and a full disk.
