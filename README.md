@@ -143,8 +143,8 @@ they do. "The position" is the latest one that the server has received.
   others, with each saved value under its heading. The same goes for the refused stems' file.
 
 The rest is only tested:
-- Decoding a permit's JSON, accepting a sound boundary and refusing one that crosses itself, and making
-  the file's permit the active one, at a start or when it's replaced.
+- Decoding a permit's JSON, accepting a sound boundary and refusing one that crosses itself, and
+  making the file's permit the active one, at a start or when it's replaced.
 - That every datagram is handled, the words for the reasons, and framing and sending the replies.
 - That every day's files are written and kept up to date, their names, and how degrees are written.
 - That tracking recovers after the server's clock is set back, and that the server doesn't listen
