@@ -6,15 +6,17 @@ import server/scenarios {
   send_sigterm, set_disk_fault, start, stored_rows, udp_connect_to, wait, write_bytes, write_file,
 }
 import ./nmea
-import ./samples { west_permit }
+import ./samples { stand_permit, west_permit }
 
 with scenarios
 
-fn with_server(scene: fn()) {
+fn with_server(scene: fn()) { with_permit(west_permit, scene) }
+
+fn with_permit(permit: Str, scene: fn()) {
   scenarios.run(
     main,
     settings: ["--listen", "127.0.0.1:8090", "--permit", "permit.json", "--data", "data"],
-    files: [("permit.json", west_permit)],
+    files: [("permit.json", permit)],
     () => {
       udp_connect_to("machine", 8090)
       wait(1s)
@@ -30,10 +32,12 @@ fn send(datagram: Str, from: Str = "machine", patience: Duration = 100ms) -> Tex
 
 fn reply(fields: Str) -> Text { nmea.frame("PHRVR,{fields}") }
 
+fn now() -> Moment { Moment.from_ms(checkpoint().at) }
+
+fn hhmmss(moment: Moment) -> Text { "{moment}"[11..23].replace(":", "") }
+
 // The machine's clock, as hhmmss.sss.
-fn clock(offset: Duration = 0s) -> Text {
-  "{Moment.from_ms(checkpoint().at) + offset}"[11..23].replace(":", "")
-}
+fn clock(offset: Duration = 0s) -> Text { hhmmss(now() + offset) }
 
 // Longitudes, which are named for where they lie in the west permit.
 const inside = "02430.000"
@@ -436,5 +440,70 @@ test "whatever fails, the files catch up with the verdicts" {
     wait(2s)
     expect numbers_in(if was_logged { "harvest" } else { "refused" }) == ["1"]
     expect numbers_in(if was_logged { "refused" } else { "harvest" }).is_empty()
+  })
+}
+
+// ## Where a stem was felled
+
+// Latitudes, which are named for where they lie in the stand's permit.
+const in_stand = "6130.000"
+const off_stand = "6130.200"
+
+// The scene is given a time at which the server is already listening.
+fn with_stand(scene: fn(Moment)) { with_permit(stand_permit, () => scene(now())) }
+
+fn dated_gga(dated: Moment, latitude: Str, quality: Int = 4) -> Text {
+  nmea.frame("GNGGA,{hhmmss(dated)},{latitude},N,02430.000,E,{quality},12,0.8,120.5,M,19.1,M,,")
+}
+
+fn wait_until(moment: Moment) {
+  if moment > now() { wait(moment - now()) }
+}
+
+// Sends a GGA at its own time, or at once if that has passed.
+fn report(dated: Moment, latitude: Str, quality: Int = 4) {
+  wait_until(dated)
+  expect send(dated_gga(dated, latitude, quality)) == ""
+}
+
+fn announce(number: Int, felled_at: Moment) -> Text {
+  send(nmea.frame("PHRVS,{number},{hhmmss(felled_at)}"))
+}
+
+test "a tree that was felled outside is refused, though its sentence arrives from inside" {
+  with_stand(t => {
+    report(t, off_stand)
+    report(t + 3s, in_stand)
+    expect announce(1, t + 0.5s) == reply("1,REFUSED,outside_permit")
+    expect announce(2, t + 3s) == reply("2,LOGGED")
+  })
+}
+
+test "a tree that was felled with a poor fix or none is refused, though the fix is good now" {
+  with_stand(t => {
+    report(t, in_stand, quality: 1)
+    report(t + 1s, in_stand, quality: 0)
+    report(t + 2s, in_stand)
+    expect announce(1, t + 0.5s) == reply("1,REFUSED,unaccepted_quality")
+    expect announce(2, t + 1.5s) == reply("2,REFUSED,no_fix")
+  })
+}
+
+test "a position that was withdrawn doesn't vouch for a tree, once there's a newer one" {
+  with_stand(t => {
+    report(t, in_stand)
+    wait_until(t + 1s)
+    _ = send(nmea.frame("GPGGA,,,,,,0,00,99.99,,,,,,"))
+    report(t + 4s, in_stand)
+    expect announce(1, t + 0.5s) == reply("1,REFUSED,no_fix")
+    expect announce(2, t + 3.5s) == reply("2,REFUSED,no_fix")
+  })
+}
+
+test "a tree that was felled before the first position is refused" {
+  with_stand(t => {
+    report(t, in_stand)
+    expect announce(1, t - 0.5s) == reply("1,REFUSED,no_position")
+    expect announce(2, t - 61m) == reply("2,REFUSED,stem_time_mismatch")
   })
 }

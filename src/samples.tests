@@ -13,3 +13,18 @@ pub const west_permit = """
     ]
   }
   """
+
+// The permit in README.md.
+pub const stand_permit = """
+  \{
+    "name": "Stand 114",
+    "accepted_qualities": [4, 5],
+    "max_age_seconds": 5,
+    "boundary": [
+      \{ "latitude": 61.498, "longitude": 24.495 },
+      \{ "latitude": 61.498, "longitude": 24.505 },
+      \{ "latitude": 61.502, "longitude": 24.505 },
+      \{ "latitude": 61.502, "longitude": 24.495 }
+    ]
+  }
+  """
