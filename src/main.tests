@@ -507,3 +507,51 @@ test "a tree that was felled before the first position is refused" {
     expect announce(2, t - 61m) == reply("2,REFUSED,stem_time_mismatch")
   })
 }
+
+// ## A day's work on a bad link
+// This goes by where the machine really was at each felling, which only the test knows.
+
+table Place | latitude: Str | quality: Int {
+  lawful    | in_stand      | 4
+  unlawful  | off_stand     | 4
+  poor_fix  | in_stand      | 1
+  no_fix    | in_stand      | 0
+  garbled   | "north"       | 4
+}
+
+table Pause | length: Duration {
+  instant   | 0s
+  brief     | 1s
+  max_age   | 5s
+  too_long  | 5.001s
+}
+
+// The machine reports a place, and then fells a tree. Stems queue up while the link is down.
+data Leg { place: Place, before_felling: Pause, is_link_up: Bool }
+
+data Tree { number: Int, felled_at: Moment, is_lawful: Bool }
+
+test "a tree is only logged if it was felled in a lawful place, whenever its stem arrives" (
+  legs: List<Leg>,
+) {
+  with_stand(_ => {
+    var queued = List<Tree>()
+    for number, leg in legs + [Leg { place: :lawful, before_felling: :instant, is_link_up: true }] {
+      reported_at = now()
+      report(reported_at, leg.place.latitude, leg.place.quality)
+      felled_at = reported_at + leg.before_felling.length
+      wait_until(felled_at + 1ms)
+
+      is_lawful = leg.place is :lawful and leg.before_felling is not :too_long
+      queued.push(Tree { number, felled_at, is_lawful })
+      if not leg.is_link_up { continue }
+
+      for tree in queued {
+        answer = announce(tree.number, tree.felled_at)
+        expect tree.is_lawful or answer.contains(",REFUSED,")
+      }
+
+      queued.clear()
+    }
+  })
+}
