@@ -1,7 +1,8 @@
-// The machine's latest position. Datagrams can be delayed, repeated and reordered, so "latest" goes
-// by the time in each report, and not by when it arrives.
+// The machine's latest position, and those before it. Datagrams can be delayed, repeated and
+// reordered, so "latest" goes by the time in each report, and not by when it arrives.
 must not panic
 
+import ./history { History }
 import ./permits { Quality }
 import ./points { Point }
 import ./sentences { Report }
@@ -28,8 +29,15 @@ pub type Position = known(Fix) | unknown(Gap)
 
 // `as_of` is the latest time, by the machine's clock, at which the report that `position` came from
 // can have been made.
-pub type Tracker { pub readonly as_of: Moment, pub readonly position: Position }
-  claim if @position is :known(fix) { fix.taken_at == @as_of }
+pub type Tracker {
+  pub readonly as_of: Moment,
+  pub readonly position: Position,
+  last_taken: Moment? = none,    // The time in the last report that was taken as the latest.
+  earlier: History = History(),  // How each report before that stood when the next was taken.
+}
+  claim if @position is :known(fix) { fix.taken_at == @as_of and @last_taken == @as_of }
+  claim if @last_taken is some(dated) { dated <= @as_of and @earlier.ends_before(dated) }
+  claim if @last_taken is none { @earlier == History() }
 
 // A report that may be from before the start is ignored, since an earlier run may have heard a
 // newer one.
@@ -37,6 +45,11 @@ pub fn Tracker.new(started_at: Moment) -> Tracker {
   claim result.as_of == started_at + 2s and result.position == :unknown(:no_position)
 
   Tracker { as_of: started_at + max_clock_lead, position: :unknown(:no_position) }
+}
+
+// Where the machine was at a moment, by the newest report that was taken and isn't dated after it.
+pub fn Tracker.position_at(self, moment: Moment) -> Position {
+  if @last_taken is some(dated) and dated <= moment { @position } else { @earlier.at(moment) }
 }
 
 pub fn Tracker.hear(edit self, report: Report, now: Moment) {
@@ -151,7 +164,10 @@ fn Tracker.hear_dated(edit self, taken_at: Moment, position: Position, now: Mome
     // An older report from the same clock could be held up until it no longer looks early.
     if taken_at - now <= max_wait { @as_of = max(@as_of, taken_at) }
   } else if taken_at > @as_of {
-    self = Tracker { as_of: taken_at, position }
+    if @last_taken is some(dated) { @earlier.add(dated, @position) }
+    @last_taken = taken_at
+    @as_of = taken_at
+    @position = position
   } else if taken_at == @as_of and @position is :known(_) and position != @position {
     @position = :unknown(:conflicting_positions)
   }
@@ -160,5 +176,6 @@ fn Tracker.hear_dated(edit self, taken_at: Moment, position: Position, now: Mome
 // A report with no usable time may be the newest, so no earlier position can be trusted after it.
 // If the machine's clock is ahead, an earlier position can be dated after this report's arrival.
 fn Tracker.withdraw(edit self, gap: Gap, now: Moment) {
-  self = Tracker { as_of: max(@as_of, now + max_clock_lead), position: :unknown(gap) }
+  @as_of = max(@as_of, now + max_clock_lead)
+  @position = :unknown(gap)
 }

@@ -12,11 +12,13 @@ fn known(second: Int, place: u8) -> Position {
 }
 
 // Each report is paired with the time when it arrives.
-fn position_after(reports: [(Report, Int)]) -> Position {
+fn tracker_after(reports: [(Report, Int)]) -> Tracker {
   var tracker = Tracker(at(-100))
   for (report, arrival) in reports { tracker.hear(report, at(arrival)) }
-  tracker.position
+  tracker
 }
+
+fn position_after(reports: [(Report, Int)]) -> Position { tracker_after(reports).position }
 
 expect position_after([]) == :unknown(:no_position)
 expect position_after([(fix(each(-101, -99, -98), 1), -99)]) == :unknown(:no_position)
@@ -83,6 +85,57 @@ test "a small step back of the server's clock doesn't let a late position in" {
   reports = [(fix(10, 8), 10), (fix(9, 7), 7), (fix(11, 9), 9)]
   expect position_after(reports[..2]) == :unknown(:clock_mismatch)
   expect position_after(reports) == known(11, 9)
+}
+
+// ## Earlier positions
+
+test "a moment has the newest position that isn't dated after it, even across midnight" {
+  tracker = tracker_after([(fix(-2, 7), 5), (fix(1, 8), 5), (fix(4, 9), 5)])
+  expect tracker.position_at(at(-2) - 1ms) == :unknown(:no_position)
+  expect tracker.position_at(each(at(-2), at(1) - 1ms)) == known(-2, 7)
+  expect tracker.position_at(each(at(1), at(4) - 1ms)) == known(1, 8)
+  expect tracker.position_at(each(at(4), at(9))) == known(4, 9)
+}
+
+test "a report that came too late to be taken changes no earlier position" {
+  late = each(fix(0, 8), fix(1, 8), fix(2, 8), Report.no_fix(1_000), Report.unreadable(2_000))
+  reports = [(fix(1, 7), 1), (fix(3, 9), 3), (late, 4)]
+  expect tracker_after(reports) == tracker_after(reports[..2])
+}
+
+test "a position that was withdrawn keeps the last reason, and the one before it stands" {
+  (doubtful, gap) = each(
+    (Report.no_fix(none), Gap.no_fix),
+    (Report.unreadable(none), Gap.unreadable_position),
+    (fix(1, 8), Gap.conflicting_positions),
+    (fix(5, 7), Gap.clock_mismatch),
+    (fix(3_600, 7), Gap.clock_mismatch),
+  )
+  reports = [(fix(0, 6), 0), (fix(1, 7), 1), (doubtful, 2)]
+  tracker = tracker_after(reports + [(fix(6, 9), 6)])
+  expect tracker.position_at(at(0)) == known(0, 6)
+  expect tracker.position_at(at(each(1, 5))) == :unknown(gap)
+
+  twice = tracker_after(reports + [(:unreadable(none), 3), (fix(6, 9), 6)])
+  expect twice.position_at(at(1)) == :unknown(:unreadable_position)
+}
+
+test "a report with no time isn't a position of its own" {
+  expect tracker_after([(:no_fix(none), 0), (fix(4, 7), 4)]).position_at(at(3))
+    == :unknown(:no_position)
+}
+
+test "starting afresh forgets every position, and a smaller step back of the clock forgets none" {
+  reports = [(fix(0, 6), 0), (fix(1, 7), 1), (fix(100, 8), 100)]
+  expect tracker_after(reports + [(fix(39, 9), 39), (fix(42, 9), 42)]).position_at(at(each(0, 41)))
+    == :unknown(:no_position)
+  expect tracker_after(reports + [(fix(40, 9), 40), (fix(101, 9), 101)]).position_at(at(1))
+    == known(1, 7)
+}
+
+test "a clock that jumps ahead for a while costs no earlier position" {
+  tracker = tracker_after([(fix(0, 6), 0), (fix(1, 7), 1), (fix(2, 8), 9_000), (fix(3, 9), 9_001)])
+  expect tracker.position_at(at(0)) == known(0, 6)
 }
 
 // ## A machine on a bad network
