@@ -28,8 +28,8 @@
   A time beyond that is taken for a mistake and forgotten, so that it can't stop a day's work.
 
 ## Rules that must always hold
-1. A stem is logged only if the machine's latest position is recent, of a quality that the active
-   permit accepts, and inside that permit's polygon.
+1. A stem is logged only if the machine's latest position is recent, and both it and the stem's
+   felling position are of a quality that the active permit accepts, and inside that permit's polygon.
 2. Any other stem is refused, and I'm told why.
 3. No tree is counted twice, however often or late its datagram arrives.
 4. A sentence with a bad checksum changes nothing.
@@ -39,7 +39,7 @@
 
 ## Other rules
 - Lines are handled one at a time, so a slow save holds up those behind it. A stem is judged by the
-  position that came before it, and by the permit and the clock when its turn comes.
+  positions that came before it, and by the permit and the clock when its turn comes.
 - A datagram that takes over 10 seconds to save gets no reply, so the machine has to send it again.
 - A leap second counts as the next day's first second.
 - A GGA with a good time and another wrong field is ordered by that time, like any other.
@@ -48,7 +48,7 @@
   If it's dated up to a minute ahead, the next position also has to be dated after it.
 - If the server's clock is set back, so that the position is over 2 seconds ahead of it, the position
   is withdrawn, and the next has to be newer. If that would take over a minute, tracking starts afresh.
-- The position isn't saved. A start waits 2 seconds before it listens, and ignores any position
+- Positions aren't saved. A start waits 2 seconds before it listens, and ignores any position
   that's dated before then. Stems are refused until a newer one arrives.
 - A stem number is a whole number from 0 to 2^63 - 1, and leading zeros don't matter.
 - Only GGA's first six fields are read. Times are kept to a millisecond, GGA's minutes to nine

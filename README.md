@@ -1,7 +1,8 @@
 # Harvester NMEA Stand Logger
 A UDP server that follows a tree harvester's NMEA 0183 position reports. It logs a felled stem only
-if the machine's latest position is recent, of an accepted quality and inside the active permit area.
-Any other stem is refused, with the reason.
+if the machine's latest position is recent, and both that and the position where the stem was felled
+are of an accepted quality and inside the active permit area. Any other stem is refused, with the
+reason.
 
 ## Running it
 Write the permit, in decimal degrees, with north and east positive:
@@ -72,16 +73,30 @@ it's sent. A repeat always gets the same one.
 | `$PHRVR,17,REFUSED,reason*hh` | It isn't, and never will be. |
 | `$PHRVR,17,RETRY*hh` | There's no verdict yet, because saving failed. |
 
+## How a stem is judged
+A stem's **felling position** is the newest GGA that's dated at or before the stem's time, of those
+that the server has taken as its latest. That has limits:
+- A GGA that arrives after a newer one isn't taken, and doesn't fill a gap.
+- Only GGAs since the server began to listen count. A restart forgets them all, and so does tracking
+  starting afresh, after the server's clock is set back by about a minute or more. A tree that was
+  felled before then and has no verdict yet is refused.
+- If the GGA had no fix, was unreadable, or was withdrawn before the next was taken, the stem gets the
+  reason that stood just before the next was taken.
+
+A new stem's number is checked first, then the latest position, and then the felling position, each
+in the order below. The first failure is its reason. Both positions are judged by the permit that's
+active when the stem is handled.
+
 | Reason | Meaning |
 |-|-|
 | `number_in_use` | An earlier stem, logged or refused, has this number and another time. |
-| `no_position` | No position is dated after the server began to listen. |
-| `no_fix` | The latest GGA has quality 0. |
-| `unreadable_position` | The latest GGA has a right checksum and a wrong field. |
-| `conflicting_positions` | The latest two GGAs have the same time, and differ. |
-| `clock_mismatch` | The latest GGA is dated over 2 seconds ahead of the server's clock, or that was set back. |
-| `stale_position` | The position is older than `max_age_seconds`. |
-| `stem_time_mismatch` | The stem's time is further than that from the position's. |
+| `no_position` | No position is dated after the server began to listen, or there's no felling position. |
+| `no_fix` | The GGA has quality 0. |
+| `unreadable_position` | The GGA has a right checksum and a wrong field. |
+| `conflicting_positions` | Two GGAs have the same time, and differ. |
+| `clock_mismatch` | A GGA was dated over 2 seconds ahead of the server's clock, or that was set back. |
+| `stale_position` | The latest position is older than `max_age_seconds`. |
+| `stem_time_mismatch` | The stem is dated more than that after the position, or before the latest one. |
 | `unaccepted_quality` | The permit doesn't accept the position's quality. |
 | `on_boundary`, `outside_permit` | The position isn't inside the permit area. |
 | `unreadable_stem` | The stem sentence has a wrong field. This reply has no number, and the refusal is printed and not saved. |

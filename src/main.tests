@@ -48,7 +48,7 @@ fn gga(longitude: Str, quality: Int = 4, offset: Duration = 0s) -> Text {
   nmea.frame("GNGGA,{clock(offset)},6130.000,N,{longitude},E,{quality},12,0.8,120.5,M,19.1,M,,")
 }
 
-fn stem(number: Int) -> Text { nmea.frame("PHRVS,{number},{clock()}") }
+fn stem(number: Int, offset: Duration = 0s) -> Text { nmea.frame("PHRVS,{number},{clock(offset)}") }
 
 test "a stem is logged only from a good position, and otherwise the reason is given" {
   with_server(() => {
@@ -95,7 +95,7 @@ test "a late position from a machine whose clock is ahead doesn't undo a lost fi
     _ = send("$GPGGA,,,,,,0,00,99.99,,,,,,*48\r\n")
     expect send(late + stem(1)) == reply("1,REFUSED,no_fix")
     wait(500ms)
-    expect send(gga(inside, offset: 1.5s) + stem(2)) == reply("2,LOGGED")
+    expect send(gga(inside, offset: 1.5s) + stem(2, offset: 1.5s)) == reply("2,LOGGED")
   })
 }
 
@@ -505,6 +505,47 @@ test "a tree that was felled before the first position is refused" {
     report(t, in_stand)
     expect announce(1, t - 0.5s) == reply("1,REFUSED,no_position")
     expect announce(2, t - 61m) == reply("2,REFUSED,stem_time_mismatch")
+  })
+}
+
+test "a tree is refused if it was felled too long after the position before it" {
+  with_stand(t => {
+    report(t, in_stand)
+    report(t + 8s, in_stand)
+    expect announce(1, t + 5s) == reply("1,LOGGED")
+    expect announce(2, t + 5.001s) == reply("2,REFUSED,stem_time_mismatch")
+  })
+}
+
+test "a position that came too late to be taken isn't a felling position" {
+  with_stand(t => {
+    report(t, off_stand)
+    report(t + 2s, in_stand)
+    report(t + 1s, in_stand)
+    expect announce(1, t + 1.5s) == reply("1,REFUSED,outside_permit")
+  })
+}
+
+test "a restart forgets the felling positions" {
+  with_stand(t => {
+    report(t, in_stand)
+    power_loss()
+    start([])
+    report(t, in_stand)
+    report(now(), in_stand)
+    expect announce(1, t + 0.5s) == reply("1,REFUSED,no_position")
+  })
+}
+
+test "a felling position is judged by the permit that's active when its stem is handled" {
+  with_server(() => {
+    west_tree = stem(1)
+    _ = send(gga(inside))
+    east_tree = stem(2)
+    _ = send(gga(outside))
+    reload_config([("permit.json", east_permit())])
+    expect send(gga(outside) + west_tree + east_tree)
+      == reply("1,REFUSED,outside_permit") + reply("2,LOGGED")
   })
 }
 

@@ -5,7 +5,7 @@ import server/store
 import ./permits { Permit, PermitName }
 import ./sentences { Stem, StemNumber }
 import ./time_of_day { TimeOfDay }
-import ./tracking { Fix, Position }
+import ./tracking { Fix, Tracker }
 import ./verdicts { Verdict }
 
 // A verdict, and what it was based on.
@@ -55,23 +55,26 @@ pub State is saved_state.Stored {
 pub fn State.announce(
   edit self,
   stem: Stem,
-  position: Position,
+  tracker: Tracker,
   permit: Permit,
   now: Moment,
 ) -> Verdict {
   spec id = (stem.number, stem.time)
   spec is_new_number = (old @stems).count_under(stem.number) == 0
   spec felled = time_of_day.nearest(stem.time, now)
+  spec latest = tracker.position
+  spec at_felling = tracker.position_at(felled)
 
   claim @stems.row(id) is some(saved) and saved.verdict == result
   claim @stems.differs_only_at(old @stems, id)
   claim if (old @stems).row(id) is some(first) {
     @stems.row(id) == first
   } else {
-    (result is :logged) == (is_new_number and verdicts.is_permitted(felled, position, permit, now))
+    (result is :logged)
+        == (is_new_number and verdicts.is_permitted(felled, latest, at_felling, permit, now))
       and result
         == if is_new_number {
-          verdicts.judge(felled, position, permit, now)
+          verdicts.judge(felled, latest, at_felling, permit, now)
         } else {
           :refused(:number_in_use)
         }
@@ -83,17 +86,17 @@ pub fn State.announce(
       and saved.felled_at == felled
       and saved.judged_at == now
       and saved.permit == permit.name
-      and match position {
+      and match latest {
         :known(fix) => saved.fix == fix
         :unknown(_) => saved.fix is none
       }
   }
 
-  // So a logged stem's own entry is evidence enough that the permit allowed it.
+  // So a logged stem's own entry is evidence that the permit allowed it.
   claim if (old @stems).row(id) is none and result is :logged {
     @stems.row(id) is some(saved)
       and saved.fix is some(fix)
-      and verdicts.is_permitted(saved.felled_at, :known(fix), permit, saved.judged_at)
+      and verdicts.is_permitted(saved.felled_at, :known(fix), at_felling, permit, saved.judged_at)
   }
 
   key = (stem.number, stem.time)
@@ -103,10 +106,10 @@ pub fn State.announce(
   verdict: Verdict = if @stems.count_under(stem.number) > 0 {
     :refused(:number_in_use)
   } else {
-    verdicts.judge(felled_at, position, permit, now)
+    verdicts.judge(felled_at, tracker.position, tracker.position_at(felled_at), permit, now)
   }
 
-  fix: Fix? = if position is :known(known) { known } else { none }
+  fix: Fix? = if tracker.position is :known(known) { known } else { none }
   @stems.insert(key, Entry { felled_at, judged_at: now, permit: permit.name, fix, verdict })
   verdict
 }

@@ -44,7 +44,9 @@ test "only a number's first announcement can be logged" (announcements: List<Ann
   for announced in announcements {
     point = Point { latitude: 1, longitude: if announced.is_inside { 1 } else { -1 } }
     stem = Stem { number: announced.number, time: announced.time }
-    verdict = state.announce(stem, :known(Fix { taken_at: now, quality: 4, point }), permit, now)
+    var tracker = Tracker(now - 1m)
+    tracker.hear(:fix(0, 4, point), now)
+    verdict = state.announce(stem, tracker, permit, now)
 
     first = firsts.get_or_insert(stem.number, announced)
     expected: Verdict = match (first.time == stem.time, first.is_inside) {

@@ -7,7 +7,7 @@ import ./active_permit { ActivePermit }
 import ./nmea
 import ./sentences { Stem }
 import ./state { database, State }
-import ./tracking { Position, Tracker }
+import ./tracking { Tracker }
 import ./verdicts { Verdict }
 
 // A sentence has about 80 bytes. A longer datagram than this is dropped.
@@ -26,12 +26,12 @@ pub fn serve(socket: net.Socket, started_at: Moment) {
     }
   }
 
-  // A stem gets the position that the last GGA left, whichever datagram that was in.
-  claim before announce(_, position) {
+  // A stem gets the positions that the last GGA left, whichever datagram that was in.
+  claim before announce(_, current) {
     if Tracker.hear called {
-      last Tracker.hear(heard) returned _ and position == heard.position
+      last Tracker.hear(heard) returned _ and current == heard
     } else {
-      position == :unknown(:no_position)
+      current == Tracker(started_at)
     }
   }
 
@@ -91,8 +91,8 @@ fn handle_line(line: [u8], edit tracker: Tracker) -> Text? {
   claim Tracker.hear.calls.size == if sentences.parse(line) is :gga(_) { 1 } else { 0 }
 
   // Each stem is announced just as it was read, and the reply has its number and its answer.
-  claim before announce(stem, position) {
-    sentences.parse(line) == :stem(stem) and position == (old tracker).position
+  claim before announce(stem, current) {
+    sentences.parse(line) == :stem(stem) and current == old tracker
   }
 
   claim if sentences.parse(line) is :stem(stem) {
@@ -111,7 +111,7 @@ fn handle_line(line: [u8], edit tracker: Tracker) -> Text? {
       tracker.hear(report, Clock.now())
       none
     }
-    :stem(stem) => "{stem.number},{announce(stem, tracker.position)}"
+    :stem(stem) => "{stem.number},{announce(stem, tracker)}"
     :unreadable_stem => {
       // With no number or time it can't be saved, so this is the contractor's only trace of it.
       Log.line("refused an unreadable stem: {line.utf8_lossy()}")
@@ -121,10 +121,10 @@ fn handle_line(line: [u8], edit tracker: Tracker) -> Text? {
   }
 }
 
-fn announce(stem: Stem, position: Position) -> Text {
-  claim before State.announce(_, judged, at, by, _) {
+fn announce(stem: Stem, tracker: Tracker) -> Text {
+  claim before State.announce(_, judged, tracked, by, _) {
     judged == stem
-      and at == position
+      and tracked == tracker
       and any ActivePermit.get returned active { active.value == by }
   }
 
@@ -142,7 +142,7 @@ fn announce(stem: Stem, position: Position) -> Text {
     claim before State.announce(now: judged_at) { judged_at == (old tx).now }
     claim last State.announce returned result
 
-    state.announce(stem, position, permit, tx.now)
+    state.announce(stem, tracker, permit, tx.now)
   }) catch e {
     Log.line("can't save stem {stem.number}: {e}")
     return "RETRY"

@@ -2,7 +2,7 @@
 must not panic
 
 import ./permits { Permit }
-import ./tracking { Gap, Position }
+import ./tracking { Fix, Gap, Position }
 
 pub type Refusal =
   | number_in_use  // An earlier stem has the same number and another time.
@@ -31,56 +31,98 @@ pub type Verdict = logged | refused(Refusal)
 // The first rule in NOTES.md.
 pub spec fn is_permitted(
   felled_at: Moment,
-  position: Position,
+  latest: Position,
+  felling: Position,
   permit: Permit,
   now: Moment,
 ) -> Bool {
-  position is :known(fix)
+  latest is :known(fix)
     and -2s <= now - fix.taken_at <= permit.max_age
     and felled_at - fix.taken_at <= permit.max_age
     and fix.taken_at - felled_at <= permit.max_age
     and permit.accepted_qualities.has(fix.quality)
     and permit.area.encloses(fix.point)
+    and felling is :known(felling_fix)
+    and felled_at - felling_fix.taken_at <= permit.max_age
+    and permit.accepted_qualities.has(felling_fix.quality)
+    and permit.area.encloses(felling_fix.point)
 }
 
-pub fn judge(felled_at: Moment, position: Position, permit: Permit, now: Moment) -> Verdict {
-  claim (result is :logged) == is_permitted(felled_at, position, permit, now)
+// `latest` is where the machine is now, and `felling` is where it was at `felled_at`.
+pub fn judge(
+  felled_at: Moment,
+  latest: Position,
+  felling: Position,
+  permit: Permit,
+  now: Moment,
+) -> Verdict {
+  claim (result is :logged) == is_permitted(felled_at, latest, felling, permit, now)
 
-  // The reason that's given is true.
+  // The reason that's given is true, and is the first that is.
   claim if result is :refused(refusal) {
-    match position {
-      :unknown(gap) => refusal == :position_unknown(gap)
-      :known(fix) => match refusal {
-        :number_in_use => false
-        :position_unknown(gap) => gap is :clock_mismatch and fix.taken_at - now > 2s
-        :stale_position => now - fix.taken_at > permit.max_age
-        :stem_time_mismatch => (felled_at - fix.taken_at).abs() > permit.max_age
-        :unaccepted_quality => not permit.accepted_qualities.has(fix.quality)
-        :on_boundary => permit.area.touches(fix.point)
-        :outside_permit =>
-          not permit.area.encloses(fix.point) and not permit.area.touches(fix.point)
-      }
+    match (latest, felling) {
+      (:unknown(gap), _) => refusal == :position_unknown(gap)
+      (:known(fix), _) if fix.taken_at - now > 2s => refusal == :position_unknown(:clock_mismatch)
+      (:known(fix), _) if now - fix.taken_at > permit.max_age => refusal is :stale_position
+      (:known(fix), _) if fix.taken_at - felled_at > permit.max_age =>
+        refusal is :stem_time_mismatch
+      (:known(fix), _) if not vouches(fix, felled_at, permit) =>
+        is_fault_of(fix, refusal, felled_at, permit)
+      (_, :unknown(gap)) => refusal == :position_unknown(gap)
+      (_, :known(fix)) => is_fault_of(fix, refusal, felled_at, permit)
     }
   }
 
+  if latest is :known(fix) {
+    if tracking.is_in_future(fix.taken_at, now) {
+      return :refused(:position_unknown(:clock_mismatch))
+    }
+
+    if now - fix.taken_at > permit.max_age { return :refused(:stale_position) }
+
+    // A stem that was held up on its way says nothing about where the machine is now.
+    if fix.taken_at - felled_at > permit.max_age { return :refused(:stem_time_mismatch) }
+  }
+
+  if fault(latest, felled_at, permit) is some(refusal) { return :refused(refusal) }
+  if fault(felling, felled_at, permit) is some(refusal) { return :refused(refusal) }
+  :logged
+}
+
+// Why a position can't vouch for a stem, if it can't.
+fn fault(position: Position, felled_at: Moment, permit: Permit) -> Refusal? {
   fix = match position {
     :known(known) => known
-    :unknown(gap) => return :refused(:position_unknown(gap))
+    :unknown(gap) => return :position_unknown(gap)
   }
 
-  if tracking.is_in_future(fix.taken_at, now) {
-    return :refused(:position_unknown(:clock_mismatch))
-  }
-
-  if now - fix.taken_at > permit.max_age { return :refused(:stale_position) }
-
-  // A stem that was held up on its way says nothing about where the machine is now.
-  if (felled_at - fix.taken_at).abs() > permit.max_age { return :refused(:stem_time_mismatch) }
-  if not permit.accepted_qualities.has(fix.quality) { return :refused(:unaccepted_quality) }
+  if felled_at - fix.taken_at > permit.max_age { return :stem_time_mismatch }
+  if not permit.accepted_qualities.has(fix.quality) { return :unaccepted_quality }
 
   match permit.area.locate(fix.point) {
-    :inside => :logged
-    :on_boundary => :refused(:on_boundary)
-    :outside => :refused(:outside_permit)
+    :inside => none
+    :on_boundary => :on_boundary
+    :outside => :outside_permit
+  }
+}
+
+spec fn vouches(fix: Fix, felled_at: Moment, permit: Permit) -> Bool {
+  felled_at - fix.taken_at <= permit.max_age
+    and permit.accepted_qualities.has(fix.quality)
+    and permit.area.encloses(fix.point)
+}
+
+spec fn is_fault_of(fix: Fix, refusal: Refusal, felled_at: Moment, permit: Permit) -> Bool {
+  is_near = felled_at - fix.taken_at <= permit.max_age
+  is_accepted = permit.accepted_qualities.has(fix.quality)
+  match refusal {
+    :number_in_use | :position_unknown(_) | :stale_position => false
+    :stem_time_mismatch => not is_near
+    :unaccepted_quality => is_near and not is_accepted
+    :on_boundary => is_near and is_accepted and permit.area.touches(fix.point)
+    :outside_permit => is_near
+      and is_accepted
+      and not permit.area.encloses(fix.point)
+      and not permit.area.touches(fix.point)
   }
 }

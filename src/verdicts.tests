@@ -1,14 +1,24 @@
 import ./permits { Quality }
 import ./points { Longitude, Point }
 import ./polygons { Polygon }
-import ./tracking { Fix }
 
-// Judges a stem in a triangle that spans the longitudes 0 to 10 at the machine's latitude.
+// A position from this long before the felling.
+fn fix(before: Duration = 0s, quality: Quality = 4, longitude: Longitude = 5) -> Position {
+  :known(Fix {
+    taken_at: Moment.epoch() - before,
+    quality,
+    point: Point { latitude: 0, longitude },
+  })
+}
+
+// Judges a stem in a triangle that spans the longitudes 0 to 10 at the machine's latitude. The age
+// is the latest position's.
 fn outcome(
   age: Duration = 1s,
   felled_after_fix: Duration = 0s,
   quality: Quality = 4,
   longitude: Longitude = 5,
+  felling: Position = fix(),
 ) -> Text {
   area = Polygon([
     Point { latitude: -10, longitude: 0 },
@@ -16,8 +26,14 @@ fn outcome(
     Point { latitude: 10, longitude: 0 },
   ])
   permit = Permit { name: "triangle", accepted_qualities: [2, 4], max_age: 5s, area }
-  fix = Fix { taken_at: Moment.epoch(), quality, point: Point { latitude: 0, longitude } }
-  match judge(fix.taken_at + felled_after_fix, :known(fix), permit, now: fix.taken_at + age) {
+  latest = fix(felled_after_fix, quality, longitude)
+  match judge(
+    Moment.epoch(),
+    latest,
+    felling,
+    permit,
+    now: Moment.epoch() - felled_after_fix + age,
+  ) {
     :logged => "logged"
     :refused(refusal) => refusal.reason()
   }
@@ -36,3 +52,16 @@ expect outcome(quality: each(1, 3, 5, 9)) == "unaccepted_quality"
 expect outcome(longitude: each(1, 9)) == "logged"
 expect outcome(longitude: each(0, 10)) == "on_boundary"
 expect outcome(longitude: each(-1, 11)) == "outside_permit"
+
+expect outcome(felling: fix(before: 5s, quality: 2, longitude: each(1, 9))) == "logged"
+expect outcome(felling: :unknown(:no_fix)) == "no_fix"
+expect outcome(felling: fix(before: 5s + 1ms, quality: 1, longitude: 11)) == "stem_time_mismatch"
+expect outcome(felling: fix(quality: 1, longitude: 11)) == "unaccepted_quality"
+expect outcome(felling: fix(longitude: 10)) == "on_boundary"
+expect outcome(felling: fix(longitude: 11)) == "outside_permit"
+
+test "the latest position's reason comes before the felling position's" {
+  felling = each(Position.unknown(:no_fix), fix(before: 6s), fix(quality: 1))
+  expect outcome(age: 6s, felling: felling) == "stale_position"
+  expect outcome(longitude: 11, felling: felling) == "outside_permit"
+}

@@ -81,9 +81,9 @@ def rows(kind):
 save_permit("west", circle(24.5, corner_count=4))
 server = start()
 try:
-    logged, refused = stem(1), stem(2)
-    check(gga(INSIDE) + logged, "1,LOGGED")
-    check(gga(OUTSIDE) + refused, "2,REFUSED,outside_permit")
+    inside, logged, outside, refused = gga(INSIDE), stem(1), gga(OUTSIDE), stem(2)
+    check(inside + logged, "1,LOGGED")
+    check(outside + refused, "2,REFUSED,outside_permit")
     assert subprocess.run(COMMAND, capture_output=True, timeout=60).returncode == 3
 
     server.kill()
