@@ -549,6 +549,46 @@ test "a felling position is judged by the permit that's active when its stem is 
   })
 }
 
+test "a stem that's 7.5 seconds late is logged, and keeps that verdict after a restart" {
+  with_stand(t => {
+    for second in 0..=8 { report(t + 1s * second, in_stand) }
+    expect announce(1, t + 0.5s) == reply("1,LOGGED")
+    wait(2s)
+    rows = log_rows("harvest")
+    expect rows.size == 1
+
+    power_loss()
+    start([])
+    expect announce(1, t + 0.5s) == reply("1,LOGGED")
+    wait(2s)
+    expect log_rows("harvest") == rows
+  })
+}
+
+test "after the link was down, stems are judged by the positions that were held up with them" {
+  with_stand(t => {
+    wait_until(t + 20s)
+    for second in 0..=20 {
+      report(t + 1s * second, if second == 10 { off_stand } else { in_stand })
+    }
+
+    expect announce(1, t + 3s) == reply("1,LOGGED")
+    expect announce(2, t + 10.5s) == reply("2,REFUSED,outside_permit")
+  })
+}
+
+test "a stem that couldn't be saved for a while is logged once it can be" {
+  with_stand(t => {
+    report(t, in_stand)
+    announcement = stem(1)
+    set_disk_fault(:full)
+    expect send(announcement, patience: 10s) == reply("1,RETRY")
+    wait(20s)
+    set_disk_fault(:ok)
+    expect send(dated_gga(now(), in_stand) + announcement, patience: 10s) == reply("1,LOGGED")
+  })
+}
+
 // ## A day's work on a bad link
 // This goes by where the machine really was at each felling, which only the test knows.
 
