@@ -607,10 +607,19 @@ table Pause | length: Duration {
   too_long  | 5.001s
 }
 
-// The machine reports a place, and then fells a tree. Stems queue up while the link is down.
-data Leg { place: Place, before_felling: Pause, is_link_up: Bool }
-
 data Tree { number: Int, felled_at: Moment, is_lawful: Bool }
+
+// The machine reports a place, and then fells a tree.
+fn fell(number: Int, place: Place, before_felling: Pause) -> Tree {
+  reported_at = now()
+  report(reported_at, place.latitude, place.quality)
+  felled_at = reported_at + before_felling.length
+  wait_until(felled_at + 1ms)
+  Tree { number, felled_at, is_lawful: place is :lawful and before_felling is not :too_long }
+}
+
+// Stems queue up while the link is down.
+data Leg { place: Place, before_felling: Pause, is_link_up: Bool }
 
 test "a tree is only logged if it was felled in a lawful place, whenever its stem arrives" (
   legs: List<Leg>,
@@ -618,13 +627,7 @@ test "a tree is only logged if it was felled in a lawful place, whenever its ste
   with_stand(_ => {
     var queued = List<Tree>()
     for number, leg in legs + [Leg { place: :lawful, before_felling: :instant, is_link_up: true }] {
-      reported_at = now()
-      report(reported_at, leg.place.latitude, leg.place.quality)
-      felled_at = reported_at + leg.before_felling.length
-      wait_until(felled_at + 1ms)
-
-      is_lawful = leg.place is :lawful and leg.before_felling is not :too_long
-      queued.push(Tree { number, felled_at, is_lawful })
+      queued.push(fell(number, leg.place, leg.before_felling))
       if not leg.is_link_up { continue }
 
       for tree in queued {
@@ -633,6 +636,31 @@ test "a tree is only logged if it was felled in a lawful place, whenever its ste
       }
 
       queued.clear()
+    }
+  })
+}
+
+type RestSeconds = Int where 0 <= it <= 3_600
+
+test "a lawful tree is logged, however late within the hour its stem arrives" (
+  work: List<(Place, Pause, RestSeconds)>,
+) {
+  with_stand(_ => {
+    var queued = List<Tree>()
+    for number, (place, before_felling, rest) in work {
+      queued.push(fell(number, place, before_felling))
+      move_clock(1s * rest)
+    }
+
+    for tree in queued {
+      report(now(), in_stand)
+
+      // The stem arrives at some moment between these two readings of the clock.
+      is_late = now() - tree.felled_at > 1h
+      answer = announce(tree.number, tree.felled_at)
+      is_in_time = now() - tree.felled_at <= 1h
+      if tree.is_lawful and is_in_time { expect answer == reply("{tree.number},LOGGED") }
+      if is_late or not tree.is_lawful { expect answer.contains(",REFUSED,") }
     }
   })
 }
