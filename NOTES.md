@@ -5,11 +5,6 @@
   report a position or use up a stem number, so the port belongs on a private network.
 - **Is a refusal final?** Here it is. If a repeated datagram were judged again, a tree that was felled
   outside the permit would be logged once the machine had driven back in.
-- **Should a delayed stem be judged by where the machine was when it felled it?** Here it's judged by
-  the latest position, as the spec says. So a tree that's felled outside is logged if its first
-  datagram is lost or gets `RETRY`, and the machine is inside when it resends within
-  `max_age_seconds`. And if the network, the disk or the server is out for longer than that, the trees
-  felled meanwhile are refused for good. Keeping a history of positions could mend both.
 - **Should a broken or removed permit file stop the logging?** Here it doesn't, and trees are still
   logged under the last permit. So there's no way to revoke one but to replace it or stop the server.
 - **Can the machine send two different GGAs with one time?** Here they conflict, so a machine with two
@@ -30,7 +25,8 @@
 ## Rules that must always hold
 1. A stem is logged only if the machine's latest position is recent, and both it and the stem's
    felling position are of a quality that the active permit accepts, and inside that permit's polygon.
-2. Any other stem is refused, and I'm told why.
+2. A stem that passes every check in README.md is logged, however late within the hour it arrives.
+   Any other stem is refused, and I'm told why.
 3. No tree is counted twice, however often or late its datagram arrives.
 4. A sentence with a bad checksum changes nothing.
 5. A late or repeated position never replaces a newer one, and never looks fresher than it is. Nor

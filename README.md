@@ -65,7 +65,9 @@ but these:
 | `$PHRVS,17,093015.25*hh` | Stem 17 was felled at 09:30:15.25 UTC. The fraction is optional. |
 
 The machine should send the same stem sentence again until it gets a verdict, which is on disk before
-it's sent. A repeat always gets the same one.
+it's sent. A repeat always gets the same one. A new stem may be up to an hour late, but the latest
+position still has to be recent. So after an outage, the machine should send its positions first, in
+order, and then its stems.
 
 | Reply | Meaning |
 |-|-|
@@ -96,7 +98,7 @@ active when the stem is handled.
 | `conflicting_positions` | Two GGAs have the same time, and differ. |
 | `clock_mismatch` | A GGA was dated over 2 seconds ahead of the server's clock, or that was set back. |
 | `stale_position` | The latest position is older than `max_age_seconds`. |
-| `stem_time_mismatch` | The stem is dated more than that after the position, or before the latest one. |
+| `stem_time_mismatch` | The stem is dated more than that after the position, or over an hour before the server's clock. |
 | `unaccepted_quality` | The permit doesn't accept the position's quality. |
 | `on_boundary`, `outside_permit` | The position isn't inside the permit area. |
 | `unreadable_stem` | The stem sentence has a wrong field. This reply has no number, and the refusal is printed and not saved. |

@@ -136,7 +136,7 @@ test "a tree that was felled outside isn't logged once the machine is back insid
     expect send(gga(outside) + repeated) == reply("1,REFUSED,outside_permit")
     expect send(gga(inside) + repeated) == reply("1,REFUSED,outside_permit")
     wait(6s)
-    expect send(gga(inside) + held_up) == reply("2,REFUSED,stem_time_mismatch")
+    expect send(gga(inside) + held_up) == reply("2,REFUSED,outside_permit")
   })
 }
 
@@ -180,11 +180,11 @@ test "whatever fails, a verdict that was sent is kept, and the stem is recorded 
     announcement = stem(1)
     first = simulate(() => send(gga(inside) + announcement, patience: 2s))
 
-    // A stem that wasn't saved is now too late to be logged.
+    // A stem that wasn't saved has no felling position if the GGA was lost, or the server crashed.
     wait(10s)
     udp_connect_to("later", 8090)
     second = send(gga(inside) + announcement, from: "later", patience: 2s)
-    expect second == reply("1,LOGGED") or second == reply("1,REFUSED,stem_time_mismatch")
+    expect second == reply("1,LOGGED") or second == reply("1,REFUSED,no_position")
     expect first == second or first == reply("1,RETRY") or first == ""
 
     power_loss()
@@ -586,6 +586,26 @@ test "a stem that couldn't be saved for a while is logged once it can be" {
     wait(20s)
     set_disk_fault(:ok)
     expect send(dated_gga(now(), in_stand) + announcement, patience: 10s) == reply("1,LOGGED")
+  })
+}
+
+test "a stem may be up to an hour late, with 20 positions a second in that time" {
+  with_stand(t => {
+    move_clock(1h - 1m)
+    for first in 0..70_800 by 100 {
+      ggas = List.filled_by(100, i => {
+        dated_gga(t + 50ms * (first + i), if first + i == 1 { off_stand } else { in_stand })
+      })
+
+      _ = send(ggas.join(""), patience: 1ms)
+    }
+
+    report(t + 1h - 0.5s, in_stand)
+    expect announce(1, t + 49ms) == reply("1,LOGGED")
+    expect announce(2, t + 50ms) == reply("2,REFUSED,outside_permit")
+    report(t + 1h + 0.2s, in_stand)
+    expect announce(3, t + 100ms) == reply("3,REFUSED,stem_time_mismatch")
+    expect announce(4, t + 1s) == reply("4,LOGGED")
   })
 }
 

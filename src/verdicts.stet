@@ -4,11 +4,14 @@ must not panic
 import ./permits { Permit }
 import ./tracking { Fix, Gap, Position }
 
+// How long a stem may take to arrive. The history of positions has to reach further back than this.
+const max_delay = 1h
+
 pub type Refusal =
   | number_in_use  // An earlier stem has the same number and another time.
   | position_unknown(Gap)
   | stale_position
-  | stem_time_mismatch  // The position is from another time than the felling.
+  | stem_time_mismatch  // The stem is dated too long after a position, or is over an hour old.
   | unaccepted_quality
   | on_boundary
   | outside_permit
@@ -38,8 +41,8 @@ pub spec fn is_permitted(
 ) -> Bool {
   latest is :known(fix)
     and -2s <= now - fix.taken_at <= permit.max_age
+    and now - felled_at <= 1h
     and felled_at - fix.taken_at <= permit.max_age
-    and fix.taken_at - felled_at <= permit.max_age
     and permit.accepted_qualities.has(fix.quality)
     and permit.area.encloses(fix.point)
     and felling is :known(felling_fix)
@@ -64,8 +67,7 @@ pub fn judge(
       (:unknown(gap), _) => refusal == :position_unknown(gap)
       (:known(fix), _) if fix.taken_at - now > 2s => refusal == :position_unknown(:clock_mismatch)
       (:known(fix), _) if now - fix.taken_at > permit.max_age => refusal is :stale_position
-      (:known(fix), _) if fix.taken_at - felled_at > permit.max_age =>
-        refusal is :stem_time_mismatch
+      (:known(_), _) if now - felled_at > 1h => refusal is :stem_time_mismatch
       (:known(fix), _) if not vouches(fix, felled_at, permit) =>
         is_fault_of(fix, refusal, felled_at, permit)
       (_, :unknown(gap)) => refusal == :position_unknown(gap)
@@ -79,15 +81,15 @@ pub fn judge(
     }
 
     if now - fix.taken_at > permit.max_age { return :refused(:stale_position) }
-
-    // A stem that was held up on its way says nothing about where the machine is now.
-    if fix.taken_at - felled_at > permit.max_age { return :refused(:stem_time_mismatch) }
+    if is_too_late(felled_at, now) { return :refused(:stem_time_mismatch) }
   }
 
   if fault(latest, felled_at, permit) is some(refusal) { return :refused(refusal) }
   if fault(felling, felled_at, permit) is some(refusal) { return :refused(refusal) }
   :logged
 }
+
+fn is_too_late(felled_at: Moment, now: Moment) -> Bool { now - felled_at > max_delay }
 
 // Why a position can't vouch for a stem, if it can't.
 fn fault(position: Position, felled_at: Moment, permit: Permit) -> Refusal? {

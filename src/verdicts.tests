@@ -43,8 +43,11 @@ expect outcome(age: each(-2s, 0s, 5s)) == "logged"
 expect outcome(age: each(5s + 1ms, 24h)) == "stale_position"
 expect outcome(age: each(-2s - 1ms, -24h)) == "clock_mismatch"
 
-expect outcome(felled_after_fix: each(-5s, 5s)) == "logged"
-expect outcome(felled_after_fix: each(-5s - 1ms, 5s + 1ms)) == "stem_time_mismatch"
+// The hour is by the server's clock, which is a second after the latest position.
+expect outcome(felled_after_fix: each(1s - 1h, -5s - 1ms, -5s, 5s)) == "logged"
+expect outcome(felled_after_fix: each(1s - 1h - 1ms, 5s + 1ms)) == "stem_time_mismatch"
+expect outcome(age: 6s, felled_after_fix: -2h) == "stale_position"
+expect outcome(felled_after_fix: -2h, quality: 1) == "stem_time_mismatch"
 
 expect outcome(quality: each(2, 4)) == "logged"
 expect outcome(quality: each(1, 3, 5, 9)) == "unaccepted_quality"
