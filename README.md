@@ -111,7 +111,12 @@ The verdicts are saved in the `--data` folder. About a second later they're copi
 `log/DATE-harvest.csv` and `log/DATE-refused.csv` there, by the UTC day on which they were judged.
 Both have these columns, and the second adds `reason`:
 
-    stem,felled_at,judged_at,permit,position_at,latitude,longitude,quality
+    stem,felled_at,judged_at,permit,position_at,latitude,longitude,quality,
+    felled_position_at,felled_latitude,felled_longitude,felled_quality
+
+The four from `position_at` show the latest position, and the last four the felling position, whatever
+the verdict. Those are empty if there's no felling position, if it had no fix, was unreadable or was
+withdrawn, if the stem was over an hour old, or if it was saved by a version without these columns.
 
 The server overwrites those files, and writes them all again when it starts, so edit only a copy.
 

@@ -7,6 +7,7 @@ import time
 import ./points
 import ./sentences { StemNumber }
 import ./state { database, Entry, SavedStem, State }
+import ./tracking { Fix }
 
 const update_interval = 1s
 
@@ -68,6 +69,7 @@ fn refused_path(folder: Path, day: time.Date) -> Path { "{folder}/{day}-refused.
 
 const columns: List<Text> = [
   "stem", "felled_at", "judged_at", "permit", "position_at", "latitude", "longitude", "quality",
+  "felled_position_at", "felled_latitude", "felled_longitude", "felled_quality",
 ]
 
 fn harvest_csv(stems: [SavedStem]) -> Text {
@@ -124,7 +126,12 @@ fn cells(number: StemNumber, entry: Entry) -> List<Text> {
   claim result.size == columns.size
   claim every at, heading in columns { belongs_under(heading, result[at], number, entry) }
 
-  position: List<Text> = match entry.fix {
+  stem: List<Text> = ["{number}", "{entry.felled_at}", "{entry.judged_at}", entry.permit]
+  stem + position_cells(entry.fix) + position_cells(entry.felled_fix)
+}
+
+fn position_cells(position: Fix?) -> List<Text> {
+  match position {
     some(fix) => [
       "{fix.taken_at}",
       points.degrees_text(fix.point.latitude),
@@ -133,9 +140,6 @@ fn cells(number: StemNumber, entry: Entry) -> List<Text> {
     ]
     none => ["", "", "", ""]
   }
-
-  stem: List<Text> = ["{number}", "{entry.felled_at}", "{entry.judged_at}", entry.permit]
-  stem + position
 }
 
 // ## What the files should say
@@ -155,16 +159,20 @@ spec fn reason(entry: Entry) -> Text {
 }
 
 spec fn belongs_under(heading: Str, cell: Str, number: StemNumber, entry: Entry) -> Bool {
-  match (heading, entry.fix) {
-    ("stem", _) => cell == "{number}"
-    ("felled_at", _) => cell == "{entry.felled_at}"
-    ("judged_at", _) => cell == "{entry.judged_at}"
-    ("permit", _) => cell == entry.permit
-    ("position_at", some(fix)) => cell == "{fix.taken_at}"
-    ("latitude", some(fix)) => cell == points.degrees_text(fix.point.latitude)
-    ("longitude", some(fix)) => cell == points.degrees_text(fix.point.longitude)
-    ("quality", some(fix)) => cell == "{fix.quality}"
-    (_, none) => cell == ""
+  match (heading, entry.fix, entry.felled_fix) {
+    ("stem", _, _) => cell == "{number}"
+    ("felled_at", _, _) => cell == "{entry.felled_at}"
+    ("judged_at", _, _) => cell == "{entry.judged_at}"
+    ("permit", _, _) => cell == entry.permit
+    ("position_at", some(fix), _) | ("felled_position_at", _, some(fix)) => cell == "{fix.taken_at}"
+    ("latitude", some(fix), _) | ("felled_latitude", _, some(fix)) =>
+      cell == points.degrees_text(fix.point.latitude)
+    ("longitude", some(fix), _) | ("felled_longitude", _, some(fix)) =>
+      cell == points.degrees_text(fix.point.longitude)
+    ("quality", some(fix), _) | ("felled_quality", _, some(fix)) => cell == "{fix.quality}"
+    ("position_at" | "latitude" | "longitude" | "quality", none, _) => cell == ""
+    ("felled_position_at" | "felled_latitude" | "felled_longitude" | "felled_quality", _, none) =>
+      cell == ""
     else => false
   }
 }

@@ -367,15 +367,18 @@ test "each stem is listed once, with its permit and position, in the file for it
     time = "{Moment.from_ms(checkpoint().at)}"
     datagram = gga(inside) + stem(2)
     for _ in 0..2 { expect send(datagram) == reply("2,LOGGED") }
+    later = now()
     expect send(gga(outside) + stem(3)) == reply("3,REFUSED,outside_permit")
     wait(2s)
 
     expect log_rows("harvest") is [logged]
       and logged.starts_with("2,{time},2027-03-01T")
-      and logged.ends_with(",west,{time},61.500000000,24.500000000,4")
+      and logged.ends_with(",west" + ",{time},61.500000000,24.500000000,4".repeat(2))
     expect log_rows("refused") is [first, second]
-      and first.ends_with(",west,,,,,no_position")
-      and second.ends_with(",61.500000000,25.500000000,4,outside_permit")
+      and first.ends_with(",west,,,,,,,,,no_position")
+      and second.ends_with(
+        ",west" + ",{later},61.500000000,25.500000000,4".repeat(2) + ",outside_permit"
+      )
   })
 }
 
@@ -422,7 +425,8 @@ test "a row names the permit that judged it, and that name can't add a row or a 
     expect csv.rows(text, ',') is [_, first, second]
       and first[3] == "west"
       and second[3] == "a,\"b\"\n9"
-      and second[5..].join(" ") == "-61.250000000 -24.750000000 5"
+      and second[5..8].join(" ") == "-61.250000000 -24.750000000 5"
+      and second[8..] == second[4..8]
   })
 }
 
@@ -470,12 +474,29 @@ fn announce(number: Int, felled_at: Moment) -> Text {
   send(nmea.frame("PHRVS,{number},{hhmmss(felled_at)}"))
 }
 
+// Each row's cells for the latest position, and then for the felling position.
+fn positions_in(kind: Str) -> List<(Text, Text)> {
+  wait(2s)
+  log_rows(kind).map(row => {
+    cells = row.split(',').list()
+    (cells[4..8].join(","), cells[8..12].join(","))
+  })
+}
+
+fn cells_inside(dated: Moment, quality: Int = 4) -> Text {
+  "{dated},61.500000000,24.500000000,{quality}"
+}
+
+fn cells_outside(dated: Moment) -> Text { "{dated},61.503333333,24.500000000,4" }
+const no_cells = ",,,"
+
 test "a tree that was felled outside is refused, though its sentence arrives from inside" {
   with_stand(t => {
     report(t, off_stand)
     report(t + 3s, in_stand)
     expect announce(1, t + 0.5s) == reply("1,REFUSED,outside_permit")
     expect announce(2, t + 3s) == reply("2,LOGGED")
+    expect positions_in("refused") == [(cells_inside(t + 3s), cells_outside(t))]
   })
 }
 
@@ -486,6 +507,44 @@ test "a tree that was felled with a poor fix or none is refused, though the fix 
     report(t + 2s, in_stand)
     expect announce(1, t + 0.5s) == reply("1,REFUSED,unaccepted_quality")
     expect announce(2, t + 1.5s) == reply("2,REFUSED,no_fix")
+    expect positions_in("refused")
+      == [(cells_inside(t + 2s), cells_inside(t, quality: 1)), (cells_inside(t + 2s), no_cells)]
+  })
+}
+
+test "a tree that was felled inside is refused if the machine has left" {
+  with_stand(t => {
+    report(t, in_stand)
+    report(t + 1s, off_stand)
+    expect announce(1, t + 0.5s) == reply("1,REFUSED,outside_permit")
+    expect positions_in("refused") == [(cells_outside(t + 1s), cells_inside(t))]
+  })
+}
+
+test "a row has the felling position, whatever its reason" {
+  with_stand(t => {
+    report(t, in_stand)
+    wait_until(t + 7s)
+    expect announce(1, t) == reply("1,REFUSED,stale_position")
+    expect announce(1, t + 1s) == reply("1,REFUSED,number_in_use")
+    report(t + 8s, in_stand)
+    expect announce(2, t + 6s) == reply("2,REFUSED,stem_time_mismatch")
+    report(t + 9s, in_stand, quality: 0)
+    expect announce(3, t) == reply("3,REFUSED,no_fix")
+    expect positions_in("refused").map(it => it.1) == List.filled(4, cells_inside(t))
+  })
+}
+
+test "both files have the felling position's columns straight after the latest position's" {
+  with_stand(t => {
+    _ = announce(1, t)
+    wait(2s)
+    heading = "stem,felled_at,judged_at,permit,position_at,latitude,longitude,quality,"
+      + "felled_position_at,felled_latitude,felled_longitude,felled_quality"
+    for (kind, expected) in [("harvest", heading), ("refused", heading + ",reason")] {
+      expect read_file("data/log/2027-03-01-{kind}.csv") is some(text)
+        and text.lines()[0] == expected
+    }
   })
 }
 
@@ -553,9 +612,8 @@ test "a stem that's 7.5 seconds late is logged, and keeps that verdict after a r
   with_stand(t => {
     for second in 0..=8 { report(t + 1s * second, in_stand) }
     expect announce(1, t + 0.5s) == reply("1,LOGGED")
-    wait(2s)
+    expect positions_in("harvest") == [(cells_inside(t + 8s), cells_inside(t))]
     rows = log_rows("harvest")
-    expect rows.size == 1
 
     power_loss()
     start([])
@@ -606,6 +664,7 @@ test "a stem may be up to an hour late, with 20 positions a second in that time"
     report(t + 1h + 0.2s, in_stand)
     expect announce(3, t + 100ms) == reply("3,REFUSED,stem_time_mismatch")
     expect announce(4, t + 1s) == reply("4,LOGGED")
+    expect positions_in("refused").map(it => it.1) == [cells_outside(t + 50ms), no_cells]
   })
 }
 

@@ -13,7 +13,8 @@ pub data Entry {
   felled_at: Moment,
   judged_at: Moment,
   permit: PermitName,
-  fix: Fix?,
+  fix: Fix?,  // The latest position.
+  felled_fix: Fix? = none,
   verdict: Verdict,
 }
 
@@ -90,27 +91,47 @@ pub fn State.announce(
         :known(fix) => saved.fix == fix
         :unknown(_) => saved.fix is none
       }
+      and match at_felling {
+        :known(fix) if now - felled <= 1h => saved.felled_fix == fix
+        else => saved.felled_fix is none
+      }
   }
 
-  // So a logged stem's own entry is evidence that the permit allowed it.
+  // So a logged stem's own entry is evidence enough that the permit allowed it.
   claim if (old @stems).row(id) is none and result is :logged {
     @stems.row(id) is some(saved)
       and saved.fix is some(fix)
-      and verdicts.is_permitted(saved.felled_at, :known(fix), at_felling, permit, saved.judged_at)
+      and saved.felled_fix is some(felled_fix)
+      and verdicts.is_permitted(
+        saved.felled_at,
+        :known(fix),
+        :known(felled_fix),
+        permit,
+        saved.judged_at,
+      )
   }
 
   key = (stem.number, stem.time)
   if @stems.get(key) is some(entry) { return entry.verdict }
 
   felled_at = time_of_day.nearest(stem.time, now)
+  felling = tracker.position_at(felled_at)
   verdict: Verdict = if @stems.count_under(stem.number) > 0 {
     :refused(:number_in_use)
   } else {
-    verdicts.judge(felled_at, tracker.position, tracker.position_at(felled_at), permit, now)
+    verdicts.judge(felled_at, tracker.position, felling, permit, now)
   }
 
-  fix: Fix? = if tracker.position is :known(known) { known } else { none }
-  @stems.insert(key, Entry { felled_at, judged_at: now, permit: permit.name, fix, verdict })
+  entry = Entry {
+    felled_at,
+    judged_at: now,
+    permit: permit.name,
+    fix: tracker.position.fix(),
+    felled_fix: if verdicts.is_too_late(felled_at, now) { none } else { felling.fix() },
+    verdict,
+  }
+
+  @stems.insert(key, entry)
   verdict
 }
 

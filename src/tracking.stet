@@ -27,6 +27,10 @@ pub type Gap =
 
 pub type Position = known(Fix) | unknown(Gap)
 
+pub fn Position.fix(self) -> Fix? {
+  if self is :known(fix) { fix } else { none }
+}
+
 // `as_of` is the latest time, by the machine's clock, at which the report that `position` came from
 // can have been made.
 pub type Tracker {

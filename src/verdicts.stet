@@ -89,7 +89,7 @@ pub fn judge(
   :logged
 }
 
-fn is_too_late(felled_at: Moment, now: Moment) -> Bool { now - felled_at > max_delay }
+pub fn is_too_late(felled_at: Moment, now: Moment) -> Bool { now - felled_at > max_delay }
 
 // Why a position can't vouch for a stem, if it can't.
 fn fault(position: Position, felled_at: Moment, permit: Permit) -> Refusal? {
