@@ -20,18 +20,18 @@ pub fn serve(socket: net.Socket, started_at: Moment) {
   // There's one tracker, and only hearing a report changes it.
   claim before handle_line(_, current) {
     if Tracker.hear called {
-      last Tracker.hear(heard) returned _ and current == heard
+      last Tracker.hear(heard) returned _ and identical(current, heard)
     } else {
-      current == Tracker(started_at)
+      identical(current, Tracker(started_at))
     }
   }
 
   // A stem gets the positions that the last GGA left, whichever datagram that was in.
   claim before announce(_, current) {
     if Tracker.hear called {
-      last Tracker.hear(heard) returned _ and current == heard
+      last Tracker.hear(heard) returned _ and identical(current, heard)
     } else {
-      current == Tracker(started_at)
+      identical(current, Tracker(started_at))
     }
   }
 
@@ -42,6 +42,12 @@ pub fn serve(socket: net.Socket, started_at: Moment) {
 
   var tracker = Tracker(started_at)
   loop {
+    invariant if Tracker.hear called {
+      last Tracker.hear(heard) returned _ and identical(tracker, heard)
+    } else {
+      identical(tracker, Tracker(started_at))
+    }
+
     var datagram = List<u8>()
     match Udp.receive(socket, edit datagram, max_datagram_size) {
       // A shutdown waits for the datagram that's in hand.

@@ -47,12 +47,16 @@ pub type Tracker {
 // newer one.
 pub fn Tracker.new(started_at: Moment) -> Tracker {
   claim result.as_of == started_at + 2s and result.position == :unknown(:no_position)
+  claim every moment: Moment { result.position_at(moment) == :unknown(:no_position) }
 
   Tracker { as_of: started_at + max_clock_lead, position: :unknown(:no_position) }
 }
 
 // Where the machine was at a moment, by the newest report that was taken and isn't dated after it.
 pub fn Tracker.position_at(self, moment: Moment) -> Position {
+  // A position from after a felling can't vouch for it.
+  claim if result is :known(fix) { fix.taken_at <= moment }
+
   if @last_taken is some(dated) and dated <= moment { @position } else { @earlier.at(moment) }
 }
 
@@ -125,6 +129,36 @@ pub fn Tracker.hear(edit self, report: Report, now: Moment) {
     }
   }
 
+  // A report that's taken stands from its own time on, and earlier moments keep what they had. One
+  // is only forgotten when it's too old for any stem, even if the clock is set back by a minute.
+  spec taken = time_if_taken(report, old @as_of, now)
+  claim if taken is some(made_at) {
+    @last_taken == made_at and says(report, @position, made_at) and every moment: Moment {
+      if moment >= made_at {
+        @position_at(moment) == @position
+      } else {
+        @position_at(moment) == (old self).position_at(moment)
+          or (made_at - moment > 1h + 1m and @position_at(moment) == :unknown(:no_position))
+      }
+    }
+  }
+
+  // Any other report can only withdraw the last one that was taken, or change the reason.
+  claim if taken is none and old @as_of - now <= 1m {
+    @last_taken == old @last_taken and every moment: Moment {
+      if @last_taken is some(made_at) and moment >= made_at {
+        @position_at(moment) == @position
+      } else {
+        @position_at(moment) == (old self).position_at(moment)
+      }
+    }
+  }
+
+  // Starting afresh forgets them all.
+  claim if old @as_of - now > 1m {
+    every moment: Moment { @position_at(moment) == :unknown(:no_position) }
+  }
+
   // In both cases the server's clock has been set back. After a long step, every report would look
   // old until it had caught up.
   if @as_of - now > max_wait {
@@ -148,6 +182,20 @@ pub fn Tracker.hear(edit self, report: Report, now: Moment) {
 
 spec fn report_time(report: Report, now: Moment) -> Moment? {
   time_of_day.nearest(try report.time(), now)
+}
+
+// A report is taken as the latest if it's newer than all before it, and isn't dated in the future.
+spec fn time_if_taken(report: Report, as_of: Moment, now: Moment) -> Moment? {
+  made_at = try report_time(report, now)
+  if made_at > as_of and made_at - now <= 2s { made_at } else { none }
+}
+
+spec fn says(report: Report, position: Position, made_at: Moment) -> Bool {
+  match report {
+    :fix(_, quality, point) => position == :known(Fix { taken_at: made_at, quality, point })
+    :no_fix(_) => position == :unknown(:no_fix)
+    :unreadable(_) => position == :unknown(:unreadable_position)
+  }
 }
 
 // The report is dated before the fix, or says just the same.
