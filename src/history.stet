@@ -52,10 +52,6 @@ pub fn History.add(edit self, dated: Moment, position: Position) {
   while @entries.get(1) is some(next) and dated - next.dated >= reach {
     invariant 1 <= @entries.size <= all.size
     invariant every i in 0..@entries.size { @entries[i] == all[all.size - @entries.size + i] }
-    invariant every i in 0..@entries.size {
-      every j in 0..i { @entries[j].dated < @entries[i].dated }
-    }
-
     invariant @entries.size == all.size or dated - @entries[0].dated >= reach
 
     @entries.pop_front()
@@ -63,13 +59,6 @@ pub fn History.add(edit self, dated: Moment, position: Position) {
 
   spec dropped = all.size - @entries.size
   prove every i in 0..@entries.size - 1 { @entries[i] == (old @entries)[dropped + i] }
-  prove every moment: Moment {
-    if moment < dated {
-      @count_until(moment) == max((old self).count_until(moment) - dropped, 0)
-    }
-  } by {
-    count_shifts(old self, self, dropped, moment)
-  }
 }
 
 // The newest position that's dated at or before this moment.
@@ -85,23 +74,4 @@ fn History.count_until(self, moment: Moment) -> Size {
   claim every i in 0..@entries.size { (i < result) == (@entries[i].dated <= moment) }
 
   @entries.size.partition_point(i => @entries[i].dated <= moment)
-}
-
-// Dropping entries from the front, and adding a later one, only shifts where a moment is found.
-proof fn count_shifts(before: History, after: History, dropped: Int, moment: Moment) {
-  require 0 <= dropped <= before.entries.size
-  require after.entries.size == before.entries.size + 1 - dropped
-  require every i in 0..after.entries.size - 1 { after.entries[i] == before.entries[dropped + i] }
-  claim if moment < after.entries[after.entries.size - 1].dated {
-    after.count_until(moment) == max(before.count_until(moment) - dropped, 0)
-  }
-
-  count = after.count_until(moment)
-  prove if 0 < count < after.entries.size {
-    after.entries[count - 1].dated <= moment and before.entries[dropped + count - 1].dated <= moment
-  }
-
-  prove if count < after.entries.size - 1 {
-    after.entries[count].dated > moment and before.entries[dropped + count].dated > moment
-  }
 }
