@@ -146,12 +146,15 @@ type Lateness = Int where 0 <= it <= 3  // How many newer reports the machine ha
 type Event = make(Kind) | deliver(Lateness) | pause
 type LeadTenths = Int where -20 <= it <= 20
 
-test "the position is the machine's last word, whatever is lost, late or repeated" (
+test "each position is the machine's last word by then, whatever is lost, late or repeated" (
   lead: LeadTenths,
   events: List<Event>,
 ) {
   var now = at(-1), tracker = Tracker(at(-100)), made = List<(Report, Fix?)>()
   var last_word = -1, doubted_at = at(-100)
+
+  // When each report was made, and each one that was taken, with its fix unless that was withdrawn.
+  var made_at = List<Moment>(), taken = List<(Moment, Fix?)>()
   for event in events {
     now += 100ms
     match event {
@@ -159,6 +162,7 @@ test "the position is the machine's last word, whatever is lost, late or repeate
         taken_at = now + 100ms * lead
         time = taken_at.ms().floor_mod(86_400_000)
         place = point(u8.wrap(made.size))
+        made_at.push(taken_at)
         made.push(match kind {
           :good => (:fix(time, 4, place), Fix { taken_at, quality: 4, point: place })
           :lost => (:no_fix(time), none)
@@ -169,10 +173,16 @@ test "the position is the machine's last word, whatever is lost, late or repeate
       }
       :deliver(lateness) => {
         index = made.size - 1 - lateness
-        (report, _) = made.get(index) else continue
+        (report, its_fix) = made.get(index) else continue
         tracker.hear(report, now)
+        if report is :no_fix(none) | :unreadable(none) {
+          doubted_at = now
+          if edit taken.last() is some(latest) { latest.1 = none }
+        } else if index > last_word and made_at[index] - doubted_at > 2s {
+          taken.push((made_at[index], its_fix))
+        }
+
         last_word = max(last_word, index)
-        if report is :no_fix(none) | :unreadable(none) { doubted_at = now }
 
         match made[last_word].1 {
           some(good) if good.taken_at - doubted_at > 2s => expect tracker.position == :known(good)
@@ -181,5 +191,10 @@ test "the position is the machine's last word, whatever is lost, late or repeate
       }
       :pause => now += 1s
     }
+  }
+
+  for felled_at in made_at.flat_map(moment => [moment - 1ms, moment]) {
+    felling = taken.last_where(((dated, _)) => dated <= felled_at)
+    expect tracker.position_at(felled_at).fix() == felling?.1
   }
 }
