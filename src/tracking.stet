@@ -47,6 +47,7 @@ pub type Tracker {
 // newer one.
 pub fn Tracker.new(started_at: Moment) -> Tracker {
   claim result.as_of == started_at + 2s and result.position == :unknown(:no_position)
+  claim result.last_taken is none
   claim every moment: Moment { result.position_at(moment) == :unknown(:no_position) }
 
   Tracker { as_of: started_at + max_clock_lead, position: :unknown(:no_position) }
@@ -156,7 +157,7 @@ pub fn Tracker.hear(edit self, report: Report, now: Moment) {
 
   // Starting afresh forgets them all.
   claim if old @as_of - now > 1m {
-    every moment: Moment { @position_at(moment) == :unknown(:no_position) }
+    @last_taken is none and every moment: Moment { @position_at(moment) == :unknown(:no_position) }
   }
 
   // In both cases the server's clock has been set back. After a long step, every report would look
