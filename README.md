@@ -98,7 +98,7 @@ active when the stem is handled.
 | `conflicting_positions` | Two GGAs have the same time, and differ. |
 | `clock_mismatch` | A GGA was dated over 2 seconds ahead of the server's clock, or that was set back. |
 | `stale_position` | The latest position is older than `max_age_seconds`. |
-| `stem_time_mismatch` | The stem is dated more than that after the position, or over an hour before the server's clock. |
+| `stem_time_mismatch` | The stem is dated more than that after either position, or over an hour before the server's clock. |
 | `unaccepted_quality` | The permit doesn't accept the position's quality. |
 | `on_boundary`, `outside_permit` | The position isn't inside the permit area. |
 | `unreadable_stem` | The stem sentence has a wrong field. This reply has no number, and the refusal is printed and not saved. |
@@ -117,12 +117,13 @@ Both have these columns, and the second adds `reason`:
 The four from `position_at` show the latest position, and the last four the felling position, whatever
 the verdict. Those are empty if there's no felling position, if it had no fix, was unreadable or was
 withdrawn, if the stem was over an hour old, or if it was saved by a version without these columns.
+Such a version can't open a data folder once a felling position has been saved there.
 
 The server overwrites those files, and writes them all again when it starts, so edit only a copy.
 
 ## What's proved, and what's tested
 These are proved for every input, taking the word of the store and the other libraries for what
-they do. "The position" is the latest one that the server has received.
+they do. "The position" is the latest one that the server has taken.
 
 **Reading**
 - A line with a bad checksum doesn't change the position, announce a stem or get a reply.
@@ -143,12 +144,17 @@ they do. "The position" is the latest one that the server has received.
   dated over 2 seconds later. So a late one can't get in, if the machine's clock is at most that far
   ahead. After a GGA that's dated further ahead, it waits for a newer one, or for just those 2 seconds
   if it's over a minute ahead.
+- A stem's felling position is the newest GGA that was taken and isn't dated after it, as that stood
+  when the next was taken. A start has none, and none is forgotten while a stem from the last hour
+  could need it.
+- The positions that are kept span 61 minutes at most, apart from the oldest and the latest.
 
 **Judging**
-- Each new stem is judged by the position that the last GGA left, and by the permit that's active when
+- Each new stem is judged by the positions that the last GGA left, and by the permit that's active when
   its line is handled. Nothing else saves a stem, and nothing that's received can switch the permit.
-- It's logged exactly when its number is unused and the position is recent, near the stem's time, of
-  an accepted quality and inside the polygon. If it's refused for one of those, that reason is true.
+- It's logged exactly when its number is unused, it's at most an hour old, the position is recent, and
+  both that and the felling position are of an accepted quality, inside the polygon and at most
+  `max_age_seconds` before the stem. If it's refused, the reason is the first check that fails.
 - "Inside" is exact: off the boundary, with an odd number of crossings due east. A point that's
   further north, south, east or west than every corner is never inside.
 - Once its file has been decoded, a permit has that file's name, qualities and age, and its corners
@@ -156,7 +162,8 @@ they do. "The position" is the latest one that the server has received.
 - Parsing a sentence, tracking and judging never crash.
 
 **Recording**
-- A stem is saved with the position, permit name and times that it was judged by.
+- A stem is saved with the positions, permit name and times that it was judged by, except that one
+  that's over an hour old has no felling position.
 - Its answer is the verdict that was saved, and is `RETRY` only if saving failed.
 - An unreadable stem is always refused, and a line that isn't a stem gets no reply.
 - A repeated stem gets its first verdict. No change to the saved data alters or removes a verdict, or
@@ -171,4 +178,6 @@ The rest is only tested:
 - That every day's files are written and kept up to date, their names, and how degrees are written.
 - That tracking recovers after the server's clock is set back, and that the server doesn't listen
   until it can take a position.
-- That verdicts survive crashes, power failures and a full disk.
+- That verdicts survive crashes, power failures and a full disk, and that a data folder from before
+  the felling position's columns still opens.
+- That an hour of positions at 20 a second doesn't slow a reply. slow/history.py times that, by hand.
