@@ -24,9 +24,10 @@
   server.
 - Two different GGAs with one time conflict, as from two receivers, or from several reports a second
   with whole-second times.
-- No sentence carries a date, so a time is taken as the nearest one to the server's clock. A GGA or a
-  new stem that's a whole day late is taken for today's. A GGA that's 12 to 24 hours late looks
-  early, and withdraws the position. A tree with an earlier day's number and exact time is a repeat.
+- No sentence carries a date, so a time is taken as the nearest one to the server's clock. A GGA that's
+  a whole day late is taken as new. One that's 12 to 24 hours late looks early, and withdraws the
+  position. A new stem that's 24 to 25 hours late is judged by where the machine was at that time
+  today. A tree with an earlier day's number and exact time is taken for a repeat.
 - The machine's clock may be 2 seconds ahead at most. If it's further ahead, stems are refused, and
   rule 5 still holds up to a minute, though not across a restart or a GGA with no time.
 - A report with no usable time may cost stems, even if it's really late or a repeat. It costs those

@@ -475,9 +475,9 @@ fn announce(number: Int, felled_at: Moment) -> Text {
 }
 
 // Each row's cells for the latest position, and then for the felling position.
-fn positions_in(kind: Str) -> List<(Text, Text)> {
+fn positions_in(kind: Str, date: Str = "2027-03-01") -> List<(Text, Text)> {
   wait(2s)
-  log_rows(kind).map(row => {
+  log_rows(kind, date).map(row => {
     cells = row.split(',').list()
     (cells[4..8].join(","), cells[8..12].join(","))
   })
@@ -668,6 +668,16 @@ test "a stem may be up to an hour late, with 20 positions a second in that time"
   })
 }
 
+test "a new stem that's a whole day late is taken for today's, since it has no date" {
+  with_stand(t => {
+    report(t, in_stand)
+    move_clock(24h - 5s)
+    report(t + 24h - 4s, in_stand)
+    expect announce(1, t) == reply("1,LOGGED")
+    expect positions_in("harvest", "2027-03-02").map(it => it.1) == [cells_inside(t + 24h - 4s)]
+  })
+}
+
 // ## A day's work on a bad link
 // This goes by where the machine really was at each felling, which only the test knows.
 
@@ -735,11 +745,16 @@ test "a lawful tree is logged, however late within the hour its stem arrives" (
       report(now(), in_stand)
 
       // The stem arrives at some moment between these two readings of the clock.
-      is_late = now() - tree.felled_at > 1h
+      least_delay = now() - tree.felled_at
       answer = announce(tree.number, tree.felled_at)
-      is_in_time = now() - tree.felled_at <= 1h
-      if tree.is_lawful and is_in_time { expect answer == reply("{tree.number},LOGGED") }
-      if is_late or not tree.is_lawful { expect answer.contains(",REFUSED,") }
+      most_delay = now() - tree.felled_at
+
+      // A sentence has no date, so one from an earlier day can be just what a new tree's would be.
+      days = 24h * ((most_delay + 5s).ms() / 86_400_000)
+      if days > 0s and least_delay - days <= 1h { continue }
+
+      if tree.is_lawful and most_delay <= 1h { expect answer == reply("{tree.number},LOGGED") }
+      if least_delay > 1h or not tree.is_lawful { expect answer.contains(",REFUSED,") }
     }
   })
 }
