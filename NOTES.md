@@ -1,25 +1,34 @@
 # Notes
 
 ## Open questions about the spec
-- **Should a stem wait for the positions that are held up with it?** Here it doesn't, since the latest
-  position has to be recent and a refusal is final. So if the machine sends its backlog in the order
-  in which it was made, stems among the positions, those older than `max_age_seconds` are refused for
-  good with `stale_position`. The alternative is to answer `RETRY` while the latest position is stale.
+- **Should a permit file be allowed more than 4 MiB?** Here it isn't. That holds 50,000 corners of
+  boundaries and lines, unless they're deeply indented, but only about 40,000 zones that are points.
+- **Is a `line` that ends where it began a mistake?** Here "not closed" means that its last corner isn't
+  joined to its first. So such a line is accepted, and covers a ring without the ground inside it.
 
 ## Rules that must always hold
 1. A stem is logged only if the machine's latest position is recent, and both it and the stem's
-   felling position are of a quality that the active permit accepts, and inside its polygon.
+   felling position are of a quality that the active permit accepts, and inside its boundary or one
+   of its blocks.
 2. A stem that passes every check in README.md is logged, however late within the hour it arrives.
-   Any other stem is refused, and I'm told why.
+   While the latest position is stale, a new stem that's at most an hour old, and dated at most
+   `max_age_seconds` after that position, gets `RETRY` and isn't saved. Any other stem is refused, and
+   I'm told why.
 3. No tree is counted twice, however often or late its datagram arrives.
 4. A sentence with a bad checksum changes nothing.
 5. A late or repeated position never replaces a newer one, and never looks fresher than it is. Nor
    does a report whose time shows it to be late or a repeat withdraw a good position.
 6. Once the machine has been told a stem's verdict, that verdict is never lost or changed.
+7. No stem is logged if a zone of the active permit covers its felling position.
+8. A question changes nothing, and gets `CLEAR` exactly when a new stem that's dated at the latest
+   position's time would be logged.
+9. A verdict keeps its block and zone, whatever permit follows.
 
 ## Other rules
 - There's no sign-in, so anyone who can reach the port can report a position or use up a stem number.
 - A refusal is final, and stem numbers don't start again with a permit.
+- A stem that got `RETRY` leaves no trace, so another tree can take its number meanwhile.
+- A question doesn't look at the disk, so it can get `CLEAR` while stems can't be saved.
 - A broken or removed permit file leaves the old permit active. To revoke one, replace it or stop the
   server.
 - Two different GGAs with one time conflict, as from two receivers, or from several reports a second
@@ -51,9 +60,15 @@
 - Only GGA's first six fields are read. Times are kept to a millisecond, GGA's minutes to nine
   places, and a permit's degrees are rounded to nine.
 - A sentence can't be split between datagrams. The replies to one datagram are sent as one.
-- A permit's edges are straight in latitude and longitude. Its boundary has no holes, and can't
-  cross or touch itself, or cross the 180th meridian. Its file may have 4 MiB, and its name 200 bytes.
+- A permit's edges are straight in latitude and longitude. A boundary, whether the permit's, a block's
+  or a zone's, has no holes, and can't cross or touch itself, or cross the 180th meridian. A permit's
+  file may have 4 MiB, and its name 200 bytes.
+- A zone's line may cross itself or repeat a corner. It never crosses the 180th meridian, so an edge
+  from longitude 179 to -179 goes the long way around.
+- Names that differ only in case are different, and a block may have the same name as a zone.
+- A `boundary`, `blocks`, `point` or `line` that's `null` counts as left out.
 - The server won't start without a valid permit. A new one is active once it has been checked, which
   can take seconds for tens of thousands of corners, or over a minute if they form a long zigzag.
-- In the CSV files, a permit name that a spreadsheet would run as a formula has a `'` put before it.
+- In the CSV files, a name that a spreadsheet would run as a formula has a `'` put before it. That can
+  be a permit's, or a block's or a zone's that begins with a hyphen.
 - Only the server's user can read the data folder, including the CSV files.
