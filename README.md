@@ -66,14 +66,16 @@ but these:
 
 The machine should send the same stem sentence again until it gets a verdict, which is on disk before
 it's sent. A repeat always gets the same one. A new stem may be up to an hour late, but the latest
-position still has to be recent. So after an outage, the machine should send its positions first, in
-order, and then its stems.
+position still has to be recent. After an outage, the machine should send its positions in order. Its
+stems may come among them, since a stem waits for its positions: where a new one would get
+`stale_position`, but is at most an hour old and dated at most `max_age_seconds` after the latest
+position, it gets `RETRY`, and nothing is saved.
 
 | Reply | Meaning |
 |-|-|
 | `$PHRVR,17,LOGGED*hh` | The stem is in the harvest log. |
 | `$PHRVR,17,REFUSED,reason*hh` | It isn't, and never will be. |
-| `$PHRVR,17,RETRY*hh` | There's no verdict yet, because saving failed. |
+| `$PHRVR,17,RETRY*hh` | There's no verdict yet, because the stem is waiting for its positions, or saving failed. |
 
 ## How a stem is judged
 A stem's **felling position** is the newest GGA that's dated at or before the stem's time, of those

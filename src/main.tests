@@ -440,7 +440,7 @@ test "whatever fails, the files catch up with the verdicts" {
 
     wait(10s)
     udp_connect_to("later", 8090)
-    was_logged = send(announcement, from: "later", patience: 2s) == reply("1,LOGGED")
+    was_logged = send(gga(inside) + announcement, from: "later", patience: 2s) == reply("1,LOGGED")
     wait(2s)
     expect numbers_in(if was_logged { "harvest" } else { "refused" }) == ["1"]
     expect numbers_in(if was_logged { "refused" } else { "harvest" }).is_empty()
@@ -525,7 +525,7 @@ test "a row has the felling position, whatever its reason" {
   with_stand(t => {
     report(t, in_stand)
     wait_until(t + 7s)
-    expect announce(1, t) == reply("1,REFUSED,stale_position")
+    expect announce(1, t + 6s) == reply("1,REFUSED,stale_position")
     expect announce(1, t + 1s) == reply("1,REFUSED,number_in_use")
     report(t + 8s, in_stand)
     expect announce(2, t + 6s) == reply("2,REFUSED,stem_time_mismatch")
@@ -720,7 +720,14 @@ test "a tree is only logged if it was felled in a lawful place, whenever its ste
       if not leg.is_link_up { continue }
 
       for tree in queued {
-        answer = announce(tree.number, tree.felled_at)
+        var answer = announce(tree.number, tree.felled_at)
+
+        // A stem that waits is sent again from the place that's likeliest to get it logged.
+        if answer == reply("{tree.number},RETRY") {
+          report(now(), in_stand)
+          answer = announce(tree.number, tree.felled_at)
+        }
+
         expect tree.is_lawful or answer.contains(",REFUSED,")
       }
 
@@ -755,6 +762,62 @@ test "a lawful tree is logged, however late within the hour its stem arrives" (
 
       if tree.is_lawful and most_delay <= 1h { expect answer == reply("{tree.number},LOGGED") }
       if least_delay > 1h or not tree.is_lawful { expect answer.contains(",REFUSED,") }
+    }
+  })
+}
+
+// ## Stems that wait for their positions
+
+test "a stem that's replayed among its positions waits for the rest of them" {
+  with_stand(t => {
+    wait_until(t + 20s)
+    for second in 0..=3 { report(t + 1s * second, in_stand) }
+    expect announce(1, t + 3.5s) == reply("1,RETRY")
+    expect stored_rows("stems").is_empty()
+
+    for second in 4..=20 { report(t + 1s * second, in_stand) }
+    expect announce(1, t + 3.5s) == reply("1,LOGGED")
+
+    wait_until(t + 27s)
+    expect announce(2, t + 25s) == reply("2,RETRY")
+    expect announce(3, t + 25.001s) == reply("3,REFUSED,stale_position")
+    wait(2s)
+    expect numbers_in("harvest") == ["1"] and numbers_in("refused") == ["3"]
+  })
+}
+
+test "a repeat or a used number doesn't wait, and no stem waits for over an hour" {
+  with_stand(t => {
+    report(t, in_stand)
+    expect announce(1, t) == reply("1,LOGGED")
+    move_clock(1h - 2s)
+    expect announce(1, t) == reply("1,LOGGED")
+    expect announce(1, t + 1s) == reply("1,REFUSED,number_in_use")
+    expect announce(2, t) == reply("2,RETRY")
+    wait(2s)
+    expect announce(2, t) == reply("2,REFUSED,stale_position")
+  })
+}
+
+test "an outage that's replayed in order costs no lawful tree, and logs no other" (
+  places: List<Place>,
+) {
+  with_stand(t => {
+    back_at = t + 1s * places.size + 10s
+    wait_until(back_at)
+    for number, place in places {
+      report(t + 1s * number, place.latitude, place.quality)
+      expect announce(number, t + 1s * number + 0.5s) == reply(match place {
+        :no_fix => "{number},REFUSED,no_fix"
+        :garbled => "{number},REFUSED,unreadable_position"
+        :lawful | :unlawful | :poor_fix => "{number},RETRY"
+      })
+    }
+
+    for number, place in places {
+      report(now(), in_stand)
+      answer = announce(number, t + 1s * number + 0.5s)
+      expect answer.contains(if place is :lawful { ",LOGGED" } else { ",REFUSED," })
     }
   })
 }

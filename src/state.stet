@@ -53,36 +53,45 @@ pub State is saved_state.Stored {
 }
 
 // Judges a stem and records the verdict. A repeat gets its first verdict, and changes nothing.
+// Returns none if the stem has to wait for its positions.
 pub fn State.announce(
   edit self,
   stem: Stem,
   tracker: Tracker,
   permit: Permit,
   now: Moment,
-) -> Verdict {
+) -> Verdict? {
   spec id = (stem.number, stem.time)
   spec is_new_number = (old @stems).count_under(stem.number) == 0
   spec felled = time_of_day.nearest(stem.time, now)
   spec latest = tracker.position
   spec at_felling = tracker.position_at(felled)
+  spec is_new = (old @stems).row(id) is none
+  spec waits =
+    is_new and is_new_number and verdicts.waits_for_positions(felled, latest, permit, now)
 
-  claim @stems.row(id) is some(saved) and saved.verdict == result
+  claim (result is none) == waits
+  claim if waits { identical(self, old self) }
+  claim if not waits { @stems.row(id) is some(saved) and saved.verdict == result }
   claim @stems.differs_only_at(old @stems, id)
   claim if (old @stems).row(id) is some(first) {
     @stems.row(id) == first
   } else {
-    (result is :logged)
-        == (is_new_number and verdicts.is_permitted(felled, latest, at_felling, permit, now))
-      and result
-        == if is_new_number {
-          verdicts.judge(felled, latest, at_felling, permit, now)
-        } else {
-          :refused(:number_in_use)
-        }
+    (result is some(:logged))
+      == (is_new_number and verdicts.is_permitted(felled, latest, at_felling, permit, now))
+  }
+
+  claim if is_new and result is some(given) {
+    given
+      == if is_new_number {
+        verdicts.judge(felled, latest, at_felling, permit, now)
+      } else {
+        :refused(:number_in_use)
+      }
   }
 
   // A new verdict is saved with just what it was judged by.
-  claim if (old @stems).row(id) is none {
+  claim if is_new and not waits {
     @stems.row(id) is some(saved)
       and saved.felled_at == felled
       and saved.judged_at == now
@@ -98,7 +107,7 @@ pub fn State.announce(
   }
 
   // So a logged stem's own entry is evidence enough that the permit allowed it.
-  claim if (old @stems).row(id) is none and result is :logged {
+  claim if is_new and result is some(:logged) {
     @stems.row(id) is some(saved)
       and saved.fix is some(fix)
       and saved.felled_fix is some(felled_fix)
@@ -120,7 +129,7 @@ pub fn State.announce(
   verdict: Verdict = if @stems.count_under(stem.number) > 0 {
     :refused(:number_in_use)
   } else {
-    verdicts.judge(felled_at, tracker.position, felling, permit, now)
+    try verdicts.judge_or_wait(felled_at, tracker.position, felling, permit, now)
   }
 
   entry = Entry {

@@ -136,10 +136,11 @@ fn announce(stem: Stem, tracker: Tracker) -> Text {
 
   // The machine is only told a verdict that has been saved.
   claim (result == "RETRY" and saved_state.Database.change failed _)
-    or any saved_state.Database<State>.change<Verdict>(_, _) returned verdict {
+    or any saved_state.Database<State>.change<Verdict?>(_, _) returned verdict {
       match verdict {
-        :logged => result == "LOGGED"
-        :refused(refusal) => result == "REFUSED,{refusal.reason()}"
+        some(:logged) => result == "LOGGED"
+        some(:refused(refusal)) => result == "REFUSED,{refusal.reason()}"
+        none => result == "RETRY"
       }
     }
 
@@ -155,7 +156,8 @@ fn announce(stem: Stem, tracker: Tracker) -> Text {
   }
 
   match verdict {
-    :logged => "LOGGED"
-    :refused(refusal) => "REFUSED,{refusal.reason()}"
+    some(:logged) => "LOGGED"
+    some(:refused(refusal)) => "REFUSED,{refusal.reason()}"
+    none => "RETRY"
   }
 }

@@ -89,6 +89,44 @@ pub fn judge(
   :logged
 }
 
+// The latest position is stale, but the stem could be logged once newer ones have arrived.
+pub spec fn waits_for_positions(
+  felled_at: Moment,
+  latest: Position,
+  permit: Permit,
+  now: Moment,
+) -> Bool {
+  latest is :known(fix)
+    and now - fix.taken_at >= -2s
+    and now - fix.taken_at > permit.max_age
+    and now - felled_at <= 1h
+    and felled_at - fix.taken_at <= permit.max_age
+}
+
+// Returns none if it's too soon to say, since newer positions may be held up behind the stem.
+pub fn judge_or_wait(
+  felled_at: Moment,
+  latest: Position,
+  felling: Position,
+  permit: Permit,
+  now: Moment,
+) -> Verdict? {
+  claim (result is none) == waits_for_positions(felled_at, latest, permit, now)
+  claim if result is some(given) { given == judge(felled_at, latest, felling, permit, now) }
+
+  // Only a stem that would be refused for a stale position is kept waiting.
+  claim if result is none {
+    judge(felled_at, latest, felling, permit, now) is :refused(:stale_position)
+  }
+
+  verdict = judge(felled_at, latest, felling, permit, now)
+  should_wait = verdict is :refused(:stale_position)
+    and not is_too_late(felled_at, now)
+    and latest is :known(fix)
+    and felled_at - fix.taken_at <= permit.max_age
+  if should_wait { none } else { verdict }
+}
+
 pub fn is_too_late(felled_at: Moment, now: Moment) -> Bool { now - felled_at > max_delay }
 
 // Why a position can't vouch for a stem, if it can't.
