@@ -49,6 +49,9 @@ in its sentence. **Keep the port on a private network,** since there's no sign-i
   differential, 4 for RTK fixed and 5 for RTK float.
 - `max_age_seconds` is how old a position may be, from 1 to 3,600. It's 5 if it's left out.
 - `boundary` lists the corners in order, in either direction. A point exactly on it is refused.
+- `blocks` can take the place of `boundary`. It lists one or more, each with a `name` and a `boundary`,
+  and they may touch or overlap. A position is inside the permit area if it's inside any block.
+  Otherwise it's on the boundary if it's on any block's edge.
 
 To switch permits, rename a new file over the old one. The server checks every second, or at SIGHUP,
 and prints the active permit's name. If the new file has a mistake, it prints that, and **the old

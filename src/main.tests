@@ -6,7 +6,7 @@ import server/scenarios {
   send_sigterm, set_disk_fault, start, stored_rows, udp_connect_to, wait, write_bytes, write_file,
 }
 import ./nmea
-import ./samples { stand_permit, west_permit }
+import ./samples { permit_with, stand_permit, two_blocks, west_permit }
 
 with scenarios
 
@@ -819,5 +819,48 @@ test "an outage that's replayed in order costs no lawful tree, and logs no other
       answer = announce(number, t + 1s * number + 0.5s)
       expect answer.contains(if place is :lawful { ",LOGGED" } else { ",REFUSED," })
     }
+  })
+}
+
+// ## Blocks
+
+// Writes degrees north or east as a GGA does.
+fn angle_field(degrees: F64, degree_digits: Int) -> Text {
+  millionths = (degrees * 60e6).round().to_int() else panic("it's on the map")
+  minutes = "{(millionths / 1_000_000 % 60).zero_pad(2)}.{(millionths % 1_000_000).zero_pad(6)}"
+  "{(millionths / 60_000_000).zero_pad(degree_digits)}{minutes}"
+}
+
+fn gga_at(latitude: F64, longitude: F64, quality: Int = 4, offset: Duration = 0s) -> Text {
+  place = "{angle_field(latitude, 2)},N,{angle_field(longitude, 3)},E"
+  nmea.frame("GNGGA,{clock(offset)},{place},{quality},12,0.8,120.5,M,19.1,M,,")
+}
+
+fn stem_at(number: Int, latitude: F64, longitude: F64, quality: Int = 4) -> Text {
+  send(gga_at(latitude, longitude, quality) + stem(number))
+}
+
+test "a stem is logged inside any block, and not on the edge between two" {
+  with_permit(permit_with([two_blocks()]), () => {
+    expect stem_at(1, 61.5, 24.5) == reply("1,LOGGED")
+    expect stem_at(2, 61.5, 24.51) == reply("2,LOGGED")
+    expect stem_at(3, 61.5, 24.505) == reply("3,REFUSED,on_boundary")
+    expect stem_at(4, 61.503, 24.5) == reply("4,REFUSED,outside_permit")
+  })
+}
+
+test "where blocks overlap, one's edge is inside the other" {
+  with_permit(permit_with([two_blocks(east_begins: 24.504)]), () => {
+    expect stem_at(1, 61.5, 24.505) == reply("1,LOGGED")
+    expect stem_at(2, 61.5, 24.5045) == reply("2,LOGGED")
+    expect stem_at(3, 61.5, 24.504) == reply("3,LOGGED")
+  })
+}
+
+test "the machine may have moved to another block since the felling" {
+  with_permit(permit_with([two_blocks()]), () => {
+    announcement = stem(1)
+    _ = send(gga_at(61.5, 24.51))
+    expect send(gga_at(61.5, 24.5) + announcement) == reply("1,LOGGED")
   })
 }

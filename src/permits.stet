@@ -2,12 +2,19 @@
 import cores
 import json { Json }
 import settings
+import ./areas { Area, Block }
 import ./points { Point }
-import ./polygons { Polygon }
+import ./polygons { Flaw, Polygon }
 
 const max_file_size = 4 << 20
 
 pub type PermitName = Text where not it.is_blank() and it.size <= 200, "must have 1 to 200 bytes"
+
+// The name of a block or a zone. It can go in a sentence just as it is.
+pub type PlaceName = Text
+  where 1 <= it.size <= 24
+      and it.bytes.all(byte => byte is 'a'..='z' | 'A'..='Z' | '0'..='9' | '-'),
+    "must have 1 to 24 ASCII letters, digits or hyphens"
 
 // GGA's code for how a position was obtained. Its 0 means that there's no position.
 pub type Quality = Int where 1 <= it <= 9
@@ -19,17 +26,20 @@ pub data Permit {
   name: PermitName,
   accepted_qualities: List<Quality>,
   max_age: Duration,
-  area: Polygon,
+  area: Area,
 }
 
 // The coordinates are named, since maps don't agree on which comes first.
 data Corner is Json { latitude: F64, longitude: F64 }
 
+data ListedBlock is Json { name: PlaceName, boundary: List<Corner> }
+
 data PermitFile is Json {
   name: PermitName,
   accepted_qualities: List<Quality>,
   max_age_seconds: MaxAgeSeconds = 5,
-  boundary: List<Corner>,
+  boundary: List<Corner>?,
+  blocks: List<ListedBlock>?,
 }
 
 pub fn load(path: Path) -> Permit {
@@ -45,34 +55,112 @@ fn PermitFile.to_permit(self) -> Permit {
     result.name == @name
       and result.accepted_qualities == @accepted_qualities
       and result.max_age == 1s * @max_age_seconds
+      and @describes(result.area)
   }
-
-  // The area is made from the file's corners, in order, each with its latitude first.
-  claim before Polygon.new(given) {
-    given.size == @boundary.size and every at, corner in @boundary {
-      given[at] == Point.from_degrees(corner.latitude, corner.longitude)
-    }
-  }
-
-  claim if succeeds { last Polygon.new returned made and result.area == made }
 
   if @accepted_qualities.is_empty() {
     fail settings.invalid("the permit's accepted_qualities", "can't be empty")
   }
 
-  corners = @boundary.map(corner => {
-    Point.from_degrees(corner.latitude, corner.longitude) else fail settings.invalid(
-      "the permit's boundary",
-      "{corner.latitude} {corner.longitude} isn't a latitude and a longitude",
-    )
-  })
-
-  area = Polygon(corners) catch flaw { fail settings.invalid("the permit's boundary", "{flaw}") }
-
   Permit {
     name: @name,
     accepted_qualities: @accepted_qualities,
     max_age: Duration.from_seconds(@max_age_seconds),
-    area,
+    area: @to_area(),
+  }
+}
+
+fn PermitFile.to_area(self) -> Area {
+  claim if succeeds { @describes(result) }
+
+  match (@boundary, @blocks) {
+    (some(corners), none) => Area.plain(to_polygon(corners) catch mistake {
+      fail settings.invalid("the permit's boundary", "{mistake}")
+    })
+    (none, some(blocks)) => {
+      if blocks.is_empty() {
+        fail settings.invalid("the permit's blocks", "can't be empty")
+      }
+
+      if repeated_name(blocks.map(block => block.name)) is some(name) {
+        fail settings.invalid("the permit's blocks", "two are named {name}")
+      }
+
+      Area { blocks: blocks.map(block => block.to_block()) }
+    }
+    else => fail settings.invalid("the permit", "needs either a boundary or blocks, and not both")
+  }
+}
+
+fn ListedBlock.to_block(self) -> Block {
+  claim if succeeds { @describes(result) }
+
+  boundary = to_polygon(@boundary) catch mistake {
+    fail settings.invalid("the permit's blocks", "in {@name}, {mistake}")
+  }
+
+  Block { name: @name, boundary }
+}
+
+fn repeated_name(names: [PlaceName]) -> PlaceName? {
+  var seen = Set<Text>()
+  for name in names {
+    if not seen.add(name) { return name }
+  }
+
+  none
+}
+
+// What's wrong with a shape in the file.
+type Mistake = off_the_map(Corner) | flawed(Flaw)
+
+Mistake is Shown {
+  fn text(self) -> LogLine {
+    match self {
+      :off_the_map(corner) =>
+        "{corner.latitude} {corner.longitude} isn't a latitude and a longitude"
+      :flawed(flaw) => "{flaw}"
+    }
+  }
+}
+
+fn to_polygon(corners: [Corner]) -> Polygon fails Mistake {
+  claim if succeeds { is_outline(corners, result) }
+
+  Polygon(to_points(corners)) catch Flaw(flaw) { fail :flawed(flaw) }
+}
+
+fn to_points(corners: [Corner]) -> List<Point> fails Mistake {
+  claim if succeeds { are_at(corners, result) }
+
+  corners.map(corner => {
+    Point.from_degrees(corner.latitude, corner.longitude) else fail Mistake.off_the_map(corner)
+  })
+}
+
+// ## What a file describes
+
+spec fn PermitFile.describes(self, area: Area) -> Bool {
+  match (@boundary, @blocks) {
+    (some(corners), none) =>
+      area.blocks is [block] and block.name is none and is_outline(corners, block.boundary)
+    (none, some(listed)) => area.blocks.size == listed.size
+      and every at, block in listed { block.describes(area.blocks[at]) }
+    else => false
+  }
+}
+
+spec fn ListedBlock.describes(self, block: Block) -> Bool {
+  block.name == @name and is_outline(@boundary, block.boundary)
+}
+
+spec fn is_outline(corners: [Corner], polygon: Polygon) -> Bool {
+  any given: List<Point> { are_at(corners, given) and polygon.is_made_from(given) }
+}
+
+// The points are the file's corners, in order, each with its latitude first.
+spec fn are_at(corners: [Corner], given: [Point]) -> Bool {
+  given.size == corners.size and every at, corner in corners {
+    given[at] == Point.from_degrees(corner.latitude, corner.longitude)
   }
 }

@@ -1,5 +1,5 @@
-// A permit's area. Its edges are straight lines in latitude and longitude, and the arithmetic is
-// exact, so rounding never moves a point across one.
+// The ground within a boundary. Its edges are straight lines in latitude and longitude, and the
+// arithmetic is exact, so rounding never moves a point across one.
 must not panic
 
 import ./points { Point }
@@ -142,11 +142,7 @@ pub Flaw is Shown {
 
 // The corners may go in either direction, and the first may be repeated at the end.
 pub fn Polygon.new(corners: [Point]) -> Polygon fails Flaw {
-  // Only repeats are dropped, and the order is kept.
-  claim if succeeds {
-    kept = corners.deduped()
-    result.corners == if kept.first() == kept.last() { kept[..max(kept.size - 1, 0)] } else { kept }
-  }
+  claim if succeeds { result.is_made_from(corners) }
 
   var distinct = copy corners
   distinct.dedup()
@@ -158,6 +154,12 @@ pub fn Polygon.new(corners: [Point]) -> Polygon fails Flaw {
   if edges.any(edge => edge.crosses_antimeridian()) { fail :crosses_antimeridian }
   check_edges_are_apart(edges)
   polygon
+}
+
+// Only repeats are dropped, and the order is kept.
+pub spec fn Polygon.is_made_from(self, corners: [Point]) -> Bool {
+  kept = corners.deduped()
+  @corners == if kept.first() == kept.last() { kept[..max(kept.size - 1, 0)] } else { kept }
 }
 
 // Such an edge would be taken the long way around the world.

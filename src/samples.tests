@@ -28,3 +28,28 @@ pub const stand_permit = """
     ]
   }
   """
+
+// ## Permits that are built from their parts
+
+pub fn corner(latitude: F64, longitude: F64) -> Text {
+  "\{ \"latitude\": {latitude}, \"longitude\": {longitude} }"
+}
+
+pub fn rectangle(south: F64, north: F64, west: F64, east: F64) -> Text {
+  "[{corner(south, west)}, {corner(south, east)}, {corner(north, east)}, {corner(north, west)}]"
+}
+
+// A block at the stand's latitudes.
+pub fn block(name: Str, west: F64, east: F64) -> Text {
+  "\{ \"name\": \"{name}\", \"boundary\": {rectangle(61.498, 61.502, west, east)} }"
+}
+
+// The west block is the stand, and the east one touches it.
+pub fn two_blocks(east_begins: F64 = 24.505) -> Text {
+  "\"blocks\": [{block("west", 24.495, 24.505)}, {block("east", east_begins, 24.515)}]"
+}
+
+pub fn permit_with(members: [Text]) -> Text {
+  basics: List<Text> = [`"name": "Stand 115"`, `"accepted_qualities": [4, 5]`]
+  "\{ {(basics + members).join(", ")} }"
+}

@@ -1,4 +1,5 @@
 import server/saved_state { fake_tx, run_rules }
+import ./areas { Area }
 import ./points { Point }
 import ./polygons { Polygon }
 
@@ -37,7 +38,7 @@ test "only a number's first announcement can be logged" (announcements: List<Ann
     Point { latitude: 0, longitude: 9 },
     Point { latitude: 9, longitude: 0 },
   ])
-  permit = Permit { name: "triangle", accepted_qualities: [4], max_age: 5s, area }
+  permit = Permit { name: "triangle", accepted_qualities: [4], max_age: 5s, area: Area.plain(area) }
   now = Moment.epoch()
 
   var state = State {}, firsts = Map<Int, Announcement>()

@@ -1,3 +1,4 @@
+import ./areas { Area }
 import ./permits { Quality }
 import ./points { Longitude, Point }
 import ./polygons { Polygon }
@@ -25,7 +26,13 @@ fn outcome(
     Point { latitude: -10, longitude: 20 },
     Point { latitude: 10, longitude: 0 },
   ])
-  permit = Permit { name: "triangle", accepted_qualities: [2, 4], max_age: 5s, area }
+  permit = Permit {
+    name: "triangle",
+    accepted_qualities: [2, 4],
+    max_age: 5s,
+    area: Area.plain(area),
+  }
+
   latest = fix(felled_after_fix, quality, longitude)
   match judge(
     Moment.epoch(),
