@@ -117,12 +117,15 @@ The verdicts are saved in the `--data` folder. About a second later they're copi
 Both have these columns, and the second adds `reason`:
 
     stem,felled_at,judged_at,permit,position_at,latitude,longitude,quality,
-    felled_position_at,felled_latitude,felled_longitude,felled_quality
+    felled_position_at,felled_latitude,felled_longitude,felled_quality,block
 
-The four from `position_at` show the latest position, and the last four the felling position, whatever
+The four from `position_at` show the latest position, and the next four the felling position, whatever
 the verdict. Those are empty if there's no felling position, if it had no fix, was unreadable or was
 withdrawn, if the stem was over an hour old, or if it was saved by a version without these columns.
-Such a version can't open a data folder once a felling position has been saved there.
+
+`block` names the first listed block that the row's felling position is inside, whatever the verdict.
+It's empty if there's none, if the permit had a plain `boundary`, or in a row from an earlier version.
+An earlier version can't open a data folder once this one has saved a stem there.
 
 The server overwrites those files, and writes them all again when it starts, so edit only a copy.
 

@@ -39,3 +39,16 @@ pub fn Area.locate(self, point: Point) -> Location {
 
   if is_on_edge { :on_boundary } else { :outside }
 }
+
+// Names the first block that the point is inside.
+pub fn Area.block_at(self, point: Point) -> PlaceName? {
+  claim if not @encloses(point) { result is none }
+  claim every at, block in @blocks {
+    if block.boundary.encloses(point)
+        and every i in 0..at { not @blocks[i].boundary.encloses(point) } {
+      result == block.name
+    }
+  }
+
+  (try @blocks.first_where(block => block.boundary.locate(point) is :inside)).name
+}

@@ -69,7 +69,7 @@ fn refused_path(folder: Path, day: time.Date) -> Path { "{folder}/{day}-refused.
 
 const columns: List<Text> = [
   "stem", "felled_at", "judged_at", "permit", "position_at", "latitude", "longitude", "quality",
-  "felled_position_at", "felled_latitude", "felled_longitude", "felled_quality",
+  "felled_position_at", "felled_latitude", "felled_longitude", "felled_quality", "block",
 ]
 
 fn harvest_csv(stems: [SavedStem]) -> Text {
@@ -127,7 +127,7 @@ fn cells(number: StemNumber, entry: Entry) -> List<Text> {
   claim every at, heading in columns { belongs_under(heading, result[at], number, entry) }
 
   stem: List<Text> = ["{number}", "{entry.felled_at}", "{entry.judged_at}", entry.permit]
-  stem + position_cells(entry.fix) + position_cells(entry.felled_fix)
+  stem + position_cells(entry.fix) + position_cells(entry.felled_fix) + ["{entry.block else ""}"]
 }
 
 fn position_cells(position: Fix?) -> List<Text> {
@@ -164,6 +164,7 @@ spec fn belongs_under(heading: Str, cell: Str, number: StemNumber, entry: Entry)
     ("felled_at", _, _) => cell == "{entry.felled_at}"
     ("judged_at", _, _) => cell == "{entry.judged_at}"
     ("permit", _, _) => cell == entry.permit
+    ("block", _, _) => cell == (entry.block else "")
     ("position_at", some(fix), _) | ("felled_position_at", _, some(fix)) => cell == "{fix.taken_at}"
     ("latitude", some(fix), _) | ("felled_latitude", _, some(fix)) =>
       cell == points.degrees_text(fix.point.latitude)

@@ -373,11 +373,11 @@ test "each stem is listed once, with its permit and position, in the file for it
 
     expect log_rows("harvest") is [logged]
       and logged.starts_with("2,{time},2027-03-01T")
-      and logged.ends_with(",west" + ",{time},61.500000000,24.500000000,4".repeat(2))
+      and logged.ends_with(",west" + ",{time},61.500000000,24.500000000,4".repeat(2) + ",")
     expect log_rows("refused") is [first, second]
-      and first.ends_with(",west,,,,,,,,,no_position")
+      and first.ends_with(",west,,,,,,,,,,no_position")
       and second.ends_with(
-        ",west" + ",{later},61.500000000,25.500000000,4".repeat(2) + ",outside_permit"
+        ",west" + ",{later},61.500000000,25.500000000,4".repeat(2) + ",,outside_permit"
       )
   })
 }
@@ -426,7 +426,7 @@ test "a row names the permit that judged it, and that name can't add a row or a 
       and first[3] == "west"
       and second[3] == "a,\"b\"\n9"
       and second[5..8].join(" ") == "-61.250000000 -24.750000000 5"
-      and second[8..] == second[4..8]
+      and second[8..12] == second[4..8]
   })
 }
 
@@ -540,7 +540,7 @@ test "both files have the felling position's columns straight after the latest p
     _ = announce(1, t)
     wait(2s)
     heading = "stem,felled_at,judged_at,permit,position_at,latitude,longitude,quality,"
-      + "felled_position_at,felled_latitude,felled_longitude,felled_quality"
+      + "felled_position_at,felled_latitude,felled_longitude,felled_quality,block"
     for (kind, expected) in [("harvest", heading), ("refused", heading + ",reason")] {
       expect read_file("data/log/2027-03-01-{kind}.csv") is some(text)
         and text.lines()[0] == expected
@@ -840,20 +840,29 @@ fn stem_at(number: Int, latitude: F64, longitude: F64, quality: Int = 4) -> Text
   send(gga_at(latitude, longitude, quality) + stem(number))
 }
 
+// Each row's cells from `block` on.
+fn endings_in(kind: Str) -> List<Text> {
+  wait(2s)
+  log_rows(kind).map(row => row.split(',').list()[12..].join(","))
+}
+
 test "a stem is logged inside any block, and not on the edge between two" {
   with_permit(permit_with([two_blocks()]), () => {
     expect stem_at(1, 61.5, 24.5) == reply("1,LOGGED")
     expect stem_at(2, 61.5, 24.51) == reply("2,LOGGED")
     expect stem_at(3, 61.5, 24.505) == reply("3,REFUSED,on_boundary")
     expect stem_at(4, 61.503, 24.5) == reply("4,REFUSED,outside_permit")
+    expect endings_in("harvest") == ["west", "east"]
+    expect endings_in("refused") == [",on_boundary", ",outside_permit"]
   })
 }
 
-test "where blocks overlap, one's edge is inside the other" {
+test "where blocks overlap, one's edge is inside the other, and the first that fits is named" {
   with_permit(permit_with([two_blocks(east_begins: 24.504)]), () => {
     expect stem_at(1, 61.5, 24.505) == reply("1,LOGGED")
     expect stem_at(2, 61.5, 24.5045) == reply("2,LOGGED")
     expect stem_at(3, 61.5, 24.504) == reply("3,LOGGED")
+    expect endings_in("harvest") == ["east", "west", "west"]
   })
 }
 
@@ -862,5 +871,24 @@ test "the machine may have moved to another block since the felling" {
     announcement = stem(1)
     _ = send(gga_at(61.5, 24.51))
     expect send(gga_at(61.5, 24.5) + announcement) == reply("1,LOGGED")
+    expect endings_in("harvest") == ["east"]
+  })
+}
+
+test "a row names its felling position's block, whatever the verdict" {
+  with_permit(permit_with([two_blocks()]), () => {
+    too_old = stem(4)
+    expect stem_at(1, 61.5, 24.5, quality: 1) == reply("1,REFUSED,unaccepted_quality")
+    expect stem_at(1, 61.5, 24.51) == reply("1,REFUSED,number_in_use")
+    announcement = stem(2)
+    wait(1s)
+    expect send(gga_at(61.503, 24.5) + announcement) == reply("2,REFUSED,outside_permit")
+    expect stem_at(3, 61.5, 24.5, quality: 0) == reply("3,REFUSED,no_fix")
+    move_clock(1h)
+    expect send(gga_at(61.5, 24.5) + too_old) == reply("4,REFUSED,stem_time_mismatch")
+    expect endings_in("refused") == [
+      "west,unaccepted_quality", "east,number_in_use", "east,outside_permit", ",no_fix",
+      ",stem_time_mismatch",
+    ]
   })
 }

@@ -2,7 +2,7 @@
 import time
 import server/saved_state
 import server/store
-import ./permits { Permit, PermitName }
+import ./permits { Permit, PermitName, PlaceName }
 import ./sentences { Stem, StemNumber }
 import ./time_of_day { TimeOfDay }
 import ./tracking { Fix, Tracker }
@@ -15,6 +15,7 @@ pub data Entry {
   permit: PermitName,
   fix: Fix?,  // The latest position.
   felled_fix: Fix? = none,
+  block: PlaceName? = none,  // The block that `felled_fix` was inside.
   verdict: Verdict,
 }
 
@@ -104,6 +105,10 @@ pub fn State.announce(
         :known(fix) if now - felled <= 1h => saved.felled_fix == fix
         else => saved.felled_fix is none
       }
+      and match saved.felled_fix {
+        some(fix) => saved.block == permit.area.block_at(fix.point)
+        none => saved.block is none
+      }
   }
 
   // So a logged stem's own entry is evidence enough that the permit allowed it.
@@ -132,12 +137,14 @@ pub fn State.announce(
     try verdicts.judge_or_wait(felled_at, tracker.position, felling, permit, now)
   }
 
+  felled_fix = if verdicts.is_too_late(felled_at, now) { none } else { felling.fix() }
   entry = Entry {
     felled_at,
     judged_at: now,
     permit: permit.name,
     fix: tracker.position.fix(),
-    felled_fix: if verdicts.is_too_late(felled_at, now) { none } else { felling.fix() },
+    felled_fix,
+    block: if felled_fix is some(fix) { permit.area.block_at(fix.point) } else { none },
     verdict,
   }
 
