@@ -100,7 +100,7 @@ spec fn Polygon.crossings(self, point: Point, edges: Int) -> Int {
   @crossings(point, edges - 1) + if is_crossed { 1 } else { 0 }
 }
 
-spec fn Polygon.corner_after(self, i: Int) -> Point {
+pub spec fn Polygon.corner_after(self, i: Int) -> Point {
   require 0 <= i < @corners.size
 
   if i + 1 < @corners.size { @corners[i + 1] } else { @corners[0] }
