@@ -1,8 +1,8 @@
 # Harvester NMEA Stand Logger
 A UDP server that follows a tree harvester's NMEA 0183 position reports. It logs a felled stem only
 if the machine's latest position is recent, and both that and the position where the stem was felled
-are of an accepted quality and inside the active permit area. Any other stem is refused, with the
-reason.
+are of an accepted quality and inside the active permit area, and none of the permit's no-cut zones
+covers the felling. Any other stem is refused, with the reason.
 
 ## Running it
 Write the permit, in decimal degrees, with north and east positive:
@@ -52,6 +52,26 @@ in its sentence. **Keep the port on a private network,** since there's no sign-i
 - `blocks` can take the place of `boundary`. It lists one or more, each with a `name` and a `boundary`,
   and they may touch or overlap. A position is inside the permit area if it's inside any block.
   Otherwise it's on the boundary if it's on any block's edge.
+- `no_cut_zones` is optional. Each has a `name`, a `margin_metres` from 0 to 1,000, and exactly one of
+  `point`, `line` (two or more corners, not closed) or `boundary`. Its corners have to be within
+  latitudes ±80 and longitudes ±179. Zones may overlap, and reach outside the blocks.
+- A block's or a zone's name has 1 to 24 ASCII letters, digits or hyphens. No two blocks, or two zones,
+  share one.
+
+```json
+"no_cut_zones": [
+  { "name": "nest", "margin_metres": 50, "point": { "latitude": 61.501, "longitude": 24.5 } },
+  {
+    "name": "brook",
+    "margin_metres": 15,
+    "line": [{ "latitude": 61.499, "longitude": 24.496 }, { "latitude": 61.499, "longitude": 24.504 }]
+  }
+]
+```
+
+A zone covers its shape, a boundary's interior, and all ground at most the margin from them, on WGS 84.
+A distance errs only towards refusing, by at most 1% of the margin plus 1 cm. **Positions are the
+antenna's, and not the tree's, so add the crane's reach to each margin.**
 
 To switch permits, rename a new file over the old one. The server checks every second, or at SIGHUP,
 and prints the active permit's name. If the new file has a mistake, it prints that, and **the old
@@ -106,6 +126,7 @@ active when the stem is handled.
 | `stem_time_mismatch` | The stem is dated more than that after either position, or over an hour before the server's clock. |
 | `unaccepted_quality` | The permit doesn't accept the position's quality. |
 | `on_boundary`, `outside_permit` | The position isn't inside the permit area. |
+| `no_cut_zone` | A zone covers the felling position. The machine may drive through one, so this doesn't apply to the latest position. |
 | `unreadable_stem` | The stem sentence has a wrong field. This reply has no number, and the refusal is printed and not saved. |
 
 After a GGA that has no readable time or is dated too far ahead, its reason stands for about 2
@@ -114,7 +135,7 @@ seconds more, since a position in that time may be an older one. NOTES.md has th
 ## The log
 The verdicts are saved in the `--data` folder. About a second later they're copied to
 `log/DATE-harvest.csv` and `log/DATE-refused.csv` there, by the UTC day on which they were judged.
-Both have these columns, and the second adds `reason`:
+Both have these columns, and the second adds `reason` and `zone`:
 
     stem,felled_at,judged_at,permit,position_at,latitude,longitude,quality,
     felled_position_at,felled_latitude,felled_longitude,felled_quality,block
@@ -125,6 +146,7 @@ withdrawn, if the stem was over an hour old, or if it was saved by a version wit
 
 `block` names the first listed block that the row's felling position is inside, whatever the verdict.
 It's empty if there's none, if the permit had a plain `boundary`, or in a row from an earlier version.
+`zone` is only filled for `no_cut_zone`, and names the first listed zone that covers that position.
 An earlier version can't open a data folder once this one has saved a stem there.
 
 The server overwrites those files, and writes them all again when it starts, so edit only a copy.

@@ -90,12 +90,13 @@ fn harvest_csv(stems: [SavedStem]) -> Text {
 fn refused_csv(stems: [SavedStem]) -> Text {
   claim reads_as(result, refused_table(stems))
 
-  var sheet = new_sheet(columns + ["reason"])
+  var sheet = new_sheet(columns + ["reason", "zone"])
   for at, ((number, _), entry) in stems {
     invariant holds(sheet, refused_table(stems[..at]))
 
     if entry.verdict is :refused(refusal) {
-      row = cells(number, entry) + ["{refusal.reason()}"]
+      zone: Text = if refusal is :no_cut_zone(name) { name } else { "" }
+      row = cells(number, entry) + ["{refusal.reason()}", zone]
       add_row(edit sheet, row, proof_only(refused_table(stems[..at])))
     }
   }
@@ -151,11 +152,16 @@ spec fn harvest_table(stems: [SavedStem]) -> [List<Text>] {
 
 spec fn refused_table(stems: [SavedStem]) -> [List<Text>] {
   refused = stems.filter(((_, entry)) => entry.verdict is not :logged)
-  [columns + ["reason"]] + refused.map(((key, entry)) => cells(key.0, entry) + [reason(entry)])
+  [columns + ["reason", "zone"]]
+    + refused.map(((key, entry)) => cells(key.0, entry) + [reason(entry), zone_name(entry)])
 }
 
 spec fn reason(entry: Entry) -> Text {
   if entry.verdict is :refused(refusal) { refusal.reason() } else { "" }
+}
+
+spec fn zone_name(entry: Entry) -> Text {
+  if entry.verdict is :refused(:no_cut_zone(name)) { name } else { "" }
 }
 
 spec fn belongs_under(heading: Str, cell: Str, number: StemNumber, entry: Entry) -> Bool {

@@ -6,7 +6,10 @@ import server/scenarios {
   send_sigterm, set_disk_fault, start, stored_rows, udp_connect_to, wait, write_bytes, write_file,
 }
 import ./nmea
-import ./samples { permit_with, stand_permit, two_blocks, west_permit }
+import ./samples {
+  corner, nest, no_cut_zones, permit_with, rectangle, stand_permit, two_blocks, west_permit, zone,
+  zoned_permit,
+}
 
 with scenarios
 
@@ -375,9 +378,9 @@ test "each stem is listed once, with its permit and position, in the file for it
       and logged.starts_with("2,{time},2027-03-01T")
       and logged.ends_with(",west" + ",{time},61.500000000,24.500000000,4".repeat(2) + ",")
     expect log_rows("refused") is [first, second]
-      and first.ends_with(",west,,,,,,,,,,no_position")
+      and first.ends_with(",west,,,,,,,,,,no_position,")
       and second.ends_with(
-        ",west" + ",{later},61.500000000,25.500000000,4".repeat(2) + ",,outside_permit"
+        ",west" + ",{later},61.500000000,25.500000000,4".repeat(2) + ",,outside_permit,"
       )
   })
 }
@@ -541,7 +544,7 @@ test "both files have the felling position's columns straight after the latest p
     wait(2s)
     heading = "stem,felled_at,judged_at,permit,position_at,latitude,longitude,quality,"
       + "felled_position_at,felled_latitude,felled_longitude,felled_quality,block"
-    for (kind, expected) in [("harvest", heading), ("refused", heading + ",reason")] {
+    for (kind, expected) in [("harvest", heading), ("refused", heading + ",reason,zone")] {
       expect read_file("data/log/2027-03-01-{kind}.csv") is some(text)
         and text.lines()[0] == expected
     }
@@ -843,17 +846,17 @@ fn stem_at(number: Int, latitude: F64, longitude: F64, quality: Int = 4) -> Text
 // Each row's cells from `block` on.
 fn endings_in(kind: Str) -> List<Text> {
   wait(2s)
-  log_rows(kind).map(row => row.split(',').list()[12..].join(","))
+  csv.rows(log_rows(kind).join("\n"), ',').map(cells => cells[12..].join(","))
 }
 
 test "a stem is logged inside any block, and not on the edge between two" {
-  with_permit(permit_with([two_blocks()]), () => {
+  with_permit(zoned_permit(), () => {
     expect stem_at(1, 61.5, 24.5) == reply("1,LOGGED")
     expect stem_at(2, 61.5, 24.51) == reply("2,LOGGED")
     expect stem_at(3, 61.5, 24.505) == reply("3,REFUSED,on_boundary")
     expect stem_at(4, 61.503, 24.5) == reply("4,REFUSED,outside_permit")
     expect endings_in("harvest") == ["west", "east"]
-    expect endings_in("refused") == [",on_boundary", ",outside_permit"]
+    expect endings_in("refused") == [",on_boundary,", ",outside_permit,"]
   })
 }
 
@@ -887,8 +890,111 @@ test "a row names its felling position's block, whatever the verdict" {
     move_clock(1h)
     expect send(gga_at(61.5, 24.5) + too_old) == reply("4,REFUSED,stem_time_mismatch")
     expect endings_in("refused") == [
-      "west,unaccepted_quality", "east,number_in_use", "east,outside_permit", ",no_fix",
-      ",stem_time_mismatch",
+      "west,unaccepted_quality,", "east,number_in_use,", "east,outside_permit,", ",no_fix,",
+      ",stem_time_mismatch,",
     ]
+  })
+}
+
+// ## No-cut zones
+
+test "a stem is refused within a brook's margin, beside it or beyond its end" {
+  with_permit(zoned_permit(), () => {
+    expect stem_at(1, 61.49913, 24.5) == reply("1,REFUSED,no_cut_zone")
+    expect stem_at(2, 61.499, 24.49573) == reply("2,REFUSED,no_cut_zone")
+    expect stem_at(3, 61.49914, 24.5) == reply("3,LOGGED")
+    expect stem_at(4, 61.499, 24.4957) == reply("4,LOGGED")
+    expect endings_in("refused") == ["west,no_cut_zone,brook", "west,no_cut_zone,brook"]
+  })
+}
+
+test "a row names the first zone that covers its stem, unless there's an earlier reason" {
+  with_permit(zoned_permit(), () => {
+    expect stem_at(1, 61.501, 24.50093) == reply("1,REFUSED,no_cut_zone")
+    expect stem_at(2, 61.501, 24.50096) == reply("2,LOGGED")
+    expect stem_at(3, 61.499, 24.506) == reply("3,REFUSED,no_cut_zone")
+    expect stem_at(4, 61.4995, 24.506) == reply("4,REFUSED,no_cut_zone")
+    expect stem_at(5, 61.499, 24.5041) == reply("5,REFUSED,no_cut_zone")
+    expect stem_at(6, 61.499, 24.505) == reply("6,REFUSED,on_boundary")
+    expect stem_at(7, 61.501, 24.5, quality: 1) == reply("7,REFUSED,unaccepted_quality")
+    expect endings_in("refused") == [
+      "west,no_cut_zone,nest", "east,no_cut_zone,group", "east,no_cut_zone,group",
+      "west,no_cut_zone,brook", ",on_boundary,", "west,unaccepted_quality,",
+    ]
+  })
+}
+
+test "zones apply to where a tree was felled, and not to where the machine is now" {
+  with_permit(zoned_permit(), () => {
+    t = now()
+    _ = send(gga_at(61.5, 24.51))
+    wait_until(t + 1s)
+    _ = send(gga_at(61.499, 24.5))
+    expect announce(1, t + 0.5s) == reply("1,LOGGED")
+    wait_until(t + 2s)
+    _ = send(gga_at(61.5, 24.5))
+    expect announce(2, t + 1.5s) == reply("2,REFUSED,no_cut_zone")
+    expect endings_in("harvest") == ["east"] and endings_in("refused") == ["west,no_cut_zone,brook"]
+  })
+}
+
+test "a verdict keeps its block and zone after another permit and a restart" {
+  with_permit(zoned_permit(), () => {
+    announcement = stem(1)
+    expect send(gga_at(61.501, 24.5) + announcement) == reply("1,REFUSED,no_cut_zone")
+    reload_config([("permit.json", stand_permit)])
+    power_loss()
+    start([])
+    expect send(announcement) == reply("1,REFUSED,no_cut_zone")
+    expect stem_at(2, 61.501, 24.5) == reply("2,LOGGED")
+    expect endings_in("refused") == ["west,no_cut_zone,nest"] and endings_in("harvest") == [""]
+  })
+}
+
+fn permit_with_zones(zones: [Text]) -> Text { permit_with([two_blocks(), no_cut_zones(zones)]) }
+
+test "a mistake in the blocks or zones is printed, and the old permit stays active" {
+  spot = corner(61.501, 24.5)
+  stand = "\"boundary\": {rectangle(61.498, 61.502, 24.495, 24.505)}"
+  (file, complaint) = each(
+    (permit_with([stand, two_blocks()]), "either a boundary or blocks"),
+    (permit_with([]), "either a boundary or blocks"),
+    (permit_with([`"blocks": []`]), "can't be empty"),
+    (permit_with_zones([nest(), nest()]), "two are named nest"),
+    (permit_with_zones([zone("a,b", 1.0, "point", spot)]), "letters, digits or hyphens"),
+    (
+      permit_with_zones([zone("a", 1.0, "point", "{spot}, \"line\": [{spot}, {spot}]")]),
+      "exactly one",
+    ),
+    (permit_with_zones([zone("a", 1.0, "line", "[{spot}]")]), "at least two corners"),
+    (permit_with_zones([nest().replace(`"margin_metres": 50,`, "")]), "margin_metres"),
+    (permit_with_zones([zone("a", -1.0, "point", spot)]), "0 to 1,000"),
+    (permit_with_zones([zone("a", 1000.5, "point", spot)]), "0 to 1,000"),
+    (permit_with_zones([zone("a", 1.0, "point", corner(80.1, 24.5))]), "within latitudes"),
+  )
+
+  with_permit(zoned_permit(), () => {
+    since = checkpoint()
+    reload_config([("permit.json", file)])
+    expect becomes_true(5s, () => since.was_logged(complaint))
+    expect stem_at(1, 61.499, 24.506) == reply("1,REFUSED,no_cut_zone")
+  })
+}
+
+test "a permit with a plain boundary may have zones, or an empty list of them" {
+  with_permit(zoned_permit(), () => {
+    with_nest = stand_permit.replace(`"boundary"`, "{no_cut_zones([nest()])}, \"boundary\"")
+    reload_config([("permit.json", with_nest)])
+    expect stem_at(1, 61.501, 24.5) == reply("1,REFUSED,no_cut_zone")
+    reload_config([("permit.json", with_nest.replace(nest(), ""))])
+    expect stem_at(2, 61.501, 24.5) == reply("2,LOGGED")
+    expect endings_in("refused") == [",no_cut_zone,nest"]
+  })
+}
+
+test "a name that begins with a hyphen can't run as a formula in a spreadsheet" {
+  with_permit(zoned_permit().replace("west", "-A1").replace(`"nest"`, `"-B2"`), () => {
+    expect stem_at(1, 61.501, 24.5) == reply("1,REFUSED,no_cut_zone")
+    expect endings_in("refused") == ["'-A1,no_cut_zone,'-B2"]
   })
 }

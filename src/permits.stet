@@ -5,6 +5,7 @@ import settings
 import ./areas { Area, Block }
 import ./points { Point }
 import ./polygons { Flaw, Polygon }
+import ./zones { Margin, Shape, Zone }
 
 const max_file_size = 4 << 20
 
@@ -27,6 +28,7 @@ pub data Permit {
   accepted_qualities: List<Quality>,
   max_age: Duration,
   area: Area,
+  no_cut_zones: List<Zone>,
 }
 
 // The coordinates are named, since maps don't agree on which comes first.
@@ -34,12 +36,21 @@ data Corner is Json { latitude: F64, longitude: F64 }
 
 data ListedBlock is Json { name: PlaceName, boundary: List<Corner> }
 
+data ListedZone is Json {
+  name: PlaceName,
+  margin_metres: Margin,
+  point: Corner?,
+  line: List<Corner>?,
+  boundary: List<Corner>?,
+}
+
 data PermitFile is Json {
   name: PermitName,
   accepted_qualities: List<Quality>,
   max_age_seconds: MaxAgeSeconds = 5,
   boundary: List<Corner>?,
   blocks: List<ListedBlock>?,
+  no_cut_zones: List<ListedZone> = [],
 }
 
 pub fn load(path: Path) -> Permit {
@@ -58,8 +69,18 @@ fn PermitFile.to_permit(self) -> Permit {
       and @describes(result.area)
   }
 
+  // No zone is left out.
+  claim if succeeds {
+    result.no_cut_zones.size == @no_cut_zones.size
+      and every at, zone in @no_cut_zones { zone.describes(result.no_cut_zones[at]) }
+  }
+
   if @accepted_qualities.is_empty() {
     fail settings.invalid("the permit's accepted_qualities", "can't be empty")
+  }
+
+  if repeated_name(@no_cut_zones.map(zone => zone.name)) is some(name) {
+    fail settings.invalid("the permit's no_cut_zones", "two are named {name}")
   }
 
   Permit {
@@ -67,6 +88,7 @@ fn PermitFile.to_permit(self) -> Permit {
     accepted_qualities: @accepted_qualities,
     max_age: Duration.from_seconds(@max_age_seconds),
     area: @to_area(),
+    no_cut_zones: @no_cut_zones.map(zone => zone.to_zone()),
   }
 }
 
@@ -102,6 +124,30 @@ fn ListedBlock.to_block(self) -> Block {
   Block { name: @name, boundary }
 }
 
+fn ListedZone.to_zone(self) -> Zone {
+  claim if succeeds { @describes(result) }
+
+  shape = @to_shape() catch mistake {
+    fail settings.invalid("the permit's no_cut_zones", "in {@name}, {mistake}")
+  }
+
+  Zone { name: @name, margin_metres: @margin_metres, shape }
+}
+
+fn ListedZone.to_shape(self) -> Shape fails Mistake {
+  claim if succeeds { @has_shape(result) }
+
+  shape: Shape = match (@point, @line, @boundary) {
+    (some(corner), none, none) => :point(corner.to_point())
+    (none, some(corners), none) if corners.size < 2 => fail :short_line
+    (none, some(corners), none) => :line(to_points(corners))
+    (none, none, some(corners)) => :boundary(to_polygon(corners))
+    else => fail :not_one_shape
+  }
+
+  if shape.is_within_limits() { shape } else { fail :beyond_zone_limits }
+}
+
 fn repeated_name(names: [PlaceName]) -> PlaceName? {
   var seen = Set<Text>()
   for name in names {
@@ -112,7 +158,7 @@ fn repeated_name(names: [PlaceName]) -> PlaceName? {
 }
 
 // What's wrong with a shape in the file.
-type Mistake = off_the_map(Corner) | flawed(Flaw)
+type Mistake = off_the_map(Corner) | flawed(Flaw) | not_one_shape | short_line | beyond_zone_limits
 
 Mistake is Shown {
   fn text(self) -> LogLine {
@@ -120,6 +166,9 @@ Mistake is Shown {
       :off_the_map(corner) =>
         "{corner.latitude} {corner.longitude} isn't a latitude and a longitude"
       :flawed(flaw) => "{flaw}"
+      :not_one_shape => "it needs exactly one of point, line and boundary"
+      :short_line => "a line needs at least two corners"
+      :beyond_zone_limits => "its corners have to be within latitudes ±80 and longitudes ±179"
     }
   }
 }
@@ -133,9 +182,11 @@ fn to_polygon(corners: [Corner]) -> Polygon fails Mistake {
 fn to_points(corners: [Corner]) -> List<Point> fails Mistake {
   claim if succeeds { are_at(corners, result) }
 
-  corners.map(corner => {
-    Point.from_degrees(corner.latitude, corner.longitude) else fail Mistake.off_the_map(corner)
-  })
+  corners.map(corner => corner.to_point())
+}
+
+fn Corner.to_point(self) -> Point fails Mistake {
+  Point.from_degrees(@latitude, @longitude) else fail :off_the_map(self)
 }
 
 // ## What a file describes
@@ -152,6 +203,19 @@ spec fn PermitFile.describes(self, area: Area) -> Bool {
 
 spec fn ListedBlock.describes(self, block: Block) -> Bool {
   block.name == @name and is_outline(@boundary, block.boundary)
+}
+
+spec fn ListedZone.describes(self, zone: Zone) -> Bool {
+  zone.name == @name and zone.margin_metres == @margin_metres and @has_shape(zone.shape)
+}
+
+spec fn ListedZone.has_shape(self, shape: Shape) -> Bool {
+  match (@point, @line, @boundary, shape) {
+    (some(corner), none, none, :point(point)) => are_at([corner], [point])
+    (none, some(corners), none, :line(line)) => corners.size >= 2 and are_at(corners, line)
+    (none, none, some(corners), :boundary(polygon)) => is_outline(corners, polygon)
+    else => false
+  }
 }
 
 spec fn is_outline(corners: [Corner], polygon: Polygon) -> Bool {

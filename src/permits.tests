@@ -1,5 +1,7 @@
 import system { FakeDisk }
-import ./samples { block, permit_with, rectangle, two_blocks, west_permit }
+import ./samples {
+  block, corner, nest, no_cut_zones, permit_with, rectangle, two_blocks, west_permit, zone,
+}
 
 with Fs, Disk, FileInfo, FileControl = FakeDisk.new()
 
@@ -63,4 +65,45 @@ test "a block needs a plain name of its own, and a sound boundary" {
   expect complaint_about_block("west").contains("two are named west")
   expect complaint_about_block("east", 24.505).contains("in east, it needs at least three")
   expect complaint_about_block("east", 181.0).contains("isn't a latitude and a longitude")
+}
+
+fn complaint_about_zones(listed: [Text]) -> Text {
+  complaint_about(permit_with([two_blocks(), no_cut_zones(listed)]))
+}
+
+// Returns the complaint about a zone of each kind that has this corner.
+fn complaint_about_corner(latitude: F64, longitude: F64) -> Text {
+  (far, near) = (corner(latitude, longitude), corner(0.0, 0.0))
+  (kind, shape) = each(
+    ("point", far),
+    ("line", "[{near}, {far}]"),
+    ("boundary", "[{near}, {far}, {corner(1.0, 0.0)}]"),
+  )
+
+  complaint_about_zones([zone("far", 0.0, kind, shape)])
+}
+
+test "a zone may reach its limits, and have a block's name" {
+  expect complaint_about_corner(each(-80.0, 80.0), each(-179.0, 179.0)) == "none"
+  expect complaint_about_zones([zone("west", each(0.25, 1000.0), "point", corner(1.0, 1.0))])
+    == "none"
+}
+
+test "a zone can't go beyond its limits" {
+  (latitude, longitude) =
+    each((80.000000001, 9.0), (-80.1, 9.0), (9.0, 179.000000001), (9.0, -179.1))
+  expect complaint_about_corner(latitude, longitude)
+    .contains("in far, its corners have to be within")
+}
+
+test "a line may repeat a corner, or go most of the way around the world" {
+  line = "[{corner(0.0, 179.0)}, {corner(0.0, each(179.0, -179.0))}]"
+  expect complaint_about_zones([zone("long", 0.0, "line", line)]) == "none"
+}
+
+test "a zone needs one sound shape" {
+  expect complaint_about_zones([`{ "name": "bare", "margin_metres": 1 }`]).contains("exactly one")
+  expect complaint_about_zones([nest().replace("point", "spot")]).contains("isn't allowed")
+  flat = zone("flat", 0.0, "boundary", rectangle(61.0, 61.0, 24.0, 25.0))
+  expect complaint_about_zones([flat]).contains("in flat, it needs at least three")
 }

@@ -53,3 +53,18 @@ pub fn permit_with(members: [Text]) -> Text {
   basics: List<Text> = [`"name": "Stand 115"`, `"accepted_qualities": [4, 5]`]
   "\{ {(basics + members).join(", ")} }"
 }
+
+pub fn zone(name: Str, margin_metres: F64, kind: Str, shape: Str) -> Text {
+  "\{ \"name\": \"{name}\", \"margin_metres\": {margin_metres}, \"{kind}\": {shape} }"
+}
+
+pub fn no_cut_zones(zones: [Text]) -> Text { "\"no_cut_zones\": [{zones.join(", ")}]" }
+
+pub fn nest() -> Text { zone("nest", 50.0, "point", corner(61.501, 24.5)) }
+
+// The two blocks, with a brook and a nest in the west one, and a group of trees across both.
+pub fn zoned_permit() -> Text {
+  brook = zone("brook", 15.0, "line", "[{corner(61.499, 24.496)}, {corner(61.499, 24.504)}]")
+  group = zone("group", 0.0, "boundary", rectangle(61.4985, 61.4995, 24.504, 24.507))
+  permit_with([two_blocks(), no_cut_zones([brook, nest(), group])])
+}

@@ -38,7 +38,14 @@ test "only a number's first announcement can be logged" (announcements: List<Ann
     Point { latitude: 0, longitude: 9 },
     Point { latitude: 9, longitude: 0 },
   ])
-  permit = Permit { name: "triangle", accepted_qualities: [4], max_age: 5s, area: Area.plain(area) }
+  permit = Permit {
+    name: "triangle",
+    accepted_qualities: [4],
+    max_age: 5s,
+    area: Area.plain(area),
+    no_cut_zones: [],
+  }
+
   now = Moment.epoch()
 
   var state = State {}, firsts = Map<Int, Announcement>()

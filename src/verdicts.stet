@@ -1,8 +1,9 @@
 // Whether a stem may enter the harvest log.
 must not panic
 
-import ./permits { Permit }
+import ./permits { Permit, PlaceName }
 import ./tracking { Fix, Gap, Position }
+import ./zones
 
 // How long a stem may take to arrive. The history of positions has to reach further back than this.
 const max_delay = 1h
@@ -15,6 +16,7 @@ pub type Refusal =
   | unaccepted_quality
   | on_boundary
   | outside_permit
+  | no_cut_zone(PlaceName)  // This zone covers the felling position.
 
 // The word that's reported.
 pub fn Refusal.reason(self) -> Str {
@@ -26,12 +28,13 @@ pub fn Refusal.reason(self) -> Str {
     :unaccepted_quality => "unaccepted_quality"
     :on_boundary => "on_boundary"
     :outside_permit => "outside_permit"
+    :no_cut_zone(_) => "no_cut_zone"
   }
 }
 
 pub type Verdict = logged | refused(Refusal)
 
-// The first rule in NOTES.md.
+// Rules 1 and 7 in NOTES.md.
 pub spec fn is_permitted(
   felled_at: Moment,
   latest: Position,
@@ -49,6 +52,7 @@ pub spec fn is_permitted(
     and felled_at - felling_fix.taken_at <= permit.max_age
     and permit.accepted_qualities.has(felling_fix.quality)
     and permit.area.encloses(felling_fix.point)
+    and zones.leave_free(permit.no_cut_zones, felling_fix.point)
 }
 
 // `latest` is where the machine is now, and `felling` is where it was at `felled_at`.
@@ -71,7 +75,10 @@ pub fn judge(
       (:known(fix), _) if not vouches(fix, felled_at, permit) =>
         is_fault_of(fix, refusal, felled_at, permit)
       (_, :unknown(gap)) => refusal == :position_unknown(gap)
-      (_, :known(fix)) => is_fault_of(fix, refusal, felled_at, permit)
+      (_, :known(fix)) if not vouches(fix, felled_at, permit) =>
+        is_fault_of(fix, refusal, felled_at, permit)
+      (_, :known(fix)) => refusal is :no_cut_zone(name)
+        and zones.is_first_to_cover(permit.no_cut_zones, name, fix.point)
     }
   }
 
@@ -86,6 +93,12 @@ pub fn judge(
 
   if fault(latest, felled_at, permit) is some(refusal) { return :refused(refusal) }
   if fault(felling, felled_at, permit) is some(refusal) { return :refused(refusal) }
+
+  // The machine may drive through a zone, so its latest position doesn't matter here.
+  if felling is :known(fix) and zones.first_covering(permit.no_cut_zones, fix.point) is some(name) {
+    return :refused(:no_cut_zone(name))
+  }
+
   :logged
 }
 
@@ -156,7 +169,7 @@ spec fn is_fault_of(fix: Fix, refusal: Refusal, felled_at: Moment, permit: Permi
   is_near = felled_at - fix.taken_at <= permit.max_age
   is_accepted = permit.accepted_qualities.has(fix.quality)
   match refusal {
-    :number_in_use | :position_unknown(_) | :stale_position => false
+    :number_in_use | :position_unknown(_) | :stale_position | :no_cut_zone(_) => false
     :stem_time_mismatch => not is_near
     :unaccepted_quality => is_near and not is_accepted
     :on_boundary => is_near and is_accepted and permit.area.touches(fix.point)

@@ -2,6 +2,7 @@ import ./areas { Area }
 import ./permits { Quality }
 import ./points { Longitude, Point }
 import ./polygons { Polygon }
+import ./zones { Zone }
 
 // A position from this long before the felling.
 fn fix(before: Duration = 0s, quality: Quality = 4, longitude: Longitude = 5) -> Position {
@@ -20,6 +21,7 @@ fn outcome(
   quality: Quality = 4,
   longitude: Longitude = 5,
   felling: Position = fix(),
+  no_cut_zones: List<Zone> = [],
 ) -> Text {
   area = Polygon([
     Point { latitude: -10, longitude: 0 },
@@ -31,6 +33,7 @@ fn outcome(
     accepted_qualities: [2, 4],
     max_age: 5s,
     area: Area.plain(area),
+    no_cut_zones,
   }
 
   latest = fix(felled_after_fix, quality, longitude)
@@ -74,4 +77,15 @@ test "the latest position's reason comes before the felling position's" {
   felling = each(Position.unknown(:no_fix), fix(before: 6s), fix(quality: 1))
   expect outcome(age: 6s, felling: felling) == "stale_position"
   expect outcome(longitude: 11, felling: felling) == "outside_permit"
+}
+
+test "a zone is only the reason if every other check passes" {
+  everywhere: List<Zone> = [
+    Zone { name: "nest", margin_metres: 1.0, shape: :point(Point { latitude: 0, longitude: 5 }) },
+  ]
+  expect outcome(no_cut_zones: everywhere) == "no_cut_zone"
+  expect outcome(age: 6s, no_cut_zones: everywhere) == "stale_position"
+  expect outcome(longitude: 11, no_cut_zones: everywhere) == "outside_permit"
+  expect outcome(felling: fix(quality: 1), no_cut_zones: everywhere) == "unaccepted_quality"
+  expect outcome(felling: fix(longitude: 10), no_cut_zones: everywhere) == "on_boundary"
 }

@@ -6,18 +6,26 @@ import ./permits { PlaceName }
 import ./points { Point }
 import ./polygons { Polygon }
 
-// A Ruler is only accurate enough within these limits.
 pub type Margin = F64 where 0.0 <= it <= 1000.0, "must be 0 to 1,000"
-
-pub fn allows_corner(corner: Point) -> Bool {
-  corner.latitude.abs() <= 80 * points.per_degree
-    and corner.longitude.abs() <= 179 * points.per_degree
-}
 
 // A line's last corner isn't joined to its first.
 pub type Shape = point(Point) | line(List<Point>) | boundary(Polygon)
 
 pub data Zone { name: PlaceName, margin_metres: Margin, shape: Shape }
+
+// A Ruler isn't accurate enough nearer the poles, and doesn't see across the 180th meridian.
+pub fn Shape.is_within_limits(self) -> Bool {
+  match self {
+    :point(corner) => is_within_limits(corner)
+    :line(corners) => corners.all(is_within_limits)
+    :boundary(polygon) => polygon.corners.all(is_within_limits)
+  }
+}
+
+fn is_within_limits(corner: Point) -> Bool {
+  corner.latitude.abs() <= 80 * points.per_degree
+    and corner.longitude.abs() <= 179 * points.per_degree
+}
 
 // Names the first zone that covers the point.
 pub fn first_covering(zones: [Zone], point: Point) -> PlaceName? {

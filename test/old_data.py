@@ -29,7 +29,7 @@ def check_folder(archive, new_columns):
     empty = dict.fromkeys(new_columns, "")
     first, new = sorted(rows("harvest"), key=lambda row: row["stem"])
     assert [first] == [row | empty for row in old_harvest]
-    assert rows("refused") == [row | empty for row in old_refused]
+    assert rows("refused") == [row | empty | {"zone": ""} for row in old_refused]
     assert [new[name] for name in FELLED] == [new["position_at"], "61.500000000", "24.500000000", "4"]
     shutil.rmtree("data")
 
