@@ -28,7 +28,7 @@
 - There's no sign-in, so anyone who can reach the port can report a position or use up a stem number.
 - A refusal is final, and stem numbers don't start again with a permit.
 - A stem that got `RETRY` leaves no trace, so another tree can take its number meanwhile.
-- A question doesn't look at the disk, so it can get `CLEAR` while stems can't be saved.
+- A question doesn't try the disk, so it can get `CLEAR` while stems can't be saved.
 - A broken or removed permit file leaves the old permit active. To revoke one, replace it or stop the
   server.
 - Two different GGAs with one time conflict, as from two receivers, or from several reports a second

@@ -2,7 +2,7 @@
 A UDP server that follows a tree harvester's NMEA 0183 position reports. It logs a felled stem only
 if the machine's latest position is recent, and both that and the position where the stem was felled
 are of an accepted quality and inside the active permit area, and none of the permit's no-cut zones
-covers the felling. Any other stem is refused, with the reason.
+covers the felling. Any other stem is refused, with the reason. The operator can also ask first.
 
 ## Running it
 Write the permit, in decimal degrees, with north and east positive:
@@ -86,6 +86,7 @@ but these:
 |-|-|
 | `$GPGGA,…*hh` | A position, from any talker, such as GP or GN. It gets no reply. |
 | `$PHRVS,17,093015.25*hh` | Stem 17 was felled at 09:30:15.25 UTC. The fraction is optional. |
+| `$PHRVQ,7*hh` | May a tree be felled here and now? The number has a stem number's form, and is only echoed. |
 
 The machine should send the same stem sentence again until it gets a verdict, which is on disk before
 it's sent. A repeat always gets the same one. A new stem may be up to an hour late, but the latest
@@ -99,6 +100,16 @@ position, it gets `RETRY`, and nothing is saved.
 | `$PHRVR,17,LOGGED*hh` | The stem is in the harvest log. |
 | `$PHRVR,17,REFUSED,reason*hh` | It isn't, and never will be. |
 | `$PHRVR,17,RETRY*hh` | There's no verdict yet, because the stem is waiting for its positions, or saving failed. |
+
+A question is judged afresh each time, in its turn among the lines, as a new stem dated at the latest
+position's time. It changes nothing, and a later stem is judged as usual, whatever the answer was.
+
+| Answer | Meaning |
+|-|-|
+| `$PHRVA,7,CLEAR*hh` | Such a stem would be logged. |
+| `$PHRVA,7,STOP,reason*hh` | It wouldn't. A stale position always gives `stale_position`. |
+| `$PHRVA,7,STOP,no_cut_zone,nest*hh` | It wouldn't, and `nest` is the first listed zone that covers the position. |
+| `$PHRVA,,STOP,unreadable_question*hh` | The question has a wrong field. |
 
 ## How a stem is judged
 A stem's **felling position** is the newest GGA that's dated at or before the stem's time, of those

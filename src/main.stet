@@ -16,8 +16,9 @@ import ./state { database }
 import ./talk
 import ./tracking
 
-// The claims in talk.stet cover every stem, since there's no other way to one.
-claim never uses saved_state.Database.change except [talk.announce]
+// The claims in talk.stet cover every stem, since there's no other way to one. A question only
+// reads the store's clock.
+claim never uses saved_state.Database.change except [talk.announce, talk.store_time]
 claim never uses talk.announce except [talk.serve]
 
 // Only the permit file can switch the permit.

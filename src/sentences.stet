@@ -28,7 +28,9 @@ pub spec fn Report.time(self) -> TimeOfDay? {
 pub type Sentence =
   | gga(Report)
   | stem(Stem)
-  | unreadable_stem  // It has the right checksum, but its fields are wrong.
+  | unreadable_stem       // It has the right checksum, but its fields are wrong.
+  | question(StemNumber)  // May a tree be felled here and now? Its number is only echoed.
+  | unreadable_question
   | unsupported
   | damaged  // It has a bad checksum, or none.
 
@@ -48,6 +50,8 @@ pub fn parse(line: [u8]) -> Sentence {
 
   if address == "PHRVS" {
     :stem(parse_stem(fields) else return :unreadable_stem)
+  } else if address == "PHRVQ" {
+    :question(parse_question(fields) else return :unreadable_question)
   } else if is_gga(address) {
     :gga(parse_gga(fields))
   } else {
@@ -60,6 +64,13 @@ fn parse_stem(fields: [[u8]]) -> Stem? {
 
   [number, time] = fields else return none
   Stem { number: try StemNumber.of(try number.parse_digits(10)), time: try time_of_day.parse(time) }
+}
+
+fn parse_question(fields: [[u8]]) -> StemNumber? {
+  claim result == question_meaning(fields)
+
+  [number] = fields else return none
+  StemNumber.of(try number.parse_digits(10))
 }
 
 // The first two letters name the kind of receiver, such as GP or GN. A P begins a custom sentence.
@@ -112,6 +123,12 @@ spec fn meaning(parts: [[u8]]) -> Sentence {
   [address, ..] = parts else return :unsupported
   if address == "PHRVS" {
     if stem_meaning(parts[1..]) is some(stem) { :stem(stem) } else { :unreadable_stem }
+  } else if address == "PHRVQ" {
+    if question_meaning(parts[1..]) is some(number) {
+      :question(number)
+    } else {
+      :unreadable_question
+    }
   } else if address.size == 5 and address[0] != 'P' and address[2..] == "GGA" {
     :gga(gga_meaning(parts[1..]))
   } else {
@@ -125,6 +142,13 @@ spec fn stem_meaning(fields: [[u8]]) -> Stem? {
   number = value_of_digits(fields[0], 10)
   time = time_of_day.written_in(fields[1]) else return none
   if number < 1 << 63 { Stem { number, time } } else { none }
+}
+
+spec fn question_meaning(fields: [[u8]]) -> StemNumber? {
+  if fields.size != 1 or not nmea.are_digits(fields[0]) { return none }
+
+  number = value_of_digits(fields[0], 10)
+  if number < 1 << 63 { number } else { none }
 }
 
 // The fields are the time, the latitude, N or S, the longitude, E or W, and the quality.

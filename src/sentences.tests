@@ -10,6 +10,15 @@ test "a stem needs a number and a time, and nothing else" {
   expect parse_body("PHRVS{fields}") == :unreadable_stem
 }
 
+expect parse_body("PHRVQ,007") == :question(7)
+expect parse_body("PHRVQ,9223372036854775807") == :question(Int.max_value())
+expect parse_body(each("PHRVA,7,CLEAR", "PHRVQX,7")) == :unsupported
+
+test "a question needs a number, and nothing else" {
+  fields = each("", ",", ",x", ",-1", ",+1", ",7,", ",7,120000", ",9223372036854775808")
+  expect parse_body("PHRVQ{fields}") == :unreadable_question
+}
+
 const textbook_gga = "GPGGA,123519,4807.038,N,01131.000,E,1,08,0.9,545.4,M,46.9,M,,"
 
 fn fix_at(latitude: F64, longitude: F64) -> Sentence {
@@ -63,5 +72,5 @@ test "any point reads back exactly" (point: Point, quality: Quality) {
 
 test "any line can be parsed" (body: Text) {
   _ = parse(body)
-  _ = parse_body(each("", "PHRVS,", "GPGGA,", "GPGGA,123519,") + body)
+  _ = parse_body(each("", "PHRVS,", "PHRVQ,", "GPGGA,", "GPGGA,123519,") + body)
 }

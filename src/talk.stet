@@ -1,4 +1,5 @@
-// Receives the machine's datagrams, and replies to each stem once its verdict is on disk.
+// Receives the machine's datagrams, answers its questions, and replies to each stem once its
+// verdict is on disk.
 import net
 import tasks
 import server/rules
@@ -28,6 +29,15 @@ pub fn serve(socket: net.Socket, started_at: Moment) {
 
   // A stem gets the positions that the last GGA left, whichever datagram that was in.
   claim before announce(_, current) {
+    if Tracker.hear called {
+      last Tracker.hear(heard) returned _ and identical(current, heard)
+    } else {
+      identical(current, Tracker(started_at))
+    }
+  }
+
+  // So does a question.
+  claim before ask(current) {
     if Tracker.hear called {
       last Tracker.hear(heard) returned _ and identical(current, heard)
     } else {
@@ -77,13 +87,13 @@ fn handle_datagram(datagram: [u8], edit tracker: Tracker) -> Text {
     invariant _rest.remaining() == lines[handle_line.calls.size..]
 
     reply = handle_line(line.strip_suffix("\r") else line, edit tracker) else continue
-    replies.add(nmea.frame("PHRVR,{reply}"))
+    replies.add(nmea.frame(reply))
   }
 
   replies
 }
 
-// Returns the fields of the reply, if there is one.
+// Returns the body of the reply, if there is one.
 fn handle_line(line: [u8], edit tracker: Tracker) -> Text? {
   claim if not nmea.has_right_checksum(line) {
     tracker == old tracker and announce never called and result is none
@@ -102,13 +112,21 @@ fn handle_line(line: [u8], edit tracker: Tracker) -> Text? {
   }
 
   claim if sentences.parse(line) is :stem(stem) {
-    last announce returned answer and result == "{stem.number},{answer}"
+    last announce returned answer and result == "PHRVR,{stem.number},{answer}"
+  }
+
+  // A question is answered from the positions as they stand, and changes nothing.
+  claim before ask(current) { current == old tracker }
+  claim if sentences.parse(line) is :question(_) | :unreadable_question {
+    tracker == old tracker and announce never called
   }
 
   // No other line can get a reply that passes for a stem's verdict.
   claim match sentences.parse(line) {
     :stem(_) => true
-    :unreadable_stem => result == ",REFUSED,unreadable_stem"
+    :unreadable_stem => result == "PHRVR,,REFUSED,unreadable_stem"
+    :question(number) => last ask returned answer and result == "PHRVA,{number},{answer}"
+    :unreadable_question => result == "PHRVA,,STOP,unreadable_question"
     :gga(_) | :unsupported | :damaged => result is none
   }
 
@@ -117,12 +135,14 @@ fn handle_line(line: [u8], edit tracker: Tracker) -> Text? {
       tracker.hear(report, Clock.now())
       none
     }
-    :stem(stem) => "{stem.number},{announce(stem, tracker)}"
+    :stem(stem) => "PHRVR,{stem.number},{announce(stem, tracker)}"
     :unreadable_stem => {
       // With no number or time it can't be saved, so this is the contractor's only trace of it.
       Log.line("refused an unreadable stem: {line.utf8_lossy()}")
-      ",REFUSED,unreadable_stem"
+      "PHRVR,,REFUSED,unreadable_stem"
     }
+    :question(number) => "PHRVA,{number},{ask(tracker)}"
+    :unreadable_question => "PHRVA,,STOP,unreadable_question"
     :unsupported | :damaged => none
   }
 }
@@ -159,5 +179,39 @@ fn announce(stem: Stem, tracker: Tracker) -> Text {
     some(:logged) => "LOGGED"
     some(:refused(refusal)) => "REFUSED,{refusal.reason()}"
     none => "RETRY"
+  }
+}
+
+fn ask(tracker: Tracker) -> Text {
+  claim before verdicts.judge_question(tracked, by, now) {
+    tracked == tracker
+      and last store_time returned now
+      and any ActivePermit.get returned active { active.value == by }
+  }
+
+  claim last verdicts.judge_question returned verdict and match verdict {
+    :logged => result == "CLEAR"
+    :refused(:no_cut_zone(name)) => result == "STOP,no_cut_zone,{name}"
+    :refused(refusal) => result == "STOP,{refusal.reason()}"
+  }
+
+  permit = ActivePermit.get()
+  match verdicts.judge_question(tracker, permit, store_time()) {
+    :logged => "CLEAR"
+    :refused(:no_cut_zone(name)) => "STOP,no_cut_zone,{name}"
+    :refused(refusal) => "STOP,{refusal.reason()}"
+  }
+}
+
+// The time by which a stem would be judged now. It isn't always `Clock.now()`, since the store's
+// clock stands still for a while after the server's is set back.
+fn store_time() -> Moment {
+  database.change(rules.no_caller(), (state, tx) => {
+    claim identical(state, old state) and tx.saves_nothing() and result == (old tx).now
+
+    tx.rollback()
+    tx.now
+  }) catch _ {
+    Clock.now()  // The operator still needs an answer while the store is out of order.
   }
 }

@@ -2,7 +2,7 @@
 must not panic
 
 import ./permits { Permit, PlaceName }
-import ./tracking { Fix, Gap, Position }
+import ./tracking { Fix, Gap, Position, Tracker }
 import ./zones
 
 // How long a stem may take to arrive. The history of positions has to reach further back than this.
@@ -138,6 +138,25 @@ pub fn judge_or_wait(
     and latest is :known(fix)
     and felled_at - fix.taken_at <= permit.max_age
   if should_wait { none } else { verdict }
+}
+
+// Judges a tree that would be felled at the latest position, and at that position's time.
+pub fn judge_question(tracker: Tracker, permit: Permit, now: Moment) -> Verdict {
+  claim match tracker.position {
+    :known(fix) => result
+      == judge(fix.taken_at, tracker.position, tracker.position_at(fix.taken_at), permit, now)
+    :unknown(gap) => result == :refused(:position_unknown(gap))
+  }
+
+  // The operator is never sent ahead from an old position, off the permit or into a zone.
+  claim if result is :logged {
+    tracker.position is :known(fix)
+      and now - fix.taken_at <= permit.max_age
+      and permit.area.encloses(fix.point)
+      and zones.leave_free(permit.no_cut_zones, fix.point)
+  }
+
+  judge(tracker.as_of, tracker.position, tracker.position, permit, now)
 }
 
 pub fn is_too_late(felled_at: Moment, now: Moment) -> Bool { now - felled_at > max_delay }
