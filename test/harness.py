@@ -37,10 +37,10 @@ def stem(number):
     return frame(f"PHRVS,{number},{clock()}")
 
 
-def check(datagram, *replies):
+def check(datagram, *replies, address="PHRVR"):
     machine.sendto(datagram.encode(), ADDRESS)
     reply = machine.recv(65536).decode()
-    assert reply == "".join(frame(f"PHRVR,{fields}") for fields in replies), reply
+    assert reply == "".join(frame(f"{address},{fields}") for fields in replies), reply
 
 
 def circle(longitude, corner_count):
@@ -48,12 +48,19 @@ def circle(longitude, corner_count):
     return [(61.5 + 0.4 * math.sin(angle), longitude + 0.4 * math.cos(angle)) for angle in angles]
 
 
+def named(corners):
+    return [{"latitude": round(north, 9), "longitude": round(east, 9)} for north, east in corners]
+
+
 def save_permit(name, corners):
-    boundary = [{"latitude": round(north, 9), "longitude": round(east, 9)} for north, east in corners]
+    save_members(name, boundary=named(corners))
+
+
+def save_members(name, separators=None, **members):
     # The age is generous, so that a slow machine doesn't change a verdict.
-    permit = {"name": name, "accepted_qualities": [4], "max_age_seconds": 600, "boundary": boundary}
+    permit = {"name": name, "accepted_qualities": [4], "max_age_seconds": 600, **members}
     with open("permit.new", "w") as file:
-        json.dump(permit, file)
+        json.dump(permit, file, separators=separators)
     os.replace("permit.new", "permit.json")
 
 
