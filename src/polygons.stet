@@ -6,6 +6,7 @@ import ./points { Point }
 
 // The last corner is joined to the first.
 pub type Polygon { pub readonly corners: List<Point> }
+  claim @corners.size >= 3
 
 pub type Location = inside | on_boundary | outside
 

@@ -81,8 +81,29 @@ fn handle_datagram(datagram: [u8], edit tracker: Tracker) -> Text {
     lines.get(handle_line.calls.size) is some(next) and (line == next or line + "\r" == next)
   }
 
+  // Each line gets the tracker as the last GGA left it, and so does the caller.
+  claim before handle_line(_, current) {
+    if Tracker.hear called {
+      last Tracker.hear(heard) returned _ and identical(current, heard)
+    } else {
+      identical(current, old tracker)
+    }
+  }
+
+  claim if Tracker.hear called {
+    last Tracker.hear(heard) returned _ and identical(tracker, heard)
+  } else {
+    identical(tracker, old tracker)
+  }
+
   var replies = ""
   for line in datagram.split('\n') {
+    invariant if Tracker.hear called {
+      last Tracker.hear(heard) returned _ and identical(tracker, heard)
+    } else {
+      identical(tracker, old tracker)
+    }
+
     invariant handle_line.calls.size <= lines.size
     invariant _rest.remaining() == lines[handle_line.calls.size..]
 
