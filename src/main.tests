@@ -1083,6 +1083,20 @@ test "whatever fails, a question gets the right answer or none, and saves nothin
   })
 }
 
+test "when several senders ask and announce at once, each gets its own answers" {
+  with_permit(zoned_permit(), () => {
+    _ = send(gga_at(61.5, 24.5))
+    replies = simulate(only: [], () => tasks.map_index(3, i => {
+      udp_connect_to("sender-{i}", 8090)
+      send(question("{(i + 1) % 3}") + stem(i), from: "sender-{i}", patience: 2s)
+    }))
+
+    for i, answer in replies {
+      expect answer == advice("{(i + 1) % 3},CLEAR") + reply("{i},LOGGED")
+    }
+  })
+}
+
 table Spot | latitude: F64 | longitude: F64 | quality: Int | answer: Str {
   west     | 61.5          | 24.5           | 4            | "CLEAR"
   east     | 61.5          | 24.51          | 5            | "CLEAR"
