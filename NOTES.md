@@ -2,7 +2,8 @@
 
 ## Open questions about the spec
 - **Should a permit file be allowed more than 4 MiB?** Here it isn't. That holds 50,000 corners of
-  boundaries and lines, unless they're deeply indented, but only about 40,000 zones that are points.
+  boundaries and lines, unless they're deeply indented, but only about 40,000 zones that are points, if
+  their degrees have nine places.
 - **Is a `line` that ends where it began a mistake?** Here "not closed" means that its last corner isn't
   joined to its first. So such a line is accepted, and covers a ring without the ground inside it.
 
@@ -42,8 +43,8 @@
 - A report with no usable time may cost stems, even if it's really late or a repeat. It costs those
   that were felled since the last GGA that was taken and have no verdict yet, and those until the next.
   If it's part of a backlog, the rest of that backlog comes too late to be taken.
-- Lines are handled one at a time, so a slow save holds up those behind it. A stem is judged by the
-  positions that came before it, and by the permit and the clock when its turn comes.
+- Lines are handled one at a time, so a slow save holds up those behind it. A stem or a question is
+  judged by the positions that came before it, and by the permit and the clock when its turn comes.
 - A datagram that takes over 10 seconds to save gets no reply, so the machine has to send it again.
 - A leap second counts as the next day's first second.
 - A GGA with a good time and another wrong field is ordered by that time, like any other.
@@ -52,6 +53,8 @@
   If it's dated up to a minute ahead, the next position also has to be dated after it.
 - If the server's clock is set back, so that the position is over 2 seconds ahead of it, the position
   is withdrawn, and the next has to be newer. If that would take over a minute, tracking starts afresh.
+- Through a step back of up to a minute, the clock that judges stems and questions doesn't go back past
+  the last stem that was saved.
 - Past positions are kept for 61 minutes by their own times, which covers a stem's hour even if the
   server's clock is set back by a minute.
 - Positions aren't saved. A start waits 2 seconds before it listens, and ignores any position

@@ -170,9 +170,10 @@ they do. "The position" is the latest one that the server has taken.
 - A line with a bad checksum doesn't change the position, announce a stem or get a reply.
 - A line with a right checksum is always read, unless it has a second `$` or `*` or a byte that isn't
   printable ASCII.
-- A GGA's time, coordinates, hemispheres and quality, and a stem's number and time, are read just as
-  they're written, to a millisecond and to nine places of a minute. A well-formed one is always read,
-  and any other is unreadable. One with quality 0 means no fix, even with a bad time or coordinates.
+- A GGA's time, coordinates, hemispheres and quality, a stem's number and time, and a question's
+  number are read just as they're written, to a millisecond and to nine places of a minute. A
+  well-formed one is always read, and any other is unreadable. A GGA with quality 0 means no fix, even
+  with a bad time or coordinates.
 - A GGA keeps its time even if another of its fields is wrong.
 - A datagram's lines are handled in order, and none is skipped.
 
@@ -193,32 +194,50 @@ they do. "The position" is the latest one that the server has taken.
 **Judging**
 - Each new stem is judged by the positions that the last GGA left, and by the permit that's active when
   its line is handled. Nothing else saves a stem, and nothing that's received can switch the permit.
-- It's logged exactly when its number is unused, it's at most an hour old, the position is recent, and
-  both that and the felling position are of an accepted quality, inside the polygon and at most
-  `max_age_seconds` before the stem. If it's refused, the reason is the first check that fails.
+- It's logged exactly when its number is unused, it's at most an hour old, the position is recent,
+  both that and the felling position are of an accepted quality, inside the boundary or a block, and at
+  most `max_age_seconds` before the stem, and no zone covers the felling position. If it's refused, the
+  reason is the first check that fails, and a zone is the first listed that covers it.
+- It waits, with nothing saved, exactly when it would get `stale_position`, but is at most an hour old
+  and dated at most `max_age_seconds` after the position.
 - "Inside" is exact: off the boundary, with an odd number of crossings due east. A point that's
   further north, south, east or west than every corner is never inside.
-- Once its file has been decoded, a permit has that file's name, qualities and age, and its corners
-  in order. Converting a corner's degrees is only tested.
+- A zone covers a point exactly when that's inside or on its boundary, or is measured to be within the
+  margin of its point or any one of its edges. **The measuring is only tested.**
+- Once its file has been decoded, a permit has that file's name, qualities and age, and all its blocks
+  and zones in order, each with its name, its corners in order and any margin. Converting a corner's
+  degrees is only tested.
 - Parsing a sentence, tracking and judging never crash.
+
+**Asking**
+- A question is judged by the same checks as a stem with an unused number that's dated at the
+  position's time, and by the same positions and permit. It gets `CLEAR` exactly when those pass, and
+  otherwise the first reason, with any zone's name. That both go by the same clock is only tested.
+- A question doesn't change the positions, the permit or the saved stems.
 
 **Recording**
 - A stem is saved with the positions, permit name and times that it was judged by, except that one
-  that's over an hour old has no felling position.
-- Its answer is the verdict that was saved, and is `RETRY` only if saving failed.
-- An unreadable stem is always refused, and a line that isn't a stem gets no reply.
-- A repeated stem gets its first verdict. No change to the saved data alters or removes a verdict, or
-  logs a number twice. Those two are also checked at every save.
+  that's over an hour old has no felling position. Its block is the first listed that its saved
+  felling position is inside.
+- Its answer is the verdict that was saved, and is `RETRY` only if it waits or saving failed.
+- An unreadable stem is always refused, and a line that isn't a stem or a question gets no reply.
+- A repeated stem gets its first verdict. No change to the saved data alters or removes a verdict,
+  its block or its zone, or logs a number twice. Those two are also checked at every save.
 - When a day's harvest file is written, it lists each stem that was logged that day, once, and no
   others, with each saved value under its heading. The same goes for the refused stems' file.
 
 The rest is only tested:
 - Decoding a permit's JSON, accepting a sound boundary and refusing one that crosses itself, and
   making the file's permit the active one, at a start or when it's replaced.
+- Refusing a bad or repeated name, an empty `blocks`, and a zone's margin or corner that's out of range.
+- That a distance errs only towards refusing, by at most 1% of the margin plus 1 cm. It's compared with
+  a slow model of WGS 84, for edges of every length, up to the limits of latitude and margin.
 - That every datagram is handled, the words for the reasons, and framing and sending the replies.
 - That every day's files are written and kept up to date, their names, and how degrees are written.
 - That tracking recovers after the server's clock is set back, and that the server doesn't listen
   until it can take a position.
-- That verdicts survive crashes, power failures and a full disk, and that a data folder from before
-  the felling position's columns still opens.
+- That verdicts survive crashes, power failures and a full disk, and that data folders from before
+  felling positions, and from before blocks, still open.
+- That a reply takes under 20 ms with 50,000 corners. That's for one stem or question, and a datagram
+  with several takes that much longer.
 - That an hour of positions at 20 a second doesn't slow a reply. slow/history.py times that, by hand.
