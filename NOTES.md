@@ -54,7 +54,7 @@
 - If the server's clock is set back, so that the position is over 2 seconds ahead of it, the position
   is withdrawn, and the next has to be newer. If that would take over a minute, tracking starts afresh.
 - Through a step back of up to a minute, the clock that judges stems and questions doesn't go back past
-  the last stem that was saved.
+  the last stem that was saved since the start.
 - Past positions are kept for 61 minutes by their own times, which covers a stem's hour even if the
   server's clock is set back by a minute.
 - Positions aren't saved. A start waits 2 seconds before it listens, and ignores any position

@@ -227,6 +227,8 @@ fn ask(tracker: Tracker) -> Text {
 // The time by which a stem would be judged now. It isn't always `Clock.now()`, since the store's
 // clock stands still for a while after the server's is set back.
 fn store_time() -> Moment {
+  claim saved_state.Database.change.calls.size == 1
+
   database.change(rules.no_caller(), (state, tx) => {
     claim identical(state, old state) and tx.saves_nothing() and result == (old tx).now
 
