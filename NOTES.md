@@ -1,11 +1,10 @@
 # Notes
 
 ## Open questions about the spec
-- **Should a permit file be allowed more than 4 MiB?** Here it isn't. That holds 50,000 corners of
-  boundaries and lines, unless they're deeply indented, but only about 40,000 zones that are points, if
-  their degrees have nine places.
-- **Is a `line` that ends where it began a mistake?** Here "not closed" means that its last corner isn't
-  joined to its first. So such a line is accepted, and covers a ring without the ground inside it.
+- **Is a stem with another permit's number and exact time a repeat?** Here it is, even days later, since
+  a sentence names no permit and no date, and rule 3 comes first. So a new site's tree that has both by
+  chance gets the earlier tree's verdict, whatever that was, and no row. That's likelier now that numbers
+  start again, above all if the machine's times have no fraction of a second.
 
 ## Rules that must always hold
 1. A stem is logged only if the machine's latest position is recent, and both it and the stem's
@@ -24,10 +23,15 @@
 8. A question changes nothing, and gets `CLEAR` exactly when a new stem that's dated at the latest
    position's time would be logged.
 9. A verdict keeps its block and zone, whatever permit follows.
+10. Under one permit, no two logged stems share a number. Two permits are the same exactly when their
+    names are, byte for byte.
+11. No new stem gets `number_in_use` because of another permit's stems.
 
 ## Other rules
 - There's no sign-in, so anyone who can reach the port can report a position or use up a stem number.
-- A refusal is final, and stem numbers don't start again with a permit.
+- A refusal is final.
+- A stem uses up its number under the permit that judges it. So one from the last site that first
+  arrives after a switch takes a number of the new permit's.
 - A stem that got `RETRY` leaves no trace, so another tree can take its number meanwhile.
 - A question doesn't try the disk, so it can get `CLEAR` while stems can't be saved.
 - A broken or removed permit file leaves the old permit active. To revoke one, replace it or stop the
@@ -65,7 +69,7 @@
 - A sentence can't be split between datagrams. The replies to one datagram are sent as one.
 - A permit's edges are straight in latitude and longitude. A boundary, whether the permit's, a block's
   or a zone's, has no holes, and can't cross or touch itself, or cross the 180th meridian. A permit's
-  file may have 4 MiB, and its name 200 bytes.
+  name may have 200 bytes.
 - A zone's line may cross itself or repeat a corner. It never crosses the 180th meridian, so an edge
   from longitude 179 to -179 goes the long way around.
 - Names that differ only in case are different, and a block may have the same name as a zone.
@@ -73,5 +77,7 @@
 - The server won't start without a valid permit. A new one is active once it has been checked, which
   can take seconds for tens of thousands of corners, or over a minute if they form a long zigzag.
 - In the CSV files, a name that a spreadsheet would run as a formula has a `'` put before it. That can
-  be a permit's, or a block's or a zone's that begins with a hyphen.
+  be a permit's, or a block's or a zone's that begins with a hyphen. Rows are ordered by the
+  permit's name without it.
+- A permit's rows that share a number are ordered by their stems' times of day.
 - Only the server's user can read the data folder, including the CSV files.

@@ -57,6 +57,9 @@ in its sentence. **Keep the port on a private network,** since there's no sign-i
   latitudes ±80 and longitudes ±179. Zones may overlap, and reach outside the blocks.
 - A block's or a zone's name has 1 to 24 ASCII letters, digits or hyphens. No two blocks, or two zones,
   share one.
+- A `line` that ends where it began is accepted, and has no interior. **To protect the ground inside a
+  ring, use `boundary`.**
+- The file may have at most 4 MiB.
 
 ```json
 "no_cut_zones": [
