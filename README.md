@@ -80,6 +80,11 @@ To switch permits, rename a new file over the old one. The server checks every s
 and prints the active permit's name. If the new file has a mistake, it prints that, and **the old
 permit stays active**.
 
+Each permit has its own stem numbers, and two permits are the same exactly when their names are, byte
+for byte. So **give each site a name of its own.** Correcting a permit under the same name frees no
+numbers, and going back to an earlier permit carries on with its numbers, even after a restart. A stem
+that an earlier version saved counts under the permit that its row names.
+
 ## The sentences
 A datagram has one or more lines, and at most 8,192 bytes. A line with a bad or missing checksum is
 ignored. So is one with a second `$` or `*` or a byte that isn't printable ASCII, and any sentence
@@ -92,11 +97,11 @@ but these:
 | `$PHRVQ,7*hh` | May a tree be felled here and now? The number has a stem number's form, and is only echoed. |
 
 The machine should send the same stem sentence again until it gets a verdict, which is on disk before
-it's sent. A repeat always gets the same one. A new stem may be up to an hour late, but the latest
-position still has to be recent. After an outage, the machine should send its positions in order. Its
-stems may come among them, since a stem waits for its positions: where a new one would get
-`stale_position`, but is at most an hour old and dated at most `max_age_seconds` after the latest
-position, it gets `RETRY`, and nothing is saved.
+it's sent. A repeat, which has the same number and time, always gets the same one, whichever permit is
+active by then. A new stem may be up to an hour late, but the latest position still has to be recent.
+After an outage, the machine should send its positions in order. Its stems may come among them, since a
+stem waits for its positions: where a new one would get `stale_position`, but is at most an hour old
+and dated at most `max_age_seconds` after the latest position, it gets `RETRY`, and nothing is saved.
 
 | Reply | Meaning |
 |-|-|
@@ -130,7 +135,7 @@ active when the stem is handled.
 
 | Reason | Meaning |
 |-|-|
-| `number_in_use` | An earlier stem, logged or refused, has this number and another time. |
+| `number_in_use` | An earlier stem, logged or refused, was judged under the active permit with this number and another time. |
 | `no_position` | No position is dated after the server began to listen, or there's no felling position. |
 | `no_fix` | The GGA has quality 0. |
 | `unreadable_position` | The GGA has a right checksum and a wrong field. |

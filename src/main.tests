@@ -1125,3 +1125,166 @@ test "a question gets CLEAR exactly when a stem with the position's time is logg
     }
   })
 }
+
+// ## Each permit's own numbers
+
+// The stand's permit is named Stand 114, and this one lies north of it.
+fn next_stand_permit() -> Text {
+  stand_permit.replace("114", "115").replace("61.498", "61.508").replace("61.502", "61.512")
+}
+
+// The latitudes of their middles.
+const in_114 = 61.5
+const in_115 = 61.51
+
+fn switch_to(permit: Str) { reload_config([("permit.json", permit)]) }
+
+fn expect_logged(numbers: [Int], latitude: F64) {
+  for number in numbers {
+    expect stem_at(number, latitude, 24.5) == reply("{number},LOGGED")
+  }
+}
+
+fn expect_in_use(number: Int, latitude: F64) {
+  expect stem_at(number, latitude, 24.5) == reply("{number},REFUSED,number_in_use")
+}
+
+// Each row's permit and number.
+fn stems_in(kind: Str, date: Str = "2027-03-01") -> List<Text> {
+  wait(2s)
+  csv.rows(log_rows(kind, date).join("\n"), ',').map(cells => "{cells[3]}: {cells[0]}")
+}
+
+test "stem numbers start again with the next permit" {
+  with_permit(stand_permit, () => {
+    expect_logged([1, 2], in_114)
+    switch_to(next_stand_permit())
+    expect_logged([1, 2], in_115)
+    expect_in_use(1, in_115)
+    expect stems_in("harvest").size == 4 and stems_in("refused") == ["Stand 115: 1"]
+  })
+}
+
+test "a refused stem only uses up its number under its own permit" {
+  with_permit(stand_permit, () => {
+    expect stem_at(5, 61.503, 24.5) == reply("5,REFUSED,outside_permit")
+    expect_in_use(5, in_114)
+    switch_to(next_stand_permit())
+    expect_logged([5], in_115)
+  })
+}
+
+test "going back to a permit carries on with its numbers, even after a restart" {
+  with_permit(stand_permit, () => {
+    expect_logged([1], in_114)
+    switch_to(next_stand_permit())
+    expect_logged([1, 2], in_115)
+    if each(true, false) {
+      send_sigterm()
+      write_file("permit.json", stand_permit)
+      start([])
+    } else {
+      switch_to(stand_permit)
+    }
+
+    expect_in_use(1, in_114)
+    expect_logged([2], in_114)
+  })
+}
+
+test "only a sound permit with another name frees a number" {
+  with_permit(stand_permit, () => {
+    expect_logged([1], in_114)
+    switch_to(stand_permit.replace(`"max_age_seconds": 5`, `"max_age_seconds": 10`))
+    expect_in_use(1, in_114)
+    switch_to(permit_with([]).replace("115", "116"))
+    expect_in_use(1, in_114)
+    switch_to(stand_permit.replace("Stand", "stand"))
+    expect_logged([1], in_114)
+  })
+}
+
+test "correcting a permit's corners, zones and qualities frees no number" {
+  with_permit(next_stand_permit(), () => {
+    expect_logged([1], in_115)
+    switch_to(zoned_permit().replace("[4, 5]", "[4]"))
+    expect_in_use(1, in_114)
+    expect_logged([2], in_114)
+  })
+}
+
+test "names that differ by any byte have their own numbers" {
+  // These are in JSON. The last two are as long as a name can be.
+  names: List<Text> = [
+    "a",
+    "a ",
+    `a\u0000`,
+    `\u00e4`,
+    `a\u0308`,
+    "=a",
+    "'=a",
+    `\u0000`.repeat(199) + "a",
+    `\u0000`.repeat(199) + "b",
+  ]
+
+  with_permit(stand_permit, () => {
+    for name in names {
+      switch_to(stand_permit.replace("Stand 114", name))
+      expect_logged([0, Int.max_value()], in_114)
+    }
+
+    power_loss()
+    start([])
+    for name in names {
+      switch_to(stand_permit.replace("Stand 114", name))
+      expect_in_use(Int.max_value(), in_114)
+    }
+  })
+}
+
+test "a stem waits for its positions, though another permit has used its number" {
+  with_permit(stand_permit, () => {
+    expect_logged([1], in_114)
+    switch_to(next_stand_permit())
+    t = now()
+    _ = send(gga_at(in_115, 24.5))
+    wait_until(t + 7s)
+    expect announce(1, t + 1s) == reply("1,RETRY")
+    _ = send(gga_at(in_115, 24.5))
+    expect announce(1, t + 1s) == reply("1,LOGGED")
+  })
+}
+
+test "a repeat isn't counted again under another permit, and uses up none of its numbers" {
+  with_permit(stand_permit, () => {
+    datagram = gga_at(in_114, 24.5) + stem(1)
+    expect send(datagram) == reply("1,LOGGED")
+    switch_to(stand_permit.replace("114", "115"))
+    move_clock(each(0s, 24h))
+    expect send(datagram) == reply("1,LOGGED")
+    expect stored_rows("stems").size == 1
+    expect_logged([1], in_114)
+  })
+}
+
+test "when several senders use one number during a switch, each permit logs it once" {
+  with_permit(stand_permit, () => {
+    expect_logged([1], in_114)
+    t = now()
+    _ = simulate(
+      only: [],
+      () => tasks.all(
+        () => switch_to(stand_permit.replace("114", "115")),
+        () => tasks.map_index(3, i => {
+          udp_connect_to("sender-{i}", 8090)
+          send(nmea.frame("PHRVS,1,{hhmmss(t + 100ms * i)}"), from: "sender-{i}", patience: 2s)
+        }),
+      ),
+    )
+
+    // This one is only logged if they all came before the switch.
+    _ = stem_at(1, in_114, 24.5)
+    expect stems_in("harvest") == ["Stand 114: 1", "Stand 115: 1"]
+    expect endings_in("refused") == List<Text>.filled(3, ",number_in_use,")
+  })
+}

@@ -19,15 +19,19 @@ pub data Entry {
   verdict: Verdict,
 }
 
-// The stem's time tells a repeat from another tree that was given the same number.
+// The stem's time tells a repeat from another tree that was given the same number. The permit
+// isn't part of the key, or a repeat that came after a switch would be counted again.
 type StemKey = (StemNumber, TimeOfDay)
 
 pub type SavedStem = (StemKey, Entry)
 
-data StemIndexes { day: store.Index<time.Date> }
+data StemIndexes { day: store.Index<time.Date>, number: store.Index<(PermitName, StemNumber)> }
 
 StemIndexes is store.Indexes<StemKey, Entry> {
-  fn add_keys(edit self, _key: StemKey, entry: Entry) { @day.add(time.date(entry.judged_at)) }
+  fn add_keys(edit self, key: StemKey, entry: Entry) {
+    @day.add(time.date(entry.judged_at))
+    @number.add((entry.permit, key.0))
+  }
 }
 
 // Refused stems are kept too, so that a repeat isn't judged again.
@@ -43,12 +47,16 @@ pub State is saved_state.Stored {
     kept_verdicts = tx.keeps_rule("a verdict is never changed or removed", verdicts_are_final)
     proved require kept_verdicts
 
-    // A stem is logged only if it's the first with its number, so no number is logged twice.
+    // A stem is logged only if it's its permit's first with that number.
     numbers_are_new = after.stems.all_changes(before.stems, (key, _, entry) => {
-      entry?.verdict is not some(:logged) or after.stems.count_under(key.0) == 1
+      match entry {
+        some(saved) if saved.verdict is :logged =>
+          after.stems.count_by(it => it.number, (saved.permit, key.0)) == 1
+        else => true
+      }
     })
 
-    kept_numbers = tx.keeps_rule("no stem number is logged twice", numbers_are_new)
+    kept_numbers = tx.keeps_rule("no number is logged twice under one permit", numbers_are_new)
     proved require kept_numbers
   }
 }
@@ -63,7 +71,7 @@ pub fn State.announce(
   now: Moment,
 ) -> Verdict? {
   spec id = (stem.number, stem.time)
-  spec is_new_number = (old @stems).count_under(stem.number) == 0
+  spec is_new_number = not (old self).has_used(permit.name, stem.number)
   spec felled = time_of_day.nearest(stem.time, now)
   spec latest = tracker.position
   spec at_felling = tracker.position_at(felled)
@@ -89,6 +97,22 @@ pub fn State.announce(
       } else {
         :refused(:number_in_use)
       }
+  }
+
+  // No other tree has been logged with this number under this permit.
+  claim if is_new and result is some(:logged) {
+    every other: StemKey {
+      if other != id and @stems.row(other) is some(earlier) and earlier.verdict is :logged {
+        other.0 != stem.number or earlier.permit != permit.name
+      }
+    }
+  }
+
+  // Other permits' stems never cost a new one its number.
+  claim if is_new and result is some(:refused(:number_in_use)) {
+    any other: StemKey {
+      other != id and other.0 == stem.number and @stems.row(other)?.permit == permit.name
+    }
   }
 
   // A new verdict is saved with just what it was judged by.
@@ -131,7 +155,7 @@ pub fn State.announce(
 
   felled_at = time_of_day.nearest(stem.time, now)
   felling = tracker.position_at(felled_at)
-  verdict: Verdict = if @stems.count_under(stem.number) > 0 {
+  verdict: Verdict = if @stems.count_by(it => it.number, (permit.name, stem.number)) > 0 {
     :refused(:number_in_use)
   } else {
     try verdicts.judge_or_wait(felled_at, tracker.position, felling, permit, now)
@@ -150,6 +174,13 @@ pub fn State.announce(
 
   @stems.insert(key, entry)
   verdict
+}
+
+// A stem with this number, logged or refused, was judged under a permit with this name.
+spec fn State.has_used(self, permit: PermitName, number: StemNumber) -> Bool {
+  any key: StemKey {
+    key.0 == number and @stems.row(key) is some(entry) and entry.permit == permit
+  }
 }
 
 // ## Reading by day

@@ -17,7 +17,7 @@ fn broken_rule(before: State, after: State) -> Text {
   if tx.broken_rule is some(rule) { "{rule.text()}" } else { "none" }
 }
 
-test "the store refuses to drop a verdict, or to log a number again" {
+test "the store refuses to drop a verdict, or to log a number again under one permit" {
   var before = State {}
   before.stems.put((1, 0), logged_entry)
   expect broken_rule(State {}, before) == "none"
@@ -26,19 +26,26 @@ test "the store refuses to drop a verdict, or to log a number again" {
   var after = copy before
   after.stems.put((1, 500), logged_entry)
   expect broken_rule(before, after).contains("logged twice")
+
+  after.stems.put((1, 500), Entry { ..logged_entry, permit: "east" })
+  expect broken_rule(before, after) == "none"
 }
 
 // With so few numbers and times, repeats and reused numbers are common.
 type Few = Int where 0 <= it <= 2
-data Announcement { number: Few, time: Few, is_inside: Bool }
+data Announcement { permit: Few, number: Few, time: Few, is_inside: Bool }
 
-test "only a number's first announcement can be logged" (announcements: List<Announcement>) {
+const permit_names: List<PermitName> = ["west", "West", "west 2"]
+
+test "only a number's first announcement under each permit can be logged" (
+  announcements: List<Announcement>,
+) {
   area = Polygon([
     Point { latitude: 0, longitude: 0 },
     Point { latitude: 0, longitude: 9 },
     Point { latitude: 9, longitude: 0 },
   ])
-  permit = Permit {
+  triangle = Permit {
     name: "triangle",
     accepted_qualities: [4],
     max_age: 5s,
@@ -48,26 +55,34 @@ test "only a number's first announcement can be logged" (announcements: List<Ann
 
   now = Moment.epoch()
 
-  var state = State {}, firsts = Map<Int, Announcement>()
+  var state = State {}, judged = List<(Announcement, Verdict)>()
   for announced in announcements {
+    permit = Permit { ..triangle, name: permit_names[announced.permit] }
     point = Point { latitude: 1, longitude: if announced.is_inside { 1 } else { -1 } }
     stem = Stem { number: announced.number, time: announced.time }
     var tracker = Tracker(now - 1m)
     tracker.hear(:fix(0, 4, point), now)
     verdict = state.announce(stem, tracker, permit, now)
 
-    first = firsts.get_or_insert(stem.number, announced)
-    expected: Verdict = match (first.time == stem.time, first.is_inside) {
-      (true, true) => :logged
-      (true, false) => :refused(:outside_permit)
-      (false, _) => :refused(:number_in_use)
+    same_number = judged.filter(((earlier, _)) => earlier.number == announced.number)
+    if same_number.first_where(((earlier, _)) => earlier.time == announced.time) is some(first) {
+      expect verdict == first.1
+      continue
+    }
+
+    is_used = same_number.any(((earlier, _)) => earlier.permit == announced.permit)
+    expected: Verdict = match (is_used, announced.is_inside) {
+      (false, true) => :logged
+      (false, false) => :refused(:outside_permit)
+      (true, _) => :refused(:number_in_use)
     }
 
     expect verdict == expected
+    judged.push((announced, expected))
   }
 
   logged = state.stems_on(time.date(now)).filter(((_, entry)) => entry.verdict is :logged)
-  expect logged.size == firsts.count((_, first) => first.is_inside)
+  expect logged.size == judged.count(((_, verdict)) => verdict is :logged)
 }
 
 type Hour = Int where -100 <= it <= 100

@@ -9,7 +9,7 @@ import ./zones
 const max_delay = 1h
 
 pub type Refusal =
-  | number_in_use  // An earlier stem has the same number and another time.
+  | number_in_use  // An earlier stem under this permit has the same number and another time.
   | position_unknown(Gap)
   | stale_position
   | stem_time_mismatch  // The stem is dated too long after a position, or is over an hour old.
