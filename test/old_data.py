@@ -3,9 +3,19 @@
 import pathlib
 import shutil
 
-from harness import INSIDE, check, circle, frame, gga, rows, save_permit, start, stem
+from harness import INSIDE, check, circle, clock, frame, gga, rows, save_permit, start, stem
 
 FELLED = ["felled_position_at", "felled_latitude", "felled_longitude", "felled_quality"]
+
+
+def repeat(row):
+    return frame(f"PHRVS,{row['stem']},{row['felled_at'][11:23].replace(':', '')}")
+
+
+def check_repeats(old_rows):
+    for row in old_rows:
+        verdict = f"REFUSED,{row['reason']}" if "reason" in row else "LOGGED"
+        check(gga(INSIDE) + repeat(row), f"{row['stem']},{verdict}")
 
 
 def check_folder(archive, new_columns):
@@ -15,11 +25,7 @@ def check_folder(archive, new_columns):
 
     server = start()
     try:
-        for row in old_harvest + old_refused:
-            repeat = frame(f"PHRVS,{row['stem']},{row['felled_at'][11:23].replace(':', '')}")
-            verdict = f"REFUSED,{row['reason']}" if "reason" in row else "LOGGED"
-            check(gga(INSIDE) + repeat, f"{row['stem']},{verdict}")
-
+        check_repeats(old_harvest + old_refused)
         check(gga(INSIDE) + stem(5), "5,LOGGED")
         server.terminate()
         assert server.wait(10) == 0
@@ -34,6 +40,45 @@ def check_folder(archive, new_columns):
     shutil.rmtree("data")
 
 
+def save_stand(name, south):
+    north = south + 0.004
+    save_permit(name, [(south, 24.495), (south, 24.505), (north, 24.505), (north, 24.495)])
+
+
+# This folder is from when all permits shared their stem numbers.
+def check_shared_numbers():
+    shutil.unpack_archive(pathlib.Path(__file__).with_name("before_own_numbers.tar.gz"))
+    old_rows = rows("harvest") + rows("refused")
+    assert [(row["permit"], row["stem"], row.get("reason")) for row in old_rows] == [
+        ("Stand 114", "1", None),
+        ("Stand 115", "2", None),
+        ("Stand 115", "1", "number_in_use"),
+    ]
+    shutil.rmtree("data/log")  # So the rows below come from the saved verdicts.
+
+    save_stand("Stand 114", south=61.498)
+    server = start()
+    try:
+        check_repeats(old_rows)
+        check(gga(INSIDE) + stem(1), "1,REFUSED,number_in_use")
+        check(gga(INSIDE) + stem(2), "2,LOGGED")
+
+        save_stand("Stand 115", south=61.508)
+        assert any('active permit is "Stand 115"' in line for line in server.stderr)
+        for number in [1, 2]:
+            position = frame(f"GNGGA,{clock()},6130.600,N,{INSIDE},E,4")
+            check(position + stem(number), f"{number},REFUSED,number_in_use")
+
+        server.terminate()
+        assert server.wait(10) == 0
+    finally:
+        server.kill()
+
+    all_rows = rows("harvest") + rows("refused")
+    assert len(all_rows) == 7 and all(row in all_rows for row in old_rows)
+
+
 save_permit("west", circle(24.5, corner_count=4))
 check_folder("before_felling_positions.tar.gz", FELLED + ["block"])
 check_folder("before_blocks.tar.gz", ["block"])
+check_shared_numbers()
