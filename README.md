@@ -159,6 +159,8 @@ Both have these columns, and the second adds `reason` and `zone`:
     stem,felled_at,judged_at,permit,position_at,latitude,longitude,quality,
     felled_position_at,felled_latitude,felled_longitude,felled_quality,block
 
+Each permit's rows are together, ordered by the permit's name, byte by byte, and then by number.
+
 The four from `position_at` show the latest position, and the next four the felling position, whatever
 the verdict. Those are empty if there's no felling position, if it had no fix, was unreadable or was
 withdrawn, if the stem was over an hour old, or if it was saved by a version without these columns.

@@ -425,7 +425,7 @@ test "a row names the permit that judged it, and that name can't add a row or a 
     wait(2s)
 
     text = read_file("data/log/2027-03-01-harvest.csv") else ""
-    expect csv.rows(text, ',') is [_, first, second]
+    expect csv.rows(text, ',') is [_, second, first]
       and first[3] == "west"
       and second[3] == "a,\"b\"\n9"
       and second[5..8].join(" ") == "-61.250000000 -24.750000000 5"
@@ -1286,5 +1286,39 @@ test "when several senders use one number during a switch, each permit logs it o
     _ = stem_at(1, in_114, 24.5)
     expect stems_in("harvest") == ["Stand 114: 1", "Stand 115: 1"]
     expect endings_in("refused") == List<Text>.filled(3, ",number_in_use,")
+  })
+}
+
+test "a file keeps each permit's rows together, in the order of their numbers" {
+  with_permit(next_stand_permit(), () => {
+    expect_logged([10, 2], in_115)
+    switch_to(stand_permit)
+    expect_logged([10, 9, 1], in_114)
+    expect stems_in("harvest")
+      == ["Stand 114: 1", "Stand 114: 9", "Stand 114: 10", "Stand 115: 2", "Stand 115: 10"]
+  })
+}
+
+test "both files order the names byte by byte, and a start orders an earlier day's too" {
+  names: List<Text> = ["ä", "a 9", "a 10", "a", "Z", "=b", "1", "𐀀", "Ａ"]
+  ordered: List<Text> = [
+    "1: 6", "'=b: 5", "Z: 4", "a: 3", "a 10: 2", "a 9: 1", "ä: 0", "Ａ: 8", "𐀀: 7",
+  ]
+  with_permit(stand_permit, () => {
+    for number, name in names {
+      switch_to(stand_permit.replace("Stand 114", name))
+      expect_logged([number], in_114)
+      expect_in_use(number, in_114)
+    }
+
+    move_clock(48h)
+    send_sigterm()
+    for kind in ["harvest", "refused"] {
+      expect stems_in(kind) == ordered
+      write_file("data/log/2027-03-01-{kind}.csv", "what an earlier version wrote\n")
+    }
+
+    start([])
+    expect stems_in("harvest") == ordered and stems_in("refused") == ordered
   })
 }

@@ -197,7 +197,7 @@ pub fn State.days(self) -> List<time.Date> {
 
 pub fn State.count_on(self, day: time.Date) -> Int { @stems.count_by(it => it.day, day) }
 
-// They're in the order of their numbers.
+// They're in the order of their permits' names, byte by byte, and then of their numbers.
 pub fn State.stems_on(self, day: time.Date) -> List<SavedStem> {
   // It has each stem that was judged on that day, just once, as it was saved, and no others.
   claim every key: StemKey {
@@ -214,5 +214,11 @@ pub fn State.stems_on(self, day: time.Date) -> List<SavedStem> {
     every j in 0..i { result[i].0 != result[j].0 }
   }
 
-  @stems.all_with_key(it => it.day, day).to_list()
+  claim every i in 1..result.size {
+    (result[i - 1].1.permit, result[i - 1].0) <= (result[i].1.permit, result[i].0)
+  }
+
+  var stems = @stems.all_with_key(it => it.day, day).to_list()
+  stems.sort_by(((key, entry)) => (entry.permit[..], key))
+  stems
 }

@@ -47,7 +47,7 @@ try:
 finally:
     server.kill()
 
-expected = [("1", "west")] + [(str(number), "east") for number in numbers]
+expected = [(str(number), "east") for number in numbers] + [("1", "west")]
 assert [(row["stem"], row["permit"]) for row in rows("harvest")] == expected
-expected = [("2", "west", "outside_permit"), ("4", "east", "outside_permit")]
+expected = [("4", "east", "outside_permit"), ("2", "west", "outside_permit")]
 assert [(row["stem"], row["permit"], row["reason"]) for row in rows("refused")] == expected
