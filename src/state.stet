@@ -155,7 +155,7 @@ pub fn State.announce(
 
   felled_at = time_of_day.nearest(stem.time, now)
   felling = tracker.position_at(felled_at)
-  verdict: Verdict = if @stems.count_by(it => it.number, (permit.name, stem.number)) > 0 {
+  verdict: Verdict = if @is_in_use(permit.name, stem.number) {
     :refused(:number_in_use)
   } else {
     try verdicts.judge_or_wait(felled_at, tracker.position, felling, permit, now)
@@ -174,6 +174,12 @@ pub fn State.announce(
 
   @stems.insert(key, entry)
   verdict
+}
+
+fn State.is_in_use(self, permit: PermitName, number: StemNumber) -> Bool {
+  claim result == @has_used(permit, number)
+
+  @stems.count_by(it => it.number, (permit, number)) > 0
 }
 
 // A stem with this number, logged or refused, was judged under a permit with this name.
