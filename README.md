@@ -168,7 +168,7 @@ withdrawn, if the stem was over an hour old, or if it was saved by a version wit
 `block` names the first listed block that the row's felling position is inside, whatever the verdict.
 It's empty if there's none, if the permit had a plain `boundary`, or in a row from an earlier version.
 `zone` is only filled for `no_cut_zone`, and names the first listed zone that covers that position.
-An earlier version can't open a data folder once this one has saved a stem there.
+A version without those two columns can't open a data folder once this one has saved a stem there.
 
 The server overwrites those files, and writes them all again when it starts, so edit only a copy.
 
@@ -204,6 +204,8 @@ they do. "The position" is the latest one that the server has taken.
 **Judging**
 - Each new stem is judged by the positions that the last GGA left, and by the permit that's active when
   its line is handled. Nothing else saves a stem, and nothing that's received can switch the permit.
+- Its number is in use exactly when a saved stem, logged or refused, has that number and the active
+  permit's name. So no new stem gets `number_in_use` because of another permit's stems.
 - It's logged exactly when its number is unused, it's at most an hour old, the position is recent,
   both that and the felling position are of an accepted quality, inside the boundary or a block, and at
   most `max_age_seconds` before the stem, and no zone covers the felling position. If it's refused, the
@@ -231,10 +233,12 @@ they do. "The position" is the latest one that the server has taken.
   felling position is inside.
 - Its answer is the verdict that was saved, and is `RETRY` only if it waits or saving failed.
 - An unreadable stem is always refused, and a line that isn't a stem or a question gets no reply.
-- A repeated stem gets its first verdict. No change to the saved data alters or removes a verdict,
-  its block or its zone, or logs a number twice. Those two are also checked at every save.
+- A repeated stem gets its first verdict, under any permit. No change to the saved data alters or
+  removes a verdict, its block or its zone, or logs a number twice under one permit. Those two are also
+  checked at every save.
 - When a day's harvest file is written, it lists each stem that was logged that day, once, and no
-  others, with each saved value under its heading. The same goes for the refused stems' file.
+  others, with each saved value under its heading, in the order of their permits' names and then their
+  numbers. The same goes for the refused stems' file.
 
 The rest is only tested:
 - Decoding a permit's JSON, accepting a sound boundary and refusing one that crosses itself, and
@@ -247,7 +251,7 @@ The rest is only tested:
 - That tracking recovers after the server's clock is set back, and that the server doesn't listen
   until it can take a position.
 - That verdicts survive crashes, power failures and a full disk, and that data folders from before
-  felling positions, and from before blocks, still open.
+  felling positions, from before blocks, and from when all permits shared their numbers, still open.
 - That a reply takes under 20 ms with 50,000 corners. That's for one stem or question, and a datagram
   with several takes that much longer.
 - That an hour of positions at 20 a second doesn't slow a reply. slow/history.py times that, by hand.
