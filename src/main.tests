@@ -992,6 +992,22 @@ test "a permit with a plain boundary may have zones, or an empty list of them" {
   })
 }
 
+test "a line that ends where it began is accepted, and leaves the ground inside it free" {
+  ring = rectangle(61.499, 61.501, 24.498, 24.502).replace("]", ", {corner(61.499, 24.498)}]")
+  with_permit(permit_with_zones([zone("ring", 5.0, "line", ring)]), () => {
+    expect stem_at(1, 61.5, 24.498) == reply("1,REFUSED,no_cut_zone")
+    expect stem_at(2, 61.5, 24.5) == reply("2,LOGGED")
+  })
+}
+
+test "a permit file may have 4 MiB, and no more" {
+  (size, verdict) = each((4 << 20, "LOGGED"), ((4 << 20) + 1, "REFUSED,outside_permit"))
+  with_server(() => {
+    reload_config([("permit.json", east_permit() + " ".repeat(size - east_permit().size))])
+    expect send(gga(outside) + stem(1)) == reply("1,{verdict}")
+  })
+}
+
 test "a name that begins with a hyphen can't run as a formula in a spreadsheet" {
   with_permit(zoned_permit().replace("west", "-A1").replace(`"nest"`, `"-B2"`), () => {
     expect stem_at(1, 61.501, 24.5) == reply("1,REFUSED,no_cut_zone")
