@@ -174,7 +174,11 @@ The server overwrites those files, and writes them all again when it starts, so 
 
 ## What's proved, and what's tested
 These are proved for every input, taking the word of the store and the other libraries for what
-they do. "The position" is the latest one that the server has taken.
+they do. "The position" is the latest one that the server has taken. Two limits apply throughout:
+- The rules go by the GGAs that have arrived. A stem that overtakes its own GGA is judged by an earlier
+  one, up to `max_age_seconds` before it, wherever the machine has driven since.
+- No sentence has a date, so a time is taken as the nearest one to the server's clock. "Newer", "recent"
+  and "an hour old" can be wrong for a sentence that's over 12 hours late.
 
 **Reading**
 - A line with a bad checksum doesn't change the position, announce a stem or get a reply.
@@ -192,13 +196,14 @@ they do. "The position" is the latest one that the server has taken.
   taken, unless it's dated over 2 seconds ahead, or within a wait that's described below.
 - A report that's dated before the position, or repeats it, changes nothing. Any other report replaces
   or withdraws it, and the reason for a withdrawal is true.
-- After a start, or a GGA with no readable time, the server waits for a position that's
-  dated over 2 seconds later. So a late one can't get in, if the machine's clock is at most that far
-  ahead. After a GGA that's dated further ahead, it waits for a newer one, or for just those 2 seconds
-  if it's over a minute ahead.
-- A stem's felling position is the newest GGA that was taken and isn't dated after it, as that stood
-  when the next was taken. A start has none, and none is forgotten while a stem from the last hour
-  could need it.
+- After a start, the server waits for a position that's dated over 2 seconds later. So one from before
+  the start can't get in, if the machine's clock is at most that far ahead. Noting the start's time is
+  only tested.
+- It waits in the same way after a GGA arrives that has no readable time, or is dated over 2 seconds
+  ahead. If that GGA is at most a minute ahead, the next position also has to be dated after it.
+- A stem's felling position is the newest GGA that was taken and isn't dated after it. If that was
+  withdrawn before the next was taken, it stays withdrawn. A restart forgets every position. Otherwise
+  none is forgotten while a stem from the last hour could need it.
 - The positions that are kept span 61 minutes at most, apart from the oldest and the latest.
 
 **Judging**
@@ -206,10 +211,14 @@ they do. "The position" is the latest one that the server has taken.
   its line is handled. Nothing else saves a stem, and nothing that's received can switch the permit.
 - Its number is in use exactly when a saved stem, logged or refused, has that number and the active
   permit's name. So no new stem gets `number_in_use` because of another permit's stems.
-- It's logged exactly when its number is unused, it's at most an hour old, the position is recent,
-  both that and the felling position are of an accepted quality, inside the boundary or a block, and at
-  most `max_age_seconds` before the stem, and no zone covers the felling position. If it's refused, the
-  reason is the first check that fails, and a zone is the first listed that covers it.
+- It's logged exactly when all of these hold:
+  - Its number is unused, and it's at most an hour old.
+  - The position is recent.
+  - Both the position and the felling position are of an accepted quality, inside the boundary or a
+    block, and dated at most `max_age_seconds` before the stem.
+  - No zone covers the felling position.
+- If it's refused, the reason is the first check that fails. For `no_cut_zone`, the zone is the first
+  listed that covers the felling position.
 - It waits, with nothing saved, exactly when it would get `stale_position`, but is at most an hour old
   and dated at most `max_age_seconds` after the position.
 - "Inside" is exact: off the boundary, with an odd number of crossings due east. A point that's
@@ -219,7 +228,8 @@ they do. "The position" is the latest one that the server has taken.
 - Once its file has been decoded, a permit has that file's name, qualities and age, and all its blocks
   and zones in order, each with its name, its corners in order and any margin. Converting a corner's
   degrees is only tested.
-- Parsing a sentence, tracking and judging never crash.
+- Parsing a sentence, tracking, and checking positions against the permit never crash. For the rest,
+  such as checking a stem's number and saving it, that's only tested.
 
 **Asking**
 - A question is judged by the same checks as a stem with an unused number that's dated at the
@@ -228,17 +238,22 @@ they do. "The position" is the latest one that the server has taken.
 - A question doesn't change the positions, the permit or the saved stems.
 
 **Recording**
+
+These rules cover the change that's handed to the store. **That the change is then kept, and is on disk
+before the reply, is only tested.**
 - A stem is saved with the positions, permit name and times that it was judged by, except that one
   that's over an hour old has no felling position. Its block is the first listed that its saved
   felling position is inside.
-- Its answer is the verdict that was saved, and is `RETRY` only if it waits or saving failed.
+- Its answer is the verdict in that change, and is `RETRY` only if it waits or saving failed.
 - An unreadable stem is always refused, and a line that isn't a stem or a question gets no reply.
-- A repeated stem gets its first verdict, under any permit. No change to the saved data alters or
-  removes a verdict, its block or its zone, or logs a number twice under one permit. Those two are also
-  checked at every save.
+- A stem with a saved stem's number and time of day is a repeat. It gets that stem's verdict and no row,
+  on any day and under any permit, **even if it's really another tree.**
+- No change to the saved data alters or removes a verdict, its block or its zone. None logs a number
+  twice under one permit. Both rules are also checked at every save.
 - When a day's harvest file is written, it lists each stem that was logged that day, once, and no
   others, with each saved value under its heading, in the order of their permits' names and then their
-  numbers. The same goes for the refused stems' file.
+  numbers. The same goes for the refused stems' file. A name gains a `'` where a spreadsheet could take
+  it for a formula.
 
 The rest is only tested:
 - Decoding a permit's JSON, accepting a sound boundary and refusing one that crosses itself, and
