@@ -32,7 +32,7 @@ pub fn follow_file(path: Path) {
   settings.on_reload(
     [path],
     check_interval,
-    _ => permits.load(path),
+    _ => permits.check(permits.read(path)),
     permit => {
       claim ActivePermit.set.calls.size == 1
       claim before ActivePermit.set(active) { active.value == permit }

@@ -58,7 +58,7 @@ fn main() -> u8 {
   system.private_file_modes()
   options = cli.read<Options>("stand-logger")
   permit_file = options.permit.path()
-  permit = permits.load(permit_file)
+  permit = permits.check(permits.read(permit_file))
   data = options.data.path()
   _serving = serving.begin()
   with saved_state.Store = database.open_in(data), ActivePermit = active_permit.Slot(permit) {

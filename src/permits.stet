@@ -1,5 +1,6 @@
 // Where the contractor may fell, and which positions can be trusted to show it.
 import cores
+import io
 import json { Json }
 import settings
 import ./areas { Area, Block }
@@ -53,12 +54,44 @@ data PermitFile is Json {
   no_cut_zones: List<ListedZone> = [],
 }
 
-pub fn load(path: Path) -> Permit {
-  file = settings.json_file<PermitFile>(path, max_file_size)
+pub fn read(path: Path) -> List<u8> {
+  io.read(path, max_file_size) catch e { fail settings.invalid("the permit's file", "{e}") }
+}
 
-  // A huge, jagged boundary can take a minute to check, and positions mustn't go stale meanwhile.
-  cores.compute(() => file.to_permit())
-    else fail settings.invalid("the permit", "its check was interrupted")
+// A huge, jagged boundary can take a minute to check. This is a port so that a scene, in which work
+// takes no time, can have a check that does.
+pub port Checker {
+  check(contents: [u8]) within forever -> sound(Permit) | mistaken(settings.Invalid)
+}
+
+// It leaves the core free, or positions would go stale during a check.
+pub data HelperThread {}
+
+pub HelperThread is Checker {
+  fn check(self, contents: [u8]) -> Checker.check {
+    permit = cores.compute(() => parse(contents)) catch mistake { return :mistaken(mistake) }
+    :sound(permit else return :canceled)
+  }
+}
+
+default Checker = HelperThread {}
+
+pub fn check(contents: [u8]) -> Permit {
+  match Checker.check(contents) {
+    :sound(permit) => permit
+    :mistaken(mistake) => fail mistake
+    else => fail settings.invalid("the permit", "its check was interrupted")
+  }
+}
+
+fn parse(contents: [u8]) -> Permit {
+  file = json.decode_strict<PermitFile>(contents) catch e {
+    offset = e.offset else fail settings.invalid("the permit's file", "{e}")
+    line = 1 + contents.first_items(offset).count(byte => byte == '\n')
+    fail settings.invalid("the permit's file", "{e} (line {line})")
+  }
+
+  file.to_permit()
 }
 
 fn PermitFile.to_permit(self) -> Permit {

@@ -7,7 +7,7 @@ with Fs, Disk, FileInfo, FileControl = FakeDisk.new()
 
 fn load_text(text: Str) -> Permit {
   Fs.files["permit.json"] = copy text.bytes
-  load("permit.json")
+  check(read("permit.json"))
 }
 
 // Returns the complaint about the sample file, after one edit to it.
