@@ -6,6 +6,7 @@ import server/scenarios {
   send_sigterm, set_disk_fault, start, stored_rows, udp_connect_to, wait, write_bytes, write_file,
 }
 import ./nmea
+import ./permits { Checker }
 import ./samples {
   corner, nest, no_cut_zones, permit_with, rectangle, stand_permit, two_blocks, west_permit, zone,
   zoned_permit,
@@ -1336,5 +1337,87 @@ test "both files order the names byte by byte, and a start orders an earlier day
 
     start([])
     expect stems_in("harvest") == ordered and stems_in("refused") == ordered
+  })
+}
+
+// ## Permits that take time to check
+
+const long_check = 5s
+
+// A line of spaces stands for tens of thousands of corners.
+fn long(permit: Str) -> Text { "{permit}\n    " }
+
+data SlowChecker {}
+
+SlowChecker is Checker {
+  fn check(self, contents: [u8]) -> Checker.check {
+    if contents.ends_with(long("")) and tasks.sleep(long_check) is not :woke { return :canceled }
+    Checker.check(contents)
+  }
+}
+
+fn rename_over(permit: Str) {
+  remove_file("permit.json")
+  write_file("permit.json", permit)
+}
+
+// The sound ones all have the stand's boundary, and differ in their names.
+table Version | is_sound: Bool | is_long: Bool {
+  short_a     | true           | false
+  short_b     | true           | false
+  long_a      | true           | true
+  long_b      | true           | true
+  short_wrong | false          | false
+  long_wrong  | false          | true
+  removed     | false          | false
+}
+
+fn Version.contents(self) -> Text {
+  named = stand_permit.replace("Stand 114", @name)
+  permit = if @is_sound { named } else { named.replace("61.502", "91.502") }
+  if @is_long { long(permit) } else { permit }
+}
+
+type StaySeconds = Int where 2 <= it <= 8
+
+test "from 2 seconds after a rename, only the last sound permit judges, as soon as it's checked" (
+  starts_long: Bool,
+  renames: List<(Version, StaySeconds)>,
+) with Checker = SlowChecker {} {
+  first: Version = if starts_long { :long_a } else { :short_a }
+  with_permit(first.contents(), () => {
+    var last_sound = first, was_judging = true, rejected = Set<Version>(), checked_by = now()
+    var number = 0, expected_rows = List<Text>()
+    for (version, stay) in renames.first_items(8) {
+      if version is :removed { remove_file("permit.json") } else { rename_over(version.contents()) }
+
+      // It takes a second to notice the file. A mistake may cost the check that it interrupted.
+      check_time = if version.is_long { long_check } else { 0s }
+      if version.is_sound and version != last_sound {
+        checked_by = now() + 1s + check_time
+        last_sound = version
+      } else if not (was_judging and (version.is_sound or rejected.has(version))) {
+        checked_by = max(checked_by, now()) + 1s + check_time + long_check
+      }
+
+      renamed_at = now()
+      for second in 2..=stay {
+        wait_until(renamed_at + 1s * second)
+        number += 1
+        may_wait = now() <= checked_by
+        replies = send(gga_at(in_114, 24.5) + stem(number) + question("7"))
+        was_judging = replies == reply("{number},LOGGED") + advice("7,CLEAR")
+        if was_judging {
+          expected_rows.push("{last_sound.name}: {number}")
+          checked_by = renamed_at
+          if not version.is_sound { rejected.add(version) }
+        } else {
+          expect may_wait and replies == reply("{number},RETRY") + advice("7,STOP,checking_permit")
+        }
+      }
+    }
+
+    expect stems_in("harvest").sorted() == expected_rows.sorted()
+    expect stored_rows("stems").size == expected_rows.size
   })
 }
