@@ -12,8 +12,8 @@
    of its blocks.
 2. A stem that passes every check in README.md is logged, however late within the hour it arrives.
    While the latest position is stale, a new stem that's at most an hour old, and dated at most
-   `max_age_seconds` after that position, gets `RETRY` and isn't saved. Any other stem is refused, and
-   I'm told why.
+   `max_age_seconds` after that position, gets `RETRY` and isn't saved. So does every new stem while a
+   new permit is being checked. Any other stem is refused, and I'm told why.
 3. No tree is counted twice, however often or late its datagram arrives.
 4. A sentence with a bad checksum changes nothing.
 5. A late or repeated position never replaces a newer one, and never looks fresher than it is. Nor
@@ -26,6 +26,7 @@
 10. Under one permit, no two logged stems share a number. Two permits are the same exactly when their
     names are, byte for byte.
 11. No new stem gets `number_in_use` because of another permit's stems.
+12. A permit logs nothing from 2 seconds after I rename a sound one over it.
 
 ## Other rules
 - There's no sign-in, so anyone who can reach the port can report a position or use up a stem number.
@@ -34,8 +35,11 @@
   arrives after a switch takes a number of the new permit's.
 - A stem that got `RETRY` leaves no trace, so another tree can take its number meanwhile.
 - A question doesn't try the disk, so it can get `CLEAR` while stems can't be saved.
-- A broken or removed permit file leaves the old permit active. To revoke one, replace it or stop the
-  server.
+- A broken, unreadable or removed permit file leaves the old permit active. To revoke one, replace it
+  or stop the server. A mistake is printed once for each change to the file, and at SIGHUP.
+- If the permit file is replaced during a check, the newest contents are checked first. If they have a
+  mistake, the check that they interrupted starts again, and stems go on waiting, so that rule 12 holds.
+- A permit file that's replaced again within a second may never be seen.
 - Two different GGAs with one time conflict, as from two receivers, or from several reports a second
   with whole-second times.
 - No sentence carries a date, so a time is taken as the nearest one to the server's clock. A GGA that's

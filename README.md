@@ -80,6 +80,11 @@ To switch permits, rename a new file over the old one. The server checks every s
 and prints the active permit's name. If the new file has a mistake, it prints that, and **the old
 permit stays active**.
 
+Otherwise the old permit judges nothing from 2 seconds after the rename. Checking the new one can take
+seconds if it has tens of thousands of corners. Meanwhile a new stem gets `RETRY`, a question gets
+`STOP,checking_permit`, and GGAs and repeats are handled as usual. Contents that are already active,
+or have been rejected since the start, aren't checked again, and hold nothing up.
+
 Each permit has its own stem numbers, and two permits are the same exactly when their names are, byte
 for byte. So **give each site a name of its own.** Correcting a permit under the same name frees no
 numbers, and going back to an earlier permit carries on with its numbers, even after a restart. A stem
@@ -107,7 +112,7 @@ and dated at most `max_age_seconds` after the latest position, it gets `RETRY`, 
 |-|-|
 | `$PHRVR,17,LOGGED*hh` | The stem is in the harvest log. |
 | `$PHRVR,17,REFUSED,reason*hh` | It isn't, and never will be. |
-| `$PHRVR,17,RETRY*hh` | There's no verdict yet, because the stem is waiting for its positions, or saving failed. |
+| `$PHRVR,17,RETRY*hh` | There's no verdict yet, because the stem is waiting for its positions or a new permit's check, or saving failed. |
 
 A question is judged afresh each time, in its turn among the lines, as a new stem dated at the latest
 position's time. It changes nothing, and a later stem is judged as usual, whatever the answer was.
@@ -115,8 +120,9 @@ position's time. It changes nothing, and a later stem is judged as usual, whatev
 | Answer | Meaning |
 |-|-|
 | `$PHRVA,7,CLEAR*hh` | Such a stem would be logged. |
-| `$PHRVA,7,STOP,reason*hh` | It wouldn't. A stale position always gives `stale_position`. |
+| `$PHRVA,7,STOP,reason*hh` | It wouldn't. A stale position gives `stale_position`, however old it is. |
 | `$PHRVA,7,STOP,no_cut_zone,nest*hh` | It wouldn't, and `nest` is the first listed zone that covers the position. |
+| `$PHRVA,7,STOP,checking_permit*hh` | A new permit is being checked. This comes before any other reason. |
 | `$PHRVA,,STOP,unreadable_question*hh` | The question has a wrong field. |
 
 ## How a stem is judged
@@ -209,6 +215,10 @@ they do. "The position" is the latest one that the server has taken. Two limits 
 **Judging**
 - Each new stem is judged by the positions that the last GGA left, and by the permit that's active when
   its line is handled. Nothing else saves a stem, and nothing that's received can switch the permit.
+- A permit only judges if its file was looked at in the last 2 seconds, and no new contents were waiting
+  to be checked when the line's turn came. Otherwise a new stem waits, with nothing saved, and a repeat
+  gets its verdict. **That each look notices a new file is only tested.** The next rules are for a
+  permit that may judge.
 - Its number is in use exactly when a saved stem, logged or refused, has that number and the active
   permit's name. So no new stem gets `number_in_use` because of another permit's stems.
 - It's logged exactly when all of these hold:
@@ -232,7 +242,8 @@ they do. "The position" is the latest one that the server has taken. Two limits 
   such as checking a stem's number and saving it, that's only tested.
 
 **Asking**
-- A question is judged by the same checks as a stem with an unused number that's dated at the
+- A question gets `checking_permit` if the permit may not judge, by the same rule as for a stem.
+- Otherwise it's judged by the same checks as a stem with an unused number that's dated at the
   position's time, and by the same positions and permit. It gets `CLEAR` exactly when those pass, and
   otherwise the first reason, with any zone's name. That both go by the same clock is only tested.
 - A question doesn't change the positions, the permit or the saved stems.
@@ -258,6 +269,7 @@ before the reply, is only tested.**
 The rest is only tested:
 - Decoding a permit's JSON, accepting a sound boundary and refusing one that crosses itself, and
   making the file's permit the active one, at a start or when it's replaced.
+- That stems only wait for a permit while there are new contents to check.
 - Refusing a bad or repeated name, an empty `blocks`, and a zone's margin or corner that's out of range.
 - That a distance errs only towards refusing, by at most 1% of the margin plus 1 cm. It's compared with
   a slow model of WGS 84, for edges of every length, up to the limits of latitude and margin.

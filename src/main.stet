@@ -22,7 +22,8 @@ claim never uses saved_state.Database.change except [talk.announce, talk.store_t
 claim never uses talk.announce except [talk.serve]
 
 // Only the permit file can switch the permit.
-claim never uses ActivePermit.set except [active_permit.follow_file]
+claim never uses ActivePermit.offer except [active_permit.follow_file]
+claim never uses ActivePermit.accept except [active_permit.follow_file]
 
 data Options is cli.Cli {
   listen: net.Address,  // where the machine sends its datagrams
@@ -58,10 +59,11 @@ fn main() -> u8 {
   system.private_file_modes()
   options = cli.read<Options>("stand-logger")
   permit_file = options.permit.path()
-  permit = permits.check(permits.read(permit_file))
+  contents = permits.read(permit_file)
+  slot = active_permit.Slot(permits.check(contents), contents)
   data = options.data.path()
   _serving = serving.begin()
-  with saved_state.Store = database.open_in(data), ActivePermit = active_permit.Slot(permit) {
+  with saved_state.Store = database.open_in(data), ActivePermit = take slot {
     // The file is followed during the wait before listening too, or the first stems could be judged
     // by a permit that was replaced meanwhile.
     database.upkeep().run(

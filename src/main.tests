@@ -2,8 +2,9 @@
 import csv
 import tasks
 import server/scenarios {
-  becomes_true, checkpoint, move_clock, power_loss, read_file, reload_config, remove_file,
-  send_sigterm, set_disk_fault, start, stored_rows, udp_connect_to, wait, write_bytes, write_file,
+  becomes_true, checkpoint, main_host, move_clock, power_loss, read_file, reload_config,
+  remove_file, send_sigterm, set_disk_fault, start, stored_rows, udp_connect_to, wait, write_bytes,
+  write_file,
 }
 import ./nmea
 import ./permits { Checker }
@@ -1294,7 +1295,12 @@ test "when several senders use one number during a switch, each permit logs it o
         () => switch_to(stand_permit.replace("114", "115")),
         () => tasks.map_index(3, i => {
           udp_connect_to("sender-{i}", 8090)
-          send(nmea.frame("PHRVS,1,{hhmmss(t + 100ms * i)}"), from: "sender-{i}", patience: 2s)
+          sentence = nmea.frame("PHRVS,1,{hhmmss(t + 100ms * i)}")
+
+          // One that comes during the permit's check is asked for again.
+          if send(sentence, from: "sender-{i}", patience: 2s) == reply("1,RETRY") {
+            _ = send(sentence, from: "sender-{i}", patience: 2s)
+          }
         }),
       ),
     )
@@ -1420,4 +1426,106 @@ test "from 2 seconds after a rename, only the last sound permit judges, as soon 
     expect stems_in("harvest").sorted() == expected_rows.sorted()
     expect stored_rows("stems").size == expected_rows.size
   })
+}
+
+fn expect_checking(number: Int) {
+  expect send(gga_at(in_114, 24.5) + stem(number) + question("7"))
+    == reply("{number},RETRY") + advice("7,STOP,checking_permit")
+}
+
+test "a start with a long permit doesn't hold up the first switch" with Checker = SlowChecker {} {
+  with_permit(long(stand_permit), () => {
+    rename_over(next_stand_permit())
+    wait(2s)
+    expect stem_at(1, in_114, 24.5) == reply("1,REFUSED,outside_permit")
+  })
+}
+
+test "while a permit is checked, new stems wait, and other sentences are handled as usual"
+    with Checker = SlowChecker {} {
+  with_permit(stand_permit, () => {
+    (logged, refused) = (stem(1), stem(2, offset: -1m))
+    verdicts = reply("1,LOGGED") + reply("2,REFUSED,no_position")
+    expect send(gga_at(in_114, 24.5) + logged + refused) == verdicts
+    rename_over(long(next_stand_permit()))
+    wait(2s)
+
+    // The first has a number that only the old permit has used.
+    waiting = stem(1) + stem(3)
+    expect send(gga_at(in_115, 24.5) + waiting) == reply("1,RETRY") + reply("3,RETRY")
+    expect send(logged + refused) == verdicts
+    expect send(gga_at(in_115, 24.5, quality: 0) + question("7") + question("x"))
+      == advice("7,STOP,checking_permit") + advice(",STOP,unreadable_question")
+    expect send(nmea.frame("PHRVS,x")) == reply(",REFUSED,unreadable_stem")
+    expect stored_rows("stems").size == 2
+
+    wait(long_check)
+    expect send(gga_at(in_115, 24.5) + waiting) == reply("1,LOGGED") + reply("3,LOGGED")
+    expect stems_in("harvest") == ["Stand 114: 1", "Stand 115: 1", "Stand 115: 3"]
+  })
+}
+
+test "contents that are active or were rejected hold up nothing" with Checker = SlowChecker {} {
+  wrong = Version.long_wrong.contents()
+  with_permit(long(stand_permit), () => {
+    since = checkpoint()
+    rename_over(wrong)
+    expect becomes_true(7s, () => since.was_logged("isn't a latitude and a longitude"))
+
+    for number in 0..20 {
+      if number == 4 { reload_config([]) }
+      if number == 8 or number == 16 { rename_over(wrong) }
+      if number == 12 { rename_over(long(stand_permit)) }
+      expect_logged([number], in_114)
+      wait(1s)
+    }
+  })
+}
+
+test "going back to the active permit ends a check at once" with Checker = SlowChecker {} {
+  with_permit(long(stand_permit), () => {
+    rename_over(long(next_stand_permit()))
+    wait(1.1s)
+    expect_checking(1)
+    rename_over(long(stand_permit))
+    wait(1.1s)
+    expect_logged([1], in_114)
+    wait(2 * long_check)
+    expect_logged([2], in_114)
+  })
+}
+
+test "a mistake that follows a sound permit doesn't bring back the one before"
+    with Checker = SlowChecker {} {
+  with_permit(stand_permit, () => {
+    rename_over(long(next_stand_permit()))
+    wait(1.1s)
+    if each(true, false) { rename_over("not a permit") } else { remove_file("permit.json") }
+    wait(2s)
+    expect_checking(1)
+    wait(long_check)
+    expect_logged([1], in_115)
+  })
+}
+
+test "SIGHUPs don't make a check start again" with Checker = SlowChecker {} {
+  with_permit(stand_permit, () => {
+    for _ in 0..6 {
+      switch_to(long(next_stand_permit()))
+      wait(1s)
+    }
+
+    expect_logged([1], in_115)
+  })
+}
+
+test "a server that was held up looks at the permit file before it judges" {
+  (file, verdict) = each((stand_permit, "LOGGED"), (long(next_stand_permit()), "RETRY"))
+  with Checker = SlowChecker {} {
+    with_permit(stand_permit, () => {
+      main_host().pause(3s)
+      rename_over(file)
+      expect send(gga_at(in_114, 24.5) + stem(1), patience: 5s) == reply("1,{verdict}")
+    })
+  }
 }

@@ -86,9 +86,13 @@ pub fn check(contents: [u8]) -> Permit {
 
 fn parse(contents: [u8]) -> Permit {
   file = json.decode_strict<PermitFile>(contents) catch e {
-    offset = e.offset else fail settings.invalid("the permit's file", "{e}")
-    line = 1 + contents.first_items(offset).count(byte => byte == '\n')
-    fail settings.invalid("the permit's file", "{e} (line {line})")
+    // Some errors name their line already.
+    if e.offset is some(offset) and not "{e}".contains("line ") {
+      line = 1 + contents.first_items(offset).count(byte => byte == '\n')
+      fail settings.invalid("the permit's file", "line {line}: {e}")
+    }
+
+    fail settings.invalid("the permit's file", "{e}")
   }
 
   file.to_permit()

@@ -32,6 +32,8 @@ test "a mistake in the file is named" {
   expect complaint("[4, 5]", each("[]", "[0]", "[10]")).contains("accepted_qualities")
   expect complaint(`"name"`, `"max_age_seconds": 0, "name"`).contains("max_age_seconds")
   expect complaint(`"name"`, `"max_age": 9, "name"`).contains("max_age")
+  expect complaint("[4, 5]", each("[0]", "[4", `[4], "size": 1`)).count("line ") == 1
+  expect complaint("[4, 5]", "[0]").contains("line 3: ")
   expect complaint("62", "92").contains("92 25 isn't a latitude and a longitude")
   expect complaint(`61, "longitude": 25`, `63, "longitude": 24.5`).contains("cross or touch")
   expect complaint("25", "-170").contains("180th meridian")

@@ -61,6 +61,13 @@ pub State is saved_state.Stored {
   }
 }
 
+// The entry that has this stem's number and time of day.
+pub fn State.entry_for(self, stem: Stem) -> Entry? {
+  claim result == @stems.row((stem.number, stem.time))
+
+  @stems.get((stem.number, stem.time))
+}
+
 // Judges a stem and records the verdict. A repeat gets its first verdict, and changes nothing.
 // Returns none if the stem has to wait for its positions.
 pub fn State.announce(

@@ -4,7 +4,7 @@ import net
 import tasks
 import server/rules
 import server/saved_state
-import ./active_permit { ActivePermit }
+import ./active_permit { Standing }
 import ./nmea
 import ./sentences { Stem }
 import ./state { database, State }
@@ -172,7 +172,7 @@ fn announce(stem: Stem, tracker: Tracker) -> Text {
   claim before State.announce(_, judged, tracked, by, _) {
     judged == stem
       and tracked == tracker
-      and any ActivePermit.get returned active { active.value == by }
+      and any active_permit.standing returned active { active.permit.value == by }
   }
 
   // The machine is only told a verdict that has been saved.
@@ -185,12 +185,21 @@ fn announce(stem: Stem, tracker: Tracker) -> Text {
       }
     }
 
-  permit = ActivePermit.get()
+  standing = active_permit.standing()
   verdict = database.change(rules.no_caller(), (state, tx) => {
     claim before State.announce(now: judged_at) { judged_at == (old tx).now }
-    claim last State.announce returned result
 
-    state.announce(stem, tracker, permit, tx.now)
+    // A permit that may have been replaced judges nothing, and only a repeat has a verdict then.
+    claim last Clock.monotonic returned at
+      and if standing.may_judge(at) {
+        last State.announce returned result
+      } else {
+        identical(state, old state) and result == state.entry_for(stem)?.verdict
+      }
+
+    // The change may have had to wait for its turn, so the clock is read here.
+    if not standing.may_judge(Clock.monotonic()) { return state.entry_for(stem)?.verdict }
+    state.announce(stem, tracker, standing.permit, tx.now)
   }) catch e {
     Log.line("can't save stem {stem.number}: {e}")
     return "RETRY"
@@ -207,17 +216,27 @@ fn ask(tracker: Tracker) -> Text {
   claim before verdicts.judge_question(tracked, by, now) {
     tracked == tracker
       and last store_time returned now
-      and any ActivePermit.get returned active { active.value == by }
+      and any active_permit.standing returned active { active.permit.value == by }
   }
 
-  claim last verdicts.judge_question returned verdict and match verdict {
-    :logged => result == "CLEAR"
-    :refused(:no_cut_zone(name)) => result == "STOP,no_cut_zone,{name}"
-    :refused(refusal) => result == "STOP,{refusal.reason()}"
-  }
+  claim last active_permit.standing returned active
+    and last Standing.may_judge(asked, _) returned may_judge
+    and identical(asked, active)
+    and if may_judge {
+      last verdicts.judge_question returned verdict and match verdict {
+        :logged => result == "CLEAR"
+        :refused(:no_cut_zone(name)) => result == "STOP,no_cut_zone,{name}"
+        :refused(refusal) => result == "STOP,{refusal.reason()}"
+      }
+    } else {
+      result == "STOP,checking_permit"
+    }
 
-  permit = ActivePermit.get()
-  match verdicts.judge_question(tracker, permit, store_time()) {
+  standing = active_permit.standing()
+  now = store_time()
+  if not standing.may_judge(Clock.monotonic()) { return "STOP,checking_permit" }
+
+  match verdicts.judge_question(tracker, standing.permit, now) {
     :logged => "CLEAR"
     :refused(:no_cut_zone(name)) => "STOP,no_cut_zone,{name}"
     :refused(refusal) => "STOP,{refusal.reason()}"

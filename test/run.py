@@ -36,11 +36,11 @@ try:
     full = gga(OUTSIDE) + "".join(stem(number) for number in numbers)
     check(full.ljust(8192, "\n"), *(f"{number},LOGGED" for number in numbers))
 
-    # While a permit is being checked, the last one stays active, and nothing waits for the check.
+    # While a permit is being checked, a new stem is told to wait, and a shutdown isn't held up.
     save_permit("comb", comb(corner_count=90_000))
     time.sleep(3)
     machine.settimeout(10)
-    check(gga(INSIDE) + stem(4), "4,REFUSED,outside_permit")
+    check(gga(INSIDE) + stem(4), "4,RETRY")
 
     server.terminate()
     assert server.wait(10) == 0
@@ -49,5 +49,5 @@ finally:
 
 expected = [(str(number), "east") for number in numbers] + [("1", "west")]
 assert [(row["stem"], row["permit"]) for row in rows("harvest")] == expected
-expected = [("4", "east", "outside_permit"), ("2", "west", "outside_permit")]
+expected = [("2", "west", "outside_permit")]
 assert [(row["stem"], row["permit"], row["reason"]) for row in rows("refused")] == expected

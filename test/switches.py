@@ -1,12 +1,15 @@
 #!/usr/bin/env python3
-# Switches to and from permits that really take seconds to check.
+# Switches to and from permits that really take seconds to check. The gate's build is slow at that, so
+# they have 20,000 corners, unless an argument gives another number.
 import contextlib
 import shutil
+import sys
 import time
 
 from harness import ADDRESS, INSIDE, check, clock, frame, machine, rows, save_permit, start, stem
 
 IN_114, IN_115 = "6130.000", "6130.600"
+LONG_SIDE = int(sys.argv[1]) // 2 if sys.argv[1:] else 10_000
 
 
 def stand(south, side_count):
@@ -36,7 +39,7 @@ def running():
 
 
 def from_long_to_short():
-    save_permit("Stand 114", stand(61.498, 25_000))
+    save_permit("Stand 114", stand(61.498, LONG_SIDE))
     with running():
         save_permit("Stand 115", stand(61.508, 2))
         time.sleep(3)
@@ -48,7 +51,7 @@ def from_short_to_long():
     with running():
         first = gga(IN_114) + stem(1)
         check(first, "1,LOGGED")
-        save_permit("Stand 115", stand(61.508, 25_000))
+        save_permit("Stand 115", stand(61.508, LONG_SIDE))
         time.sleep(2)
 
         # The question comes last, so if it's told of a check, that held for the whole datagram.
