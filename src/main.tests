@@ -1529,3 +1529,50 @@ test "a server that was held up looks at the permit file before it judges" {
     })
   }
 }
+
+// ## When the server's clock is set back
+
+test "a position isn't trusted again when a clock that was set back catches up with it" {
+  with_stand(t => {
+    (position, first) = (dated_gga(t, in_stand), stem(1))
+    expect send(position + first) == reply("1,LOGGED")
+    move_clock(-120s)
+
+    // A repeat just after the step makes tracking start afresh.
+    if each(false, true) { _ = send(position) }
+    wait(121s)
+    if each(false, true) { _ = send(position) }
+
+    expect send(question("7")) == advice("7,STOP,clock_mismatch")
+    expect announce(2, t + 1s) == reply("2,REFUSED,clock_mismatch")
+    expect send(first) == reply("1,LOGGED")
+    wait(3s)
+    expect_logged([3], in_114)
+  })
+}
+
+test "a position ages while the clock that judges stems stands still" {
+  with_stand(t => {
+    expect_logged([1], in_114)
+    move_clock(-30s)
+    wait(6.5s)
+    expect send(question("7")) == advice("7,CLEAR")
+    wait(0.5s)
+    expect send(question("7")) == advice("7,STOP,clock_mismatch")
+    wait(1s)
+    expect send(question("7")) == advice("7,STOP,clock_mismatch")
+    expect announce(2, t) == reply("2,REFUSED,clock_mismatch")
+  })
+}
+
+test "a position that looked old when it came isn't trusted after a step back, but a stem waits" {
+  with_stand(t => {
+    wait_until(t + 20s)
+    report(t, in_stand)
+    move_clock(-18s)
+    expect send(question("7")) == advice("7,STOP,clock_mismatch")
+    expect announce(1, t) == reply("1,RETRY")
+    report(now(), in_stand)
+    expect announce(1, t) == reply("1,LOGGED")
+  })
+}
