@@ -1576,3 +1576,61 @@ test "a position that looked old when it came isn't trusted after a step back, b
     expect announce(1, t) == reply("1,LOGGED")
   })
 }
+
+table Span    | length: Duration {
+  second      | 1s
+  few_seconds | 4s
+  half_minute | 30s
+  two_minutes | 2m
+}
+
+// `catch_up` waits for the clock to show an earlier GGA's time again, and may then repeat that GGA.
+type Happening =
+  | new_gga(is_held_up: Bool)
+  | repeat_gga(back: u8)
+  | pause(Span)
+  | step_back(by: Span, and_a_day: Bool)
+  | catch_up(back: u8, repeats: Bool)
+
+// This goes by the time that has really passed, which only the test knows.
+test "whatever the clock does, nothing is cleared or logged from a position that has aged" (
+  happenings: List<(Happening, Bool)>,
+) {
+  with_stand(t => {
+    report(t, in_stand)
+    var taken: List<Moment> = [t], set_back = 0s, newest_made = t
+    for number, (happening, fells) in happenings.first_items(12) {
+      match happening {
+        :new_gga(is_held_up) => {
+          dated = if is_held_up { now() - 30s } else { now() }
+          newest_made = max(newest_made, dated + set_back)
+          if send(dated_gga(dated, in_stand) + question("7")) == advice("7,CLEAR")
+              and not is_held_up {
+            taken.push(dated)
+          }
+        }
+        :repeat_gga(back) => _ = send(dated_gga(taken.reversed()[back % taken.size], in_stand))
+        :pause(span) => wait(span.length)
+        :step_back(span, and_a_day) => {
+          step = span.length + if and_a_day { 24h } else { 0s }
+          move_clock(-step)
+          set_back += step
+        }
+        :catch_up(back, repeats) => {
+          dated = taken.reversed()[back % taken.size]
+          ahead = Duration.from_ms((dated - now()).ms().floor_mod(86_400_000))
+          if ahead < 10m { wait(ahead) }
+          if repeats { _ = send(dated_gga(dated, in_stand)) }
+        }
+      }
+
+      age = now() + set_back - newest_made
+      replies = send(question("7") + if fells { stem(number) } else { "" })
+      if age > 7s {
+        expect not replies.contains("CLEAR") and not replies.contains("LOGGED")
+      }
+
+      if age < 5s and set_back == 0s { expect replies.starts_with(advice("7,CLEAR")) }
+    }
+  })
+}
