@@ -13,7 +13,8 @@
 2. A stem that passes every check in README.md is logged, however late within the hour it arrives.
    While the latest position is stale, a new stem that's at most an hour old, and dated at most
    `max_age_seconds` after that position, gets `RETRY` and isn't saved. So does every new stem while a
-   new permit is being checked. Any other stem is refused, and I'm told why.
+   new permit is being checked, and one whose position may have aged, as README.md describes. Any other
+   stem is refused, and I'm told why.
 3. No tree is counted twice, however often or late its datagram arrives.
 4. A sentence with a bad checksum changes nothing.
 5. A late or repeated position never replaces a newer one, and never looks fresher than it is. Nor
@@ -27,6 +28,7 @@
     names are, byte for byte.
 11. No new stem gets `number_in_use` because of another permit's stems.
 12. A permit logs nothing from 2 seconds after I rename a sound one over it.
+13. Setting the clock back never revives a position that has aged.
 
 ## Other rules
 - There's no sign-in, so anyone who can reach the port can report a position or use up a stem number.
@@ -59,8 +61,12 @@
 - A GGA that has no readable time or is dated in the future withdraws the position, until one
   comes that's dated over 2 seconds after its arrival, since the machine's clock may be that far ahead.
   If it's dated up to a minute ahead, the next position also has to be dated after it.
-- If the server's clock is set back, so that the position is over 2 seconds ahead of it, the position
-  is withdrawn, and the next has to be newer. If that would take over a minute, tracking starts afresh.
+- If the server's clock is set back, and a GGA arrives while the position is over 2 seconds ahead of it,
+  the position is withdrawn, and the next has to be newer. If that would take over a minute, tracking
+  starts afresh.
+- For 12 hours after tracking starts afresh, a GGA isn't taken if it repeats one of the positions that
+  were forgotten, or has the time of one that had no fix or was withdrawn. Any other old GGA that
+  arrives when the clock shows its time can't be told from a new one.
 - Through a step back of up to a minute, the clock that judges stems and questions doesn't go back past
   the last stem that was saved since the start.
 - Past positions are kept for 61 minutes by their own times, which covers a stem's hour even if the

@@ -152,7 +152,13 @@ active when the stem is handled.
 | `unaccepted_quality` | The permit doesn't accept the position's quality. |
 | `on_boundary`, `outside_permit` | The position isn't inside the permit area. |
 | `no_cut_zone` | A zone covers the felling position. The machine may drive through one, so this doesn't apply to the latest position. |
+| `clock_mismatch` | All else passes, but the latest position is over `max_age_seconds` plus 2 seconds old, in time that has really passed. |
 | `unreadable_stem` | The stem sentence has a wrong field. This reply has no number, and the refusal is printed and not saved. |
+
+That last check of the age only matters after the server's clock has been set back. It counts from when
+the position was taken, and a repeat of its GGA doesn't renew it. If the position only fails once you
+add how old it looked when it came, the clock may just have been fast then. So a stem gets `RETRY`
+until the next position, and a question gets `STOP,clock_mismatch`.
 
 After a GGA that has no readable time or is dated too far ahead, its reason stands for about 2
 seconds more, since a position in that time may be an older one. NOTES.md has the exact rule.
@@ -212,6 +218,11 @@ they do. "The position" is the latest one that the server has taken. Two limits 
   none is forgotten while a stem from the last hour could need it.
 - The positions that are kept span 61 minutes at most, apart from the oldest and the latest.
 
+**Real age,** whatever the server's clock does
+- A position's real age counts from when the tracker took it, by a clock that can't be set back. A
+  report that isn't taken as newer never renews it. **That a repeat isn't taken for a new report after
+  tracking has started afresh is only tested.**
+
 **Judging**
 - Each new stem is judged by the positions that the last GGA left, and by the permit that's active when
   its line is handled. Nothing else saves a stem, and nothing that's received can switch the permit.
@@ -223,14 +234,17 @@ they do. "The position" is the latest one that the server has taken. Two limits 
   permit's name. So no new stem gets `number_in_use` because of another permit's stems.
 - It's logged exactly when all of these hold:
   - Its number is unused, and it's at most an hour old.
-  - The position is recent.
+  - The position is recent by the server's clock. Its real age is at most `max_age_seconds` plus 2
+    seconds, with or without how old it looked when it came.
   - Both the position and the felling position are of an accepted quality, inside the boundary or a
     block, and dated at most `max_age_seconds` before the stem.
   - No zone covers the felling position.
 - If it's refused, the reason is the first check that fails. For `no_cut_zone`, the zone is the first
   listed that covers the felling position.
-- It waits, with nothing saved, exactly when it would get `stale_position`, but is at most an hour old
-  and dated at most `max_age_seconds` after the position.
+- It waits, with nothing saved, in just these cases:
+  - It would get `stale_position`, but is at most an hour old and dated at most `max_age_seconds` after
+    the position.
+  - It would be logged, but for how old the position looked when it came.
 - "Inside" is exact: off the boundary, with an odd number of crossings due east. A point that's
   further north, south, east or west than every corner is never inside.
 - A zone covers a point exactly when that's inside or on its boundary, or is measured to be within the

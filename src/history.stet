@@ -1,7 +1,9 @@
 // The machine's earlier positions, for a stem that arrives after it has moved on.
 must not panic
 
-import ./tracking { Position }
+import ./sentences { Report }
+import ./time_of_day
+import ./tracking { Fix, Position }
 
 // How far back a history reaches from its newest position. That's the hour that a stem may take to
 // arrive, and the minute by which the server's clock can be set back before tracking starts afresh.
@@ -67,6 +69,20 @@ pub fn History.at(self, moment: Moment) -> Position {
 
   count = @count_until(moment)
   if count == 0 { :unknown(:no_position) } else { @entries[count - 1].position }
+}
+
+// Whether one of the positions may have come from this report. One that was withdrawn has lost its
+// place, so there the time has to do.
+pub fn History.may_hold(self, report: Report) -> Bool {
+  :fix(time, quality, point) = report else return false
+  newest = @entries.last() else return false
+  taken_at = time_of_day.nearest(time, newest.dated)
+  entry = @entries.get(@count_until(taken_at) - 1) else return false
+
+  entry.dated == taken_at and match entry.position {
+    :known(fix) => fix == Fix { taken_at, quality, point }
+    :unknown(_) => true
+  }
 }
 
 fn History.count_until(self, moment: Moment) -> Size {

@@ -1085,9 +1085,12 @@ test "a question agrees with a stem after the server's clock is set back" {
 test "a question doesn't move the clock that stems are judged by" {
   with_stand(t => {
     report(t, in_stand)
-    wait(20s)
-    if each(false, true) { _ = send(question("1")) }
-    move_clock(-18s)
+    wait(6s)
+    if each(false, true) {
+      expect send(question("1")) == advice("1,STOP,stale_position")
+    }
+
+    move_clock(-4s)
     expect announce(1, t) == reply("1,LOGGED")
   })
 }

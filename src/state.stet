@@ -76,15 +76,17 @@ pub fn State.announce(
   tracker: Tracker,
   permit: Permit,
   now: Moment,
+  steady: MonotonicTime,
 ) -> Verdict? {
   spec id = (stem.number, stem.time)
   spec is_new_number = not (old self).has_used(permit.name, stem.number)
   spec felled = time_of_day.nearest(stem.time, now)
-  spec latest = tracker.position
+  spec latest = tracker.latest(steady)
   spec at_felling = tracker.position_at(felled)
   spec is_new = (old @stems).row(id) is none
-  spec waits =
-    is_new and is_new_number and verdicts.waits_for_positions(felled, latest, permit, now)
+  spec waits = is_new
+    and is_new_number
+    and verdicts.waits_for_positions(felled, latest, at_felling, permit, now)
 
   claim (result is none) == waits
   claim if waits { identical(self, old self) }
@@ -94,7 +96,9 @@ pub fn State.announce(
     @stems.row(id) == first
   } else {
     (result is some(:logged))
-      == (is_new_number and verdicts.is_permitted(felled, latest, at_felling, permit, now))
+      == (is_new_number
+        and verdicts.is_permitted(felled, latest.position, at_felling, permit, now)
+        and verdicts.is_really_recent(latest, permit))
   }
 
   claim if is_new and result is some(given) {
@@ -128,7 +132,7 @@ pub fn State.announce(
       and saved.felled_at == felled
       and saved.judged_at == now
       and saved.permit == permit.name
-      and match latest {
+      and match tracker.position {
         :known(fix) => saved.fix == fix
         :unknown(_) => saved.fix is none
       }
@@ -165,7 +169,7 @@ pub fn State.announce(
   verdict: Verdict = if @is_in_use(permit.name, stem.number) {
     :refused(:number_in_use)
   } else {
-    try verdicts.judge_or_wait(felled_at, tracker.position, felling, permit, now)
+    try verdicts.judge_or_wait(felled_at, tracker.latest(steady), felling, permit, now)
   }
 
   felled_fix = if verdicts.is_too_late(felled_at, now) { none } else { felling.fix() }

@@ -53,7 +53,7 @@ test "only a number's first announcement under each permit can be logged" (
     no_cut_zones: [],
   }
 
-  now = Moment.epoch()
+  (now, steady) = (Moment.epoch(), Clock.monotonic())
 
   var state = State {}, judged = List<(Announcement, Verdict)>()
   for announced in announcements {
@@ -61,8 +61,8 @@ test "only a number's first announcement under each permit can be logged" (
     point = Point { latitude: 1, longitude: if announced.is_inside { 1 } else { -1 } }
     stem = Stem { number: announced.number, time: announced.time }
     var tracker = Tracker(now - 1m)
-    tracker.hear(:fix(0, 4, point), now)
-    verdict = state.announce(stem, tracker, permit, now)
+    tracker.hear(:fix(0, 4, point), now, steady)
+    verdict = state.announce(stem, tracker, permit, now, steady)
 
     same_number = judged.filter(((earlier, _)) => earlier.number == announced.number)
     if same_number.first_where(((earlier, _)) => earlier.time == announced.time) is some(first) {

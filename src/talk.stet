@@ -4,7 +4,7 @@ import net
 import tasks
 import server/rules
 import server/saved_state
-import ./active_permit { Standing }
+import ./active_permit
 import ./nmea
 import ./sentences { Stem }
 import ./state { database, State }
@@ -121,11 +121,19 @@ fn handle_line(line: [u8], edit tracker: Tracker) -> Text? {
   }
 
   // Each GGA is heard once, just as it was read.
-  claim before Tracker.hear(heard, report, now) {
-    heard == old tracker and sentences.parse(line) == :gga(report) and Clock.now returned now
+  claim before Tracker.hear(heard, report, now, steady) {
+    heard == old tracker
+      and sentences.parse(line) == :gga(report)
+      and Clock.now returned now
+      and steady_time returned steady
   }
 
   claim Tracker.hear.calls.size == if sentences.parse(line) is :gga(_) { 1 } else { 0 }
+  claim if Tracker.hear called {
+    last Tracker.hear(heard) returned _ and identical(tracker, heard)
+  } else {
+    identical(tracker, old tracker)
+  }
 
   // Each stem is announced just as it was read, and the reply has its number and its answer.
   claim before announce(stem, current) {
@@ -153,7 +161,7 @@ fn handle_line(line: [u8], edit tracker: Tracker) -> Text? {
 
   match sentences.parse(line) {
     :gga(report) => {
-      tracker.hear(report, Clock.now())
+      tracker.hear(report, Clock.now(), steady_time())
       none
     }
     :stem(stem) => "PHRVR,{stem.number},{announce(stem, tracker)}"
@@ -169,7 +177,7 @@ fn handle_line(line: [u8], edit tracker: Tracker) -> Text? {
 }
 
 fn announce(stem: Stem, tracker: Tracker) -> Text {
-  claim before State.announce(_, judged, tracked, by, _) {
+  claim before State.announce(_, judged, tracked, by, _, _) {
     judged == stem
       and tracked == tracker
       and any active_permit.standing returned active { active.permit.value == by }
@@ -187,10 +195,12 @@ fn announce(stem: Stem, tracker: Tracker) -> Text {
 
   standing = active_permit.standing()
   verdict = database.change(rules.no_caller(), (state, tx) => {
-    claim before State.announce(now: judged_at) { judged_at == (old tx).now }
+    claim before State.announce(now: judged_at, steady: at) {
+      judged_at == (old tx).now and last steady_time returned at
+    }
 
     // A permit that may have been replaced judges nothing, and only a repeat has a verdict then.
-    claim last Clock.monotonic returned at
+    claim last steady_time returned at
       and if standing.may_judge(at) {
         last State.announce returned result
       } else {
@@ -198,8 +208,9 @@ fn announce(stem: Stem, tracker: Tracker) -> Text {
       }
 
     // The change may have had to wait for its turn, so the clock is read here.
-    if not standing.may_judge(Clock.monotonic()) { return state.entry_for(stem)?.verdict }
-    state.announce(stem, tracker, standing.permit, tx.now)
+    steady = steady_time()
+    if not standing.may_judge(steady) { return state.entry_for(stem)?.verdict }
+    state.announce(stem, tracker, standing.permit, tx.now, steady)
   }) catch e {
     Log.line("can't save stem {stem.number}: {e}")
     return "RETRY"
@@ -213,16 +224,16 @@ fn announce(stem: Stem, tracker: Tracker) -> Text {
 }
 
 fn ask(tracker: Tracker) -> Text {
-  claim before verdicts.judge_question(tracked, by, now) {
+  claim before verdicts.judge_question(tracked, by, now, at) {
     tracked == tracker
       and last store_time returned now
+      and last steady_time returned at
       and any active_permit.standing returned active { active.permit.value == by }
   }
 
   claim last active_permit.standing returned active
-    and last Standing.may_judge(asked, _) returned may_judge
-    and identical(asked, active)
-    and if may_judge {
+    and last steady_time returned at
+    and if active.may_judge(at) {
       last verdicts.judge_question returned verdict and match verdict {
         :logged => result == "CLEAR"
         :refused(:no_cut_zone(name)) => result == "STOP,no_cut_zone,{name}"
@@ -234,13 +245,21 @@ fn ask(tracker: Tracker) -> Text {
 
   standing = active_permit.standing()
   now = store_time()
-  if not standing.may_judge(Clock.monotonic()) { return "STOP,checking_permit" }
+  steady = steady_time()
+  if not standing.may_judge(steady) { return "STOP,checking_permit" }
 
-  match verdicts.judge_question(tracker, standing.permit, now) {
+  match verdicts.judge_question(tracker, standing.permit, now, steady) {
     :logged => "CLEAR"
     :refused(:no_cut_zone(name)) => "STOP,no_cut_zone,{name}"
     :refused(refusal) => "STOP,{refusal.reason()}"
   }
+}
+
+// The store reads this clock too, so the claims above need a name for this module's readings.
+fn steady_time() -> MonotonicTime {
+  claim last Clock.monotonic returned result
+
+  Clock.monotonic()
 }
 
 // The time by which a stem would be judged now. It isn't always `Clock.now()`, since the store's

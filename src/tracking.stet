@@ -15,6 +15,10 @@ pub const max_clock_lead = 2s
 // time that's further ahead is taken for a mistake, or one wild report could stop a day's work.
 const max_wait = 1m
 
+// How long it remembers the positions from before it started afresh. A report has no date, so one
+// that's much later than this could be the next day's.
+const max_memory = 12h
+
 pub data Fix { taken_at: Moment, quality: Quality, point: Point }
 
 // Why there's no position. A case's name is the reason that's reported.
@@ -31,6 +35,16 @@ pub fn Position.fix(self) -> Fix? {
   if self is :known(fix) { fix } else { none }
 }
 
+// The latest position, and its age by the steady clock, which can't be set back.
+pub data Latest {
+  position: Position,
+  since_taken: Duration,
+  since_made: Duration,  // This adds how old it looked when it was taken.
+}
+
+// The positions that the tracker had when it started afresh.
+data Abandoned { at: MonotonicTime, history: History }
+
 // `as_of` is the latest time, by the machine's clock, at which the report that `position` came from
 // can have been made.
 pub type Tracker {
@@ -38,6 +52,11 @@ pub type Tracker {
   pub readonly position: Position,
   last_taken: Moment? = none,    // The time in the last report that was taken as the latest.
   earlier: History = History(),  // How each report before that stood when the next was taken.
+
+  // When that last report was taken, and when it was made, by the steady clock.
+  steady_taken: MonotonicTime = MonotonicTime.distant_past(),
+  steady_made: MonotonicTime = MonotonicTime.distant_past(),
+  abandoned: List<Abandoned> = [],
 }
   claim if @position is :known(fix) { fix.taken_at == @as_of and @last_taken == @as_of }
   claim if @last_taken is some(dated) { dated <= @as_of and @earlier.ends_before(dated) }
@@ -47,10 +66,20 @@ pub type Tracker {
 // newer one.
 pub fn Tracker.new(started_at: Moment) -> Tracker {
   claim result.as_of == started_at + 2s and result.position == :unknown(:no_position)
-  claim result.last_taken is none
+  claim result.last_taken is none and result.abandoned.size == 0
   claim every moment: Moment { result.position_at(moment) == :unknown(:no_position) }
 
   Tracker { as_of: started_at + max_clock_lead, position: :unknown(:no_position) }
+}
+
+pub fn Tracker.latest(self, steady: MonotonicTime) -> Latest {
+  claim result.position == @position
+
+  Latest {
+    position: @position,
+    since_taken: steady - @steady_taken,
+    since_made: steady - @steady_made,
+  }
 }
 
 // Where the machine was at a moment, by the newest report that was taken and isn't dated after it.
@@ -61,7 +90,12 @@ pub fn Tracker.position_at(self, moment: Moment) -> Position {
   if @last_taken is some(dated) and dated <= moment { @position } else { @earlier.at(moment) }
 }
 
-pub fn Tracker.hear(edit self, report: Report, now: Moment) {
+// `steady` is the steady clock's reading at `now`.
+pub fn Tracker.hear(edit self, report: Report, now: Moment, steady: MonotonicTime) {
+  // This is never so until the server's clock has been set far back.
+  spec is_abandoned = (old self).has_abandoned(report, steady)
+  claim if old @as_of - now <= 1m { @abandoned == old @abandoned }
+
   // The tracker never goes back in time, unless the server's clock has been set far back.
   claim if old @as_of - now <= 1m { @as_of >= old @as_of }
 
@@ -75,7 +109,9 @@ pub fn Tracker.hear(edit self, report: Report, now: Moment) {
       and (report_time(report, now) is not some(made_at) or made_at - now > 2s))
 
   // A report that's dated up to a minute ahead counts as newer than all that's dated before it.
-  claim if report_time(report, now) is some(made_at) and made_at - now <= 1m { @as_of >= made_at }
+  claim if report_time(report, now) is some(made_at) and made_at - now <= 1m {
+    @as_of >= made_at or is_abandoned
+  }
 
   // However far ahead the machine's clock is, up to the limit, a report with no time counts as
   // newer than all that the machine made before it.
@@ -98,13 +134,13 @@ pub fn Tracker.hear(edit self, report: Report, now: Moment) {
   // A newer position is always taken, unless it's dated in the future.
   claim if report is :fix(time, quality, point) {
     taken_at = time_of_day.nearest(time, now)
-    if taken_at > old @as_of and taken_at - now <= 2s {
+    if taken_at > old @as_of and taken_at - now <= 2s and not is_abandoned {
       @position == :known(Fix { taken_at, quality, point })
     }
   }
 
   // A position outlasts a report only if that's an older one, or a repeat.
-  claim if @position is :known(fix) { is_late_or_repeat(report, fix, now) }
+  claim if @position is :known(fix) { is_late_or_repeat(report, fix, now) or is_abandoned }
 
   // Those never cost the machine its position, unless the server's clock has been set back.
   claim if old @position is :known(fix) and fix.taken_at - now <= 2s {
@@ -132,7 +168,7 @@ pub fn Tracker.hear(edit self, report: Report, now: Moment) {
 
   // A report that's taken stands from its own time on, and earlier moments keep what they had. One
   // is only forgotten when it's too old for any stem, even if the clock is set back by a minute.
-  spec taken = time_if_taken(report, old @as_of, now)
+  spec taken = if is_abandoned { none } else { time_if_taken(report, old @as_of, now) }
   claim if taken is some(made_at) {
     @last_taken == made_at and says(report, @position, made_at) and every moment: Moment {
       if moment >= made_at {
@@ -155,6 +191,17 @@ pub fn Tracker.hear(edit self, report: Report, now: Moment) {
     }
   }
 
+  // A position's real age counts from when it was taken, and nothing else renews it.
+  claim if @position is :known(_) {
+    if taken is some(made_at) {
+      @steady_taken == steady and @steady_made == steady - (now - made_at)
+    } else {
+      @position == old @position
+        and @steady_taken == old @steady_taken
+        and @steady_made == old @steady_made
+    }
+  }
+
   // Starting afresh forgets them all.
   claim if old @as_of - now > 1m {
     @last_taken is none and every moment: Moment { @position_at(moment) == :unknown(:no_position) }
@@ -163,7 +210,7 @@ pub fn Tracker.hear(edit self, report: Report, now: Moment) {
   // In both cases the server's clock has been set back. After a long step, every report would look
   // old until it had caught up.
   if @as_of - now > max_wait {
-    self = Tracker { as_of: now + max_clock_lead, position: :unknown(:clock_mismatch) }
+    @start_afresh(now, steady)
   } else if @position is :known(_) and is_in_future(@as_of, now) {
     @withdraw(:clock_mismatch, now)
   }
@@ -171,12 +218,15 @@ pub fn Tracker.hear(edit self, report: Report, now: Moment) {
   match report {
     :fix(time, quality, point) => {
       taken_at = time_of_day.nearest(time, now)
-      @hear_dated(taken_at, :known(Fix { taken_at, quality, point }), now)
+      would_be_taken = taken_at > @as_of and not is_in_future(taken_at, now)
+      if would_be_taken and @has_abandoned(report, steady) { return }
+      @hear_dated(taken_at, :known(Fix { taken_at, quality, point }), now, steady)
     }
-    :no_fix(some(time)) => @hear_dated(time_of_day.nearest(time, now), :unknown(:no_fix), now)
+    :no_fix(some(time)) =>
+      @hear_dated(time_of_day.nearest(time, now), :unknown(:no_fix), now, steady)
     :no_fix(none) => @withdraw(:no_fix, now)
     :unreadable(some(time)) =>
-      @hear_dated(time_of_day.nearest(time, now), :unknown(:unreadable_position), now)
+      @hear_dated(time_of_day.nearest(time, now), :unknown(:unreadable_position), now, steady)
     :unreadable(none) => @withdraw(:unreadable_position, now)
   }
 }
@@ -208,7 +258,27 @@ spec fn is_late_or_repeat(report: Report, fix: Fix, now: Moment) -> Bool {
 
 pub fn is_in_future(moment: Moment, now: Moment) -> Bool { moment - now > max_clock_lead }
 
-fn Tracker.hear_dated(edit self, taken_at: Moment, position: Position, now: Moment) {
+// The clock will show the old positions' times again, and a repeat of one would then look new.
+fn Tracker.start_afresh(edit self, now: Moment, steady: MonotonicTime) {
+  var history = @earlier
+  if @last_taken is some(dated) { history.add(dated, @position) }
+
+  var abandoned = @abandoned.filter(it => steady - it.at < max_memory)
+  abandoned.push(Abandoned { at: steady, history })
+  self = Tracker { as_of: now + max_clock_lead, position: :unknown(:clock_mismatch), abandoned }
+}
+
+fn Tracker.has_abandoned(self, report: Report, steady: MonotonicTime) -> Bool {
+  @abandoned.any(it => steady - it.at < max_memory and it.history.may_hold(report))
+}
+
+fn Tracker.hear_dated(
+  edit self,
+  taken_at: Moment,
+  position: Position,
+  now: Moment,
+  steady: MonotonicTime,
+) {
   proved require if position is :known(fix) { fix.taken_at == taken_at }
 
   if is_in_future(taken_at, now) {
@@ -221,6 +291,8 @@ fn Tracker.hear_dated(edit self, taken_at: Moment, position: Position, now: Mome
     @last_taken = taken_at
     @as_of = taken_at
     @position = position
+    @steady_taken = steady
+    @steady_made = steady - (now - taken_at)
   } else if taken_at == @as_of and @position is :known(_) and position != @position {
     @position = :unknown(:conflicting_positions)
   }

@@ -14,7 +14,7 @@ fn known(second: Int, place: u8) -> Position {
 // Each report is paired with the time when it arrives.
 fn tracker_after(reports: [(Report, Int)]) -> Tracker {
   var tracker = Tracker(at(-100))
-  for (report, arrival) in reports { tracker.hear(report, at(arrival)) }
+  for (report, arrival) in reports { tracker.hear(report, at(arrival), Clock.monotonic()) }
   tracker
 }
 
@@ -85,6 +85,23 @@ test "a small step back of the server's clock doesn't let a late position in" {
   reports = [(fix(10, 8), 10), (fix(9, 7), 7), (fix(11, 9), 9)]
   expect position_after(reports[..2]) == :unknown(:clock_mismatch)
   expect position_after(reports) == known(11, 9)
+}
+
+test "after starting afresh, a repeat of an earlier position isn't taken, and any other report is" {
+  reports = [(fix(99, 7), 99), (fix(100, 8), 100), (fix(0, 6), 0), (fix(3, 6), 3)]
+  expect position_after(reports + [(each(fix(99, 7), fix(100, 8)), 100)]) == known(3, 6)
+  expect position_after(reports + [(fix(100, 9), 100)]) == known(100, 9)
+  expect position_after(reports + [(fix(101, 8), 101)]) == known(101, 8)
+
+  // The next day's report can be just the same.
+  var tracker = tracker_after(reports)
+  tracker.hear(fix(100, 8), at(86_500), Clock.monotonic() + 24h)
+  expect tracker.position == known(86_500, 8)
+}
+
+test "nor is a repeat taken if it had been withdrawn, or after starting afresh twice" {
+  reports = [(fix(200, 8), 200), (:no_fix(none), 200), (fix(100, 6), 100), (fix(0, 6), 0)]
+  expect position_after(reports + [(fix(200, 8), 200)]) == :unknown(:clock_mismatch)
 }
 
 // ## Earlier positions
@@ -174,7 +191,7 @@ test "each position is the machine's last word by then, whatever is lost, late o
       :deliver(lateness) => {
         index = made.size - 1 - lateness
         (report, its_fix) = made.get(index) else continue
-        tracker.hear(report, now)
+        tracker.hear(report, now, Clock.monotonic())
         if report is :no_fix(none) | :unreadable(none) {
           doubted_at = now
           if edit taken.last() is some(latest) { latest.1 = none }

@@ -2,7 +2,7 @@
 must not panic
 
 import ./permits { Permit, PlaceName }
-import ./tracking { Fix, Gap, Position, Tracker }
+import ./tracking { Fix, Gap, Latest, Position, Tracker }
 import ./zones
 
 // How long a stem may take to arrive. The history of positions has to reach further back than this.
@@ -55,8 +55,45 @@ pub spec fn is_permitted(
     and zones.leave_free(permit.no_cut_zones, felling_fix.point)
 }
 
+// Rule 13 in NOTES.md. A position that's recent by a clock that hasn't been set back meets this
+// too, since it can only have been 2 seconds ahead when it was taken.
+pub spec fn is_really_recent(latest: Latest, permit: Permit) -> Bool {
+  latest.since_taken <= permit.max_age + 2s and latest.since_made <= permit.max_age + 2s
+}
+
 // `latest` is where the machine is now, and `felling` is where it was at `felled_at`.
 pub fn judge(
+  felled_at: Moment,
+  latest: Latest,
+  felling: Position,
+  permit: Permit,
+  now: Moment,
+) -> Verdict {
+  claim (result is :logged)
+    == (is_permitted(felled_at, latest.position, felling, permit, now)
+      and is_really_recent(latest, permit))
+
+  // The real age is the last check, so it changes no other reason.
+  claim if result is :refused(refusal) {
+    match judge_by_clock(felled_at, latest.position, felling, permit, now) {
+      :logged => refusal == :position_unknown(:clock_mismatch)
+      :refused(earlier) => refusal == earlier
+    }
+  }
+
+  verdict = judge_by_clock(felled_at, latest.position, felling, permit, now)
+  if verdict is :logged and is_too_old(max(latest.since_taken, latest.since_made), permit) {
+    :refused(:position_unknown(:clock_mismatch))
+  } else {
+    verdict
+  }
+}
+
+fn is_too_old(real_age: Duration, permit: Permit) -> Bool {
+  real_age > permit.max_age + tracking.max_clock_lead
+}
+
+fn judge_by_clock(
   felled_at: Moment,
   latest: Position,
   felling: Position,
@@ -102,49 +139,66 @@ pub fn judge(
   :logged
 }
 
-// The latest position is stale, but the stem could be logged once newer ones have arrived.
+// The stem can't be logged yet, but could be once newer positions have arrived.
 pub spec fn waits_for_positions(
   felled_at: Moment,
-  latest: Position,
+  latest: Latest,
+  felling: Position,
   permit: Permit,
   now: Moment,
 ) -> Bool {
-  latest is :known(fix)
+  is_stale = latest.position is :known(fix)
     and now - fix.taken_at >= -2s
     and now - fix.taken_at > permit.max_age
     and now - felled_at <= 1h
     and felled_at - fix.taken_at <= permit.max_age
+  only_looked_old = is_permitted(felled_at, latest.position, felling, permit, now)
+    and latest.since_taken <= permit.max_age + 2s < latest.since_made
+  is_stale or only_looked_old
 }
 
 // Returns none if it's too soon to say, since newer positions may be held up behind the stem.
 pub fn judge_or_wait(
   felled_at: Moment,
-  latest: Position,
+  latest: Latest,
   felling: Position,
   permit: Permit,
   now: Moment,
 ) -> Verdict? {
-  claim (result is none) == waits_for_positions(felled_at, latest, permit, now)
+  claim (result is none) == waits_for_positions(felled_at, latest, felling, permit, now)
   claim if result is some(given) { given == judge(felled_at, latest, felling, permit, now) }
 
-  // Only a stem that would be refused for a stale position is kept waiting.
+  // Only a stem that would be refused for the latest position's age is kept waiting.
   claim if result is none {
     judge(felled_at, latest, felling, permit, now) is :refused(:stale_position)
+      | :refused(:position_unknown(:clock_mismatch))
   }
 
-  verdict = judge(felled_at, latest, felling, permit, now)
-  should_wait = verdict is :refused(:stale_position)
+  is_stale = latest.position is :known(fix)
+    and not tracking.is_in_future(fix.taken_at, now)
+    and now - fix.taken_at > permit.max_age
     and not is_too_late(felled_at, now)
-    and latest is :known(fix)
     and felled_at - fix.taken_at <= permit.max_age
-  if should_wait { none } else { verdict }
+
+  // Either the position really is old, or the clock was fast when it came and has been put right.
+  // A refusal is final, so the next position has to settle it.
+  only_looked_old = is_too_old(latest.since_made, permit)
+    and not is_too_old(latest.since_taken, permit)
+    and judge_by_clock(felled_at, latest.position, felling, permit, now) is :logged
+
+  if is_stale or only_looked_old { none } else { judge(felled_at, latest, felling, permit, now) }
 }
 
 // Judges a tree that would be felled at the latest position, and at that position's time.
-pub fn judge_question(tracker: Tracker, permit: Permit, now: Moment) -> Verdict {
+pub fn judge_question(
+  tracker: Tracker,
+  permit: Permit,
+  now: Moment,
+  steady: MonotonicTime,
+) -> Verdict {
   claim match tracker.position {
     :known(fix) => result
-      == judge(fix.taken_at, tracker.position, tracker.position_at(fix.taken_at), permit, now)
+      == judge(fix.taken_at, tracker.latest(steady), tracker.position_at(fix.taken_at), permit, now)
     :unknown(gap) => result == :refused(:position_unknown(gap))
   }
 
@@ -152,11 +206,12 @@ pub fn judge_question(tracker: Tracker, permit: Permit, now: Moment) -> Verdict 
   claim if result is :logged {
     tracker.position is :known(fix)
       and now - fix.taken_at <= permit.max_age
+      and is_really_recent(tracker.latest(steady), permit)
       and permit.area.encloses(fix.point)
       and zones.leave_free(permit.no_cut_zones, fix.point)
   }
 
-  judge(tracker.as_of, tracker.position, tracker.position, permit, now)
+  judge(tracker.as_of, tracker.latest(steady), tracker.position, permit, now)
 }
 
 pub fn is_too_late(felled_at: Moment, now: Moment) -> Bool { now - felled_at > max_delay }

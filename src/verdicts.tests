@@ -22,6 +22,7 @@ fn outcome(
   longitude: Longitude = 5,
   felling: Position = fix(),
   no_cut_zones: List<Zone> = [],
+  real_age: Duration = 1s,
 ) -> Text {
   area = Polygon([
     Point { latitude: -10, longitude: 0 },
@@ -36,7 +37,8 @@ fn outcome(
     no_cut_zones,
   }
 
-  latest = fix(felled_after_fix, quality, longitude)
+  position = fix(felled_after_fix, quality, longitude)
+  latest = Latest { position, since_taken: real_age, since_made: real_age }
   match judge(
     Moment.epoch(),
     latest,
@@ -52,6 +54,11 @@ fn outcome(
 expect outcome(age: each(-2s, 0s, 5s)) == "logged"
 expect outcome(age: each(5s + 1ms, 24h)) == "stale_position"
 expect outcome(age: each(-2s - 1ms, -24h)) == "clock_mismatch"
+
+expect outcome(real_age: 7s) == "logged"
+expect outcome(real_age: each(7s + 1ms, 24h)) == "clock_mismatch"
+expect outcome(age: 8s, real_age: 8s) == "stale_position"
+expect outcome(felling: fix(longitude: 11), real_age: 8s) == "outside_permit"
 
 // The hour is by the server's clock, which is a second after the latest position.
 expect outcome(felled_after_fix: each(1s - 1h, -5s - 1ms, -5s, 5s)) == "logged"
