@@ -37,6 +37,7 @@ def check_folder(archive, new_columns):
     assert [first] == [row | empty for row in old_harvest]
     assert rows("refused") == [row | empty | {"zone": ""} for row in old_refused]
     assert [new[name] for name in FELLED] == [new["position_at"], "61.500000000", "24.500000000", "4"]
+    assert not list(pathlib.Path("data/log").glob("*.kept-*"))
     shutil.rmtree("data")
 
 
