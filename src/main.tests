@@ -2,9 +2,9 @@
 import csv
 import tasks
 import server/scenarios {
-  becomes_true, checkpoint, main_host, move_clock, power_loss, read_file, reload_config,
-  remove_file, send_sigterm, set_disk_fault, start, stored_rows, udp_connect_to, wait, write_bytes,
-  write_file,
+  becomes_true, checkpoint, main_host, move_clock, power_loss, read_file, read_file_bytes,
+  reload_config, remove_file, send_sigterm, set_disk_fault, start, stored_rows, udp_connect_to,
+  wait, write_bytes, write_file,
 }
 import ./nmea
 import ./permits { Checker }
@@ -1635,5 +1635,114 @@ test "whatever the clock does, nothing is cleared or logged from a position that
 
       if age < 5s and set_back == 0s { expect replies.starts_with(advice("7,CLEAR")) }
     }
+  })
+}
+
+// ## Files that know more than the store
+
+fn log_path(kind: Str, date: Str = "2027-03-01") -> Text { "data/log/{date}-{kind}.csv" }
+
+type Tampering =
+  | nothing
+  | drop_a_row
+  | older_columns
+  | columns_swapped
+  | another_stem
+  | another_time  // A row has a saved stem's number, and not its time.
+  | other_kind    // It has the other file's rows.
+  | cut_in_a_row
+  | open_quote
+  | no_heading
+  | emptied
+  | not_text
+
+// Returns the file's new contents, and whether they now have to be kept.
+fn Tampering.apply(self, text: Str, other_text: Str) -> (List<u8>, Bool) {
+  [heading, first, second] = text.lines() else panic("each file has two rows")
+  rows = text.lines().map(line => line.split(',').list())
+  (changed, is_precious): (Text, Bool) = match self {
+    :nothing => (text, false)
+    :drop_a_row => ("{heading}\r\n{second}\r\n", false)
+    :older_columns => (rows.map(cells => cells[..8].join(",") + "\r\n").join(""), false)
+    :columns_swapped => (rows.map(cells => "{cells[1]},{cells[0]}\n").join(""), false)
+    :another_stem => ("{text}9{first}\r\n", true)
+    :another_time => ("{heading}\r\n{first.replace("T09", "T08")}\r\n", true)
+    :other_kind => (other_text, true)
+    :cut_in_a_row => (text[..text.size - 30], true)
+    :open_quote => ("{text}\"", true)
+    :no_heading => ("{first}\r\n", true)
+    :emptied => ("", true)
+    :not_text => return (concat([text, [0xff]]), true)
+  }
+
+  (changed.into_bytes(), is_precious)
+}
+
+// Saves two stems of each kind, and stops the server.
+fn fill_both_files() {
+  for number in 1..=4 {
+    _ = stem_at(number, if number <= 2 { in_114 } else { in_115 }, 24.5)
+  }
+
+  send_sigterm()
+}
+
+fn kept_files(kind: Str) -> List<List<u8>?> {
+  List.filled_by(6, i => read_file_bytes("{log_path(kind)}.kept-{i + 1}"))
+}
+
+test "a start keeps just the files that would be lost, each under the first free name" (
+  is_taken: [Bool; 3],
+  starts: [(Tampering, Tampering); 2],
+) {
+  kinds = ["harvest", "refused"]
+  with_permit(stand_permit, () => {
+    fill_both_files()
+    right = kinds.map(kind => read_file(log_path(kind)) else "")
+    for i, _ in is_taken {
+      if is_taken[i] {
+        write_file("{log_path("harvest")}.kept-{i + 1}", "kept earlier")
+      }
+    }
+
+    var expected = kinds.map(kind => kept_files(kind))
+    for (of_harvest, of_refused) in starts {
+      var names = List<Text>()
+      for at, tampering in [of_harvest, of_refused] {
+        (contents, is_precious) = tampering.apply(right[at], right[1 - at])
+        write_file(log_path(kinds[at]), contents)
+        if is_precious and expected[at].find(none) is some(free) {
+          expected[at][free] = contents
+          names.push("2027-03-01-{kinds[at]}.csv.kept-{free + 1}")
+        }
+      }
+
+      since = checkpoint()
+      start([])
+      send_sigterm()
+      expect kinds.map(kind => kept_files(kind)) == expected
+      expect kinds.map(kind => read_file(log_path(kind)) else "") == right
+      expect names.all(name => since.was_logged(name))
+    }
+  })
+}
+
+test "whatever fails, a file that lists a lost stem is kept, and only once" {
+  with_permit(stand_permit, () => {
+    fill_both_files()
+    right = read_file(log_path("harvest")) else ""
+    (contents, _) = Tampering.another_stem.apply(right, "")
+    write_file(log_path("harvest"), contents)
+    simulate(() => {
+      start([])
+      wait(1s)
+    })
+
+    wait(10s)
+    power_loss()
+    start([])
+    wait(2s)
+    expect kept_files("harvest").count(it => it == contents) == 1
+    expect read_file(log_path("harvest")) == right
   })
 }
