@@ -90,4 +90,6 @@
   be a permit's, or a block's or a zone's that begins with a hyphen. Rows are ordered by the
   permit's name without it.
 - A permit's rows that share a number are ordered by their stems' times of day.
+- A CSV file counts as a log if it's UTF-8, has the headings `stem` and `felled_at`, and has a cell for
+  each heading in every row. So an empty one is kept. Stems are compared as they're written.
 - Only the server's user can read the data folder, including the CSV files.

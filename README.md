@@ -184,6 +184,12 @@ A version without those two columns can't open a data folder once this one has s
 
 The server overwrites those files, and writes them all again when it starts, so edit only a copy.
 
+A damaged data folder may have lost stems that a file still lists. So the first time after a start that
+a file would be replaced, it's kept if it lists a stem, by number and `felled_at`, that the new one
+lacks, or if it can't be read as a log. It's renamed by adding `.kept-1`, or the first such number
+that's free, and that name is printed. The server never changes or removes a kept file. If a file can't
+be kept, that's printed, and it isn't replaced until it can be.
+
 ## What's proved, and what's tested
 These are proved for every input, taking the word of the store and the other libraries for what
 they do. "The position" is the latest one that the server has taken. Two limits apply throughout:
@@ -279,6 +285,9 @@ before the reply, is only tested.**
   others, with each saved value under its heading, in the order of their permits' names and then their
   numbers. The same goes for the refused stems' file. A name gains a `'` where a spreadsheet could take
   it for a formula.
+- The first time after a start, a file is only replaced if it's missing, has been renamed, or was found
+  to list no stem that the new one lacks. **Comparing the two is only tested.** Nothing but a day's two
+  files is overwritten or renamed there, and a rename never replaces a file.
 
 The rest is only tested:
 - Decoding a permit's JSON, accepting a sound boundary and refusing one that crosses itself, and
@@ -288,7 +297,8 @@ The rest is only tested:
 - That a distance errs only towards refusing, by at most 1% of the margin plus 1 cm. It's compared with
   a slow model of WGS 84, for edges of every length, up to the limits of latitude and margin.
 - That every datagram is handled, the words for the reasons, and framing and sending the replies.
-- That every day's files are written and kept up to date, their names, and how degrees are written.
+- That every day's files are written and kept up to date, their names and the kept files', and how
+  degrees are written.
 - That tracking recovers after the server's clock is set back, and that the server doesn't listen
   until it can take a position.
 - That verdicts survive crashes, power failures and a full disk, and that data folders from before

@@ -1,5 +1,6 @@
-// Copies the saved verdicts into CSV files for the contractor, two for each day. Nothing reads them
-// back, and every start writes them all again, so a crash can't leave them wrong for good.
+// Copies the saved verdicts into CSV files for the contractor, two for each day. Every start writes
+// them all again, so a crash can't leave them wrong for good. If the store has lost stems, an old
+// file may be their only record, so that one is kept.
 import csv
 import io
 import tasks
@@ -11,9 +12,18 @@ import ./tracking { Fix }
 
 const update_interval = 1s
 
+type Kind = harvest | refused
+
+data LogFile { day: time.Date, kind: Kind }
+
+fn LogFile.path(self, folder: Path) -> Path { "{folder}/{@day}-{@kind.name}.csv" }
+
 pub type LogFiles {
   folder: Path,
-  stems_written: Map<time.Date, Int> = Map(),  // How many stems each day's files have.
+
+  // For each file that has been written since the start, how many stems its day had then.
+  stems_written: Map<LogFile, Int> = Map(),
+  stuck: Set<LogFile> = Set(),  // Those that couldn't be kept, and have been reported.
   is_failing: Bool = false,
 }
 
@@ -36,36 +46,120 @@ pub fn LogFiles.update(edit self) {
     return
   }
 
+  if not @stuck.is_empty() { return }
   if @is_failing { Log.line("the log's files are up to date again") }
   @is_failing = false
 }
 
 fn LogFiles.write_changed_days(edit self, state: State) {
-  claim never uses files except [io.make_folders, io.save]
+  claim never uses files except [io.make_folders, LogFiles.replace]
 
   // Each file gets its own day's stems, of its own kind.
-  claim before io.save(path, text) {
+  claim before LogFiles.replace(_, file, text, _) {
     last State.stems_on(source, day) returned stems
       and identical(source, state)
-      and ((path == harvest_path(old @folder, day) and reads_as(text, harvest_table(stems)))
-        or (path == refused_path(old @folder, day) and reads_as(text, refused_table(stems))))
+      and file.day == day
+      and match file.kind {
+        :harvest => reads_as(text, harvest_table(stems))
+        :refused => reads_as(text, refused_table(stems))
+      }
   }
 
   // The latest day comes first, since it's the one that someone is likely to be waiting for.
   for day in state.days().reversed() {
     count = state.count_on(day)
-    if @stems_written.get(day) == count { continue }
+    (harvest, refused) = (LogFile { day, kind: :harvest }, LogFile { day, kind: :refused })
+    is_harvest_due = @stems_written.get(harvest) != count
+    is_refused_due = @stems_written.get(refused) != count
+    if not is_harvest_due and not is_refused_due { continue }
 
     stems = state.stems_on(day)
     io.make_folders(@folder)
-    io.save(harvest_path(@folder, day), harvest_csv(stems))
-    io.save(refused_path(@folder, day), refused_csv(stems))
-    @stems_written[day] = count
+    if is_harvest_due { @replace(harvest, harvest_csv(stems), count) }
+    if is_refused_due { @replace(refused, refused_csv(stems), count) }
   }
 }
 
-fn harvest_path(folder: Path, day: time.Date) -> Path { "{folder}/{day}-harvest.csv" }
-fn refused_path(folder: Path, day: time.Date) -> Path { "{folder}/{day}-refused.csv" }
+fn LogFiles.replace(edit self, file: LogFile, text: Str, count: Int) {
+  claim never uses files except [io.save, make_way]
+
+  // The first time after a start, a file is only replaced once way has been made for this text.
+  claim before io.save(path, saved) {
+    path == file.path(old @folder)
+      and saved == text.bytes
+      and ((old @stems_written).has(file) or any make_way(folder, cleared, checked) returned _ {
+        folder == old @folder and cleared == file and checked == text
+      })
+  }
+
+  // One file that can't be kept doesn't hold up the others.
+  if not @stems_written.has(file) {
+    make_way(@folder, file, text) catch e {
+      if e.reason is :canceled { fail e }
+      if @stuck.add(file) {
+        Log.line("can't keep {file.path(@folder)}, so it won't be replaced: {e}")
+      }
+
+      return
+    }
+  }
+
+  @stuck.swap_remove(file)
+  io.save(file.path(@folder), text)
+  @stems_written[file] = count
+}
+
+// Moves the file aside if replacing it with this text could lose a stem. Unlike a copy, that takes
+// no room, works on a file that can't be read, and isn't done twice after a crash.
+fn make_way(folder: Path, file: LogFile, text: Str) {
+  // So a kept file is never changed or removed.
+  claim never uses files except [io.read, io.rename_new]
+  claim before io.rename_new(from, _) { from == file.path(folder) }
+
+  claim if succeeds {
+    io.rename_new returned _
+      or io.read failed io.Error { reason: :missing, .. }
+      or (last io.read returned found and lists_no_more(found, text))
+  }
+
+  is_expendable = lists_no_more(io.read(file.path(folder)), text) catch e {
+    if e.reason is :canceled or e.reason.is_transient() { fail e }
+    e.reason is :missing
+  }
+
+  var number = 1
+  while not is_expendable {
+    kept: Path = "{folder}/{file.day}-{file.kind.name}.csv.kept-{number}"
+    io.rename_new(file.path(folder), kept) catch io.Error { reason: :exists, .. } {
+      number += 1
+      continue
+    }
+
+    Log.line("kept {kept}, since it may list stems that aren't saved")
+    return
+  }
+}
+
+// Whether what was found is a log, and the new text lists each of its stems too.
+fn lists_no_more(found: [u8], text: Str) -> Bool {
+  if found == text.bytes { return true }
+
+  earlier = listed_stems(found) else return false
+  listed_stems(text) is some(later) and later.has_all(earlier)
+}
+
+// Each row's number and `felled_at`, which every version has had. Returns none if it isn't a log.
+fn listed_stems(contents: [u8]) -> Set<(Text, Text)>? {
+  var reader = csv.named_reader(try contents.utf8(), ',') catch _ { return none }
+  (number, felled_at) = (try reader.names.find("stem"), try reader.names.find("felled_at"))
+
+  var stems = Set<(Text, Text)>()
+  while (reader.next() catch _ { return none }) {
+    stems.add((reader.row[number], reader.row[felled_at]))
+  }
+
+  stems
+}
 
 const columns: List<Text> = [
   "stem", "felled_at", "judged_at", "permit", "position_at", "latitude", "longitude", "quality",

@@ -1746,3 +1746,40 @@ test "whatever fails, a file that lists a lost stem is kept, and only once" {
     expect read_file(log_path("harvest")) == right
   })
 }
+
+test "a file that can't be kept isn't replaced until it can be, and holds up no other" {
+  with_permit(stand_permit, () => {
+    fill_both_files()
+    kept = "{log_path("harvest")}.kept-1"
+    write_file(log_path("harvest"), "not a log")
+    main_host().edit_disk(disk => disk.denied.push(kept))
+
+    since = checkpoint()
+    start([])
+    expect stem_at(5, in_115, 24.5) == reply("5,REFUSED,outside_permit")
+    wait(5s)
+    expect read_file(log_path("harvest")) == "not a log"
+    expect numbers_in("refused") == ["3", "4", "5"]
+    expect since.log_lines().count(line => line.contains("can't keep")) == 1
+
+    main_host().edit_disk(disk => disk.denied.clear())
+    wait(2s)
+    expect read_file(kept) == "not a log" and numbers_in("harvest") == ["1", "2"]
+  })
+}
+
+test "a file is kept when its day's first stem comes, if the store had lost that whole day" {
+  with_permit(stand_permit, () => {
+    lost = "stem,felled_at\r\n1,2027-03-01T08:00:00.000Z\r\n"
+    write_file(log_path("harvest"), lost)
+    expect_logged([1], in_114)
+    wait(2s)
+    expect read_file("{log_path("harvest")}.kept-1") == lost and numbers_in("harvest") == ["1"]
+
+    // Later, the file is just overwritten.
+    write_file(log_path("harvest"), lost)
+    expect_logged([2], in_114)
+    wait(2s)
+    expect read_file("{log_path("harvest")}.kept-2") is none and numbers_in("harvest") == ["1", "2"]
+  })
+}
