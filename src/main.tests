@@ -12,6 +12,7 @@ import ./samples {
   corner, nest, no_cut_zones, permit_with, rectangle, stand_permit, two_blocks, west_permit, zone,
   zoned_permit,
 }
+import ./tracking { Gap }
 
 with scenarios
 
@@ -1781,5 +1782,57 @@ test "a file is kept when its day's first stem comes, if the store had lost that
     expect_logged([2], in_114)
     wait(2s)
     expect read_file("{log_path("harvest")}.kept-2") is none and numbers_in("harvest") == ["1", "2"]
+  })
+}
+
+// ## A loss of fix in a replay
+
+test "a stem that's waiting outlasts a later GGA that gives no position" {
+  gap = each(Gap.no_fix, Gap.unreadable_position, Gap.conflicting_positions)
+  with_stand(t => {
+    wait_until(t + 20s)
+    for second in 0..=1 { report(t + 1s * second, in_stand) }
+    expect announce(1, t + 1s) == reply("1,RETRY")
+
+    match gap {
+      :no_fix => report(t + 2s, in_stand, quality: 0)
+      :unreadable_position => report(t + 2s, "north")
+      else => for latitude in [in_stand, off_stand] { report(t + 2s, latitude) }
+    }
+
+    expect announce(1, t + 1s) == reply("1,RETRY")
+    expect announce(2, t + 2s) == reply("2,RETRY")
+    expect announce(3, t + 8s) == reply("3,REFUSED,{gap.name}")
+    expect send(question("7")) == advice("7,STOP,{gap.name}")
+
+    for second in 3..=20 { report(t + 1s * second, in_stand) }
+    expect announce(1, t + 1s) == reply("1,LOGGED")
+    expect announce(2, t + 2s) == reply("2,REFUSED,{gap.name}")
+  })
+}
+
+test "a loss of fix that's recent refuses a stem at once" {
+  with_stand(t => {
+    report(t, in_stand)
+    report(t + 1s, in_stand, quality: 0)
+    expect announce(1, t) == reply("1,REFUSED,no_fix")
+    wait_until(t + 5.9s)
+    expect announce(2, t) == reply("2,REFUSED,no_fix")
+    wait_until(t + 6.001s)
+    expect announce(3, t + 6s) == reply("3,RETRY")
+    move_clock(1h)
+    expect announce(4, t) == reply("4,REFUSED,no_fix")
+  })
+}
+
+test "no stem waits behind a GGA that's undated or dated in the future" {
+  (last_quality, is_dated) = (each(4, 0), each(false, true))
+  with_stand(t => {
+    wait_until(t + 20s)
+    report(t, in_stand)
+    report(t + 1s, in_stand, last_quality)
+    _ = send(if is_dated { gga(inside, offset: 10s) } else { nmea.frame("GPGGA,,,,,,0,00,,,,,,,") })
+    wait(each(0s, 20s))
+    expect announce(1, t) == reply("1,REFUSED,{if is_dated { "clock_mismatch" } else { "no_fix" }}")
   })
 }
