@@ -1836,3 +1836,29 @@ test "no stem waits behind a GGA that's undated or dated in the future" {
     expect announce(1, t) == reply("1,REFUSED,{if is_dated { "clock_mismatch" } else { "no_fix" }}")
   })
 }
+
+test "a lawful tree is logged after a replay, whenever in it the stem is sent again" (
+  outage: List<(Place, Bool)>,
+) {
+  with_stand(t => {
+    var trees = List<Tree>()
+    wait_until(t + 30s)
+    for number, (place, conflicts) in outage.first_items(12) {
+      dated = t + 1s * number
+      report(dated, place.latitude, place.quality)
+      if conflicts { report(dated, "6130.001") }
+
+      is_lawful = place is :lawful and not conflicts
+      trees.push(Tree { number, felled_at: dated + 0.5s, is_lawful })
+      for tree in trees {
+        expect announce(tree.number, tree.felled_at) == reply("{tree.number},RETRY")
+      }
+    }
+
+    for tree in trees {
+      report(now(), in_stand)
+      answer = announce(tree.number, tree.felled_at)
+      expect answer.contains(if tree.is_lawful { ",LOGGED" } else { ",REFUSED," })
+    }
+  })
+}
