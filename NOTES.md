@@ -12,9 +12,10 @@
    of its blocks.
 2. A stem that passes every check in README.md is logged, however late within the hour it arrives.
    While the latest position is stale, a new stem that's at most an hour old, and dated at most
-   `max_age_seconds` after that position, gets `RETRY` and isn't saved. So does every new stem while a
-   new permit is being checked, and one whose position may have aged, as README.md describes. Any other
-   stem is refused, and I'm told why.
+   `max_age_seconds` after that position, gets `RETRY` and isn't saved. The same goes behind a GGA as
+   old that had no fix, was unreadable or conflicted. A new stem also waits while a new permit is being
+   checked, or if its position may have aged, as README.md describes. Any other stem is refused, and
+   I'm told why.
 3. No tree is counted twice, however often or late its datagram arrives.
 4. A sentence with a bad checksum changes nothing.
 5. A late or repeated position never replaces a newer one, and never looks fresher than it is. Nor
@@ -52,7 +53,8 @@
   rule 5 still holds up to a minute, though not across a restart or a GGA with no time.
 - A report with no usable time may cost stems, even if it's really late or a repeat. It costs those
   that were felled since the last GGA that was taken and have no verdict yet, and those until the next.
-  If it's part of a backlog, the rest of that backlog comes too late to be taken.
+  If it's part of a backlog, the rest of that backlog comes too late to be taken. No stem waits behind
+  it, even if the GGA before it was old and had no fix.
 - Lines are handled one at a time, so a slow save holds up those behind it. A stem or a question is
   judged by the positions that came before it, and by the permit and the clock when its turn comes.
 - A datagram that takes over 10 seconds to save gets no reply, so the machine has to send it again.

@@ -107,6 +107,8 @@ active by then. A new stem may be up to an hour late, but the latest position st
 After an outage, the machine should send its positions in order. Its stems may come among them, since a
 stem waits for its positions: where a new one would get `stale_position`, but is at most an hour old
 and dated at most `max_age_seconds` after the latest position, it gets `RETRY`, and nothing is saved.
+It waits in the same way if the last GGA that was taken had no fix, was unreadable or conflicted with
+another, and is over `max_age_seconds` old. It doesn't if an undated or future GGA has come since.
 
 | Reply | Meaning |
 |-|-|
@@ -248,8 +250,9 @@ they do. "The position" is the latest one that the server has taken. Two limits 
 - If it's refused, the reason is the first check that fails. For `no_cut_zone`, the zone is the first
   listed that covers the felling position.
 - It waits, with nothing saved, in just these cases:
-  - It would get `stale_position`, but is at most an hour old and dated at most `max_age_seconds` after
-    the position.
+  - The last GGA that was taken, with a fix or not, is over `max_age_seconds` old, and no undated or
+    future one has come since. The stem's number is unused, and it's at most an hour old and dated at
+    most `max_age_seconds` after that GGA.
   - It would be logged, but for how old the position looked when it came.
 - "Inside" is exact: off the boundary, with an odd number of crossings due east. A point that's
   further north, south, east or west than every corner is never inside.

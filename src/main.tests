@@ -813,11 +813,7 @@ test "an outage that's replayed in order costs no lawful tree, and logs no other
     wait_until(back_at)
     for number, place in places {
       report(t + 1s * number, place.latitude, place.quality)
-      expect announce(number, t + 1s * number + 0.5s) == reply(match place {
-        :no_fix => "{number},REFUSED,no_fix"
-        :garbled => "{number},REFUSED,unreadable_position"
-        :lawful | :unlawful | :poor_fix => "{number},RETRY"
-      })
+      expect announce(number, t + 1s * number + 0.5s) == reply("{number},RETRY")
     }
 
     for number, place in places {

@@ -38,9 +38,10 @@ pub fn Position.fix(self) -> Fix? {
 // The latest position, and its age by the steady clock, which can't be set back.
 pub data Latest {
   position: Position,
+  dated: Moment?,  // The time in its report, with a fix or not, unless that has been withdrawn.
   since_taken: Duration,
   since_made: Duration,  // This adds how old it looked when it was taken.
-}
+} where if position is :known(fix) { dated == fix.taken_at }
 
 // The positions that the tracker had when it started afresh.
 data Abandoned { at: MonotonicTime, history: History }
@@ -52,13 +53,16 @@ pub type Tracker {
   pub readonly position: Position,
   last_taken: Moment? = none,    // The time in the last report that was taken as the latest.
   earlier: History = History(),  // How each report before that stood when the next was taken.
+  is_withdrawn: Bool = false,    // A report with no usable time has come since the last was taken.
 
   // When that last report was taken, and when it was made, by the steady clock.
   steady_taken: MonotonicTime = MonotonicTime.distant_past(),
   steady_made: MonotonicTime = MonotonicTime.distant_past(),
   abandoned: List<Abandoned> = [],
 }
-  claim if @position is :known(fix) { fix.taken_at == @as_of and @last_taken == @as_of }
+  claim if @position is :known(fix) {
+    fix.taken_at == @as_of and @last_taken == @as_of and not @is_withdrawn
+  }
   claim if @last_taken is some(dated) { dated <= @as_of and @earlier.ends_before(dated) }
   claim if @last_taken is none { @earlier == History() }
 
@@ -74,9 +78,11 @@ pub fn Tracker.new(started_at: Moment) -> Tracker {
 
 pub fn Tracker.latest(self, steady: MonotonicTime) -> Latest {
   claim result.position == @position
+  claim result.dated == if @is_withdrawn { none } else { @last_taken }
 
   Latest {
     position: @position,
+    dated: if @is_withdrawn { none } else { @last_taken },
     since_taken: steady - @steady_taken,
     since_made: steady - @steady_made,
   }
@@ -191,6 +197,13 @@ pub fn Tracker.hear(edit self, report: Report, now: Moment, steady: MonotonicTim
     }
   }
 
+  // The last report that was taken keeps its time, even through a conflict, until one comes that's
+  // undated or dated in the future.
+  claim if old @as_of - now <= 2s {
+    is_usable = report_time(report, now) is some(made_at) and made_at - now <= 2s
+    @is_withdrawn == (not is_usable or (taken is none and old @is_withdrawn))
+  }
+
   // A position's real age counts from when it was taken, and nothing else renews it.
   claim if @position is :known(_) {
     if taken is some(made_at) {
@@ -291,6 +304,7 @@ fn Tracker.hear_dated(
     @last_taken = taken_at
     @as_of = taken_at
     @position = position
+    @is_withdrawn = false
     @steady_taken = steady
     @steady_made = steady - (now - taken_at)
   } else if taken_at == @as_of and @position is :known(_) and position != @position {
@@ -303,4 +317,5 @@ fn Tracker.hear_dated(
 fn Tracker.withdraw(edit self, gap: Gap, now: Moment) {
   @as_of = max(@as_of, now + max_clock_lead)
   @position = :unknown(gap)
+  @is_withdrawn = true
 }

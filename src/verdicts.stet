@@ -147,11 +147,11 @@ pub spec fn waits_for_positions(
   permit: Permit,
   now: Moment,
 ) -> Bool {
-  is_stale = latest.position is :known(fix)
-    and now - fix.taken_at >= -2s
-    and now - fix.taken_at > permit.max_age
+  is_stale = latest.dated is some(dated)
+    and now - dated >= -2s
+    and now - dated > permit.max_age
     and now - felled_at <= 1h
-    and felled_at - fix.taken_at <= permit.max_age
+    and felled_at - dated <= permit.max_age
   only_looked_old = is_permitted(felled_at, latest.position, felling, permit, now)
     and latest.since_taken <= permit.max_age + 2s < latest.since_made
   is_stale or only_looked_old
@@ -168,17 +168,18 @@ pub fn judge_or_wait(
   claim (result is none) == waits_for_positions(felled_at, latest, felling, permit, now)
   claim if result is some(given) { given == judge(felled_at, latest, felling, permit, now) }
 
-  // Only a stem that would be refused for the latest position's age is kept waiting.
+  // Only a stem that would be refused for want of a recent position is kept waiting.
   claim if result is none {
     judge(felled_at, latest, felling, permit, now) is :refused(:stale_position)
-      | :refused(:position_unknown(:clock_mismatch))
+      | :refused(:position_unknown(_))
   }
 
-  is_stale = latest.position is :known(fix)
-    and not tracking.is_in_future(fix.taken_at, now)
-    and now - fix.taken_at > permit.max_age
+  // An old report says nothing of the machine now, even if it had no fix.
+  is_stale = latest.dated is some(dated)
+    and not tracking.is_in_future(dated, now)
+    and now - dated > permit.max_age
     and not is_too_late(felled_at, now)
-    and felled_at - fix.taken_at <= permit.max_age
+    and felled_at - dated <= permit.max_age
 
   // Either the position really is old, or the clock was fast when it came and has been put right.
   // A refusal is final, so the next position has to settle it.

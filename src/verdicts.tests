@@ -38,7 +38,13 @@ fn outcome(
   }
 
   position = fix(felled_after_fix, quality, longitude)
-  latest = Latest { position, since_taken: real_age, since_made: real_age }
+  latest = Latest {
+    position,
+    dated: position.fix()?.taken_at,
+    since_taken: real_age,
+    since_made: real_age,
+  }
+
   match judge(
     Moment.epoch(),
     latest,
