@@ -1858,3 +1858,29 @@ test "a lawful tree is logged after a replay, whenever in it the stem is sent ag
     }
   })
 }
+
+// ## A repeat under another permit
+
+test "a repeat of another permit's stem is printed, since it may be a new tree" {
+  with_stand(t => {
+    sentence = stem(1)
+    expect send(gga_at(in_114, 24.5) + sentence) == reply("1,LOGGED")
+    before_repeat = checkpoint()
+    expect send(sentence) == reply("1,LOGGED") and before_repeat.log_lines().is_empty()
+
+    switch_to(next_stand_permit())
+    for delay in [0h, 72h] {
+      move_clock(delay)
+      wait(2s)
+      since = checkpoint()
+      expect send(gga_at(61.6, 24.5) + sentence) == reply("1,LOGGED")
+      expect since.log_lines() is [line]
+        and line.contains("stem 1 ")
+        and line.contains("Stand 114")
+        and line.contains("{t}")
+    }
+
+    expect log_rows("harvest") is [row] and row.starts_with("1,{t},")
+    expect stored_rows("stems").size == 1
+  })
+}
