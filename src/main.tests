@@ -1884,3 +1884,32 @@ test "a repeat of another permit's stem is printed, since it may be a new tree" 
     expect stored_rows("stems").size == 1
   })
 }
+
+type OneOfTwo = Int where 0 <= it <= 1
+data Sending { permit: OneOfTwo, number: OneOfTwo, second: OneOfTwo, is_inside: Bool }
+
+test "each stem that's answered has a row under the active permit, or else a line that says where" (
+  sendings: List<Sending>,
+) {
+  with_stand(t => {
+    var saved_under = Map<(Int, Int), Text>()
+    for sending in sendings {
+      name = "Stand {114 + sending.permit}"
+      switch_to(stand_permit.replace("Stand 114", name))
+      _ = send(gga_at(if sending.is_inside { in_114 } else { in_115 }, 24.5))
+
+      since = checkpoint()
+      felled_at = t + 1s * sending.second
+      expect not announce(sending.number, felled_at).contains("RETRY")
+      first_name = copy saved_under.get_or_insert((sending.number, sending.second), name)
+      if first_name == name {
+        expect since.log_lines().is_empty()
+      } else {
+        expect since.log_lines() is [line]
+          and ["stem {sending.number} ", first_name, "{felled_at}"].all(part => line.contains(part))
+      }
+    }
+
+    expect stored_rows("stems").size == saved_under.size
+  })
+}
