@@ -1,10 +1,9 @@
 # Notes
 
 ## Open questions about the spec
-- **Is a stem with another permit's number and exact time a repeat?** Here it is, even days later, since
-  a sentence names no permit and no date, and rule 3 comes first. So a new site's tree that has both by
-  chance gets the earlier tree's verdict, whatever that was, and no row. That's likelier now that numbers
-  start again, above all if the machine's times have no fraction of a second.
+- **What if a position looked old when it came, and the server's clock is then set back?** Either it
+  really is old, and rule 13 forbids logging, or the clock was fast, and rule 2 forbids refusing. Here a
+  stem that would be logged waits for the next position, and a question gets `STOP,clock_mismatch`.
 
 ## Rules that must always hold
 1. A stem is logged only if the machine's latest position is recent, and both it and the stem's
@@ -42,6 +41,7 @@
   or stop the server. A mistake is printed once for each change to the file, and at SIGHUP.
 - If the permit file is replaced during a check, the newest contents are checked first. If they have a
   mistake, the check that they interrupted starts again, and stems go on waiting, so that rule 12 holds.
+- While a new permit is being checked, a repeat is only printed if it isn't the old permit's.
 - A permit file that's replaced again within a second may never be seen.
 - Two different GGAs with one time conflict, as from two receivers, or from several reports a second
   with whole-second times.

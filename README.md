@@ -110,6 +110,12 @@ and dated at most `max_age_seconds` after the latest position, it gets `RETRY`, 
 It waits in the same way if the last GGA that was taken had no fix, was unreadable or conflicted with
 another, and is over `max_age_seconds` old. It doesn't if an undated or future GGA has come since.
 
+A sentence names no permit and no date, so **a new tree with an earlier stem's number and time of day is
+taken for a repeat,** even days later or at another site. It gets that stem's verdict, and no row. Have
+the machine **send its times with milliseconds,** which makes that far less likely. Whenever a repeat's
+saved stem belongs to a permit other than the active one, the server prints its number, that permit's
+name and its saved `felled_at`. Under the same permit, nothing is printed.
+
 | Reply | Meaning |
 |-|-|
 | `$PHRVR,17,LOGGED*hh` | The stem is in the harvest log. |
@@ -299,6 +305,7 @@ The rest is only tested:
 - Refusing a bad or repeated name, an empty `blocks`, and a zone's margin or corner that's out of range.
 - That a distance errs only towards refusing, by at most 1% of the margin plus 1 cm. It's compared with
   a slow model of WGS 84, for edges of every length, up to the limits of latitude and margin.
+- That a repeat of another permit's stem is printed.
 - That every datagram is handled, the words for the reasons, and framing and sending the replies.
 - That every day's files are written and kept up to date, their names and the kept files', and how
   degrees are written.

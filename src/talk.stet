@@ -216,6 +216,11 @@ fn announce(stem: Stem, tracker: Tracker) -> Text {
     return "RETRY"
   }
 
+  // Only a repeat can have been saved under another permit, and it may really be a new tree.
+  if database.state().entry_for(stem) is some(saved) and saved.permit != standing.permit.name {
+    Log.line("stem {stem.number} repeats one under {saved.permit}, felled at {saved.felled_at}")
+  }
+
   match verdict {
     some(:logged) => "LOGGED"
     some(:refused(refusal)) => "REFUSED,{refusal.reason()}"
