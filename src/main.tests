@@ -1299,13 +1299,15 @@ test "when several senders use one number during a switch, each permit logs it o
 
           // One that comes during the permit's check is asked for again.
           if send(sentence, from: "sender-{i}", patience: 2s) == reply("1,RETRY") {
-            _ = send(sentence, from: "sender-{i}", patience: 2s)
+            wait(1s)
+            expect not send(sentence, from: "sender-{i}", patience: 2s).contains("RETRY")
           }
         }),
       ),
     )
 
-    // This one is only logged if they all came before the switch.
+    // This one is only logged if they all came before the switch. It mustn't have a sender's time.
+    wait(1s)
     _ = stem_at(1, in_114, 24.5)
     expect stems_in("harvest") == ["Stand 114: 1", "Stand 115: 1"]
     expect endings_in("refused") == List<Text>.filled(3, ",number_in_use,")
