@@ -136,6 +136,10 @@ fn watch(path: Path) {
 
 fn look(path: Path, last: Sighting?) -> Sighting {
   stat = io.stat(path) catch _ { none }  // The read then fails too, and says why.
+
+  // Main has read all that a pipe held, and another read could wait forever.
+  if stat?.kind is some(:pipe | :socket | :char_device) { return Sighting { stat, contents: none } }
+
   contents = Frozen.of(permits.read(path) catch mistake {
     unreadable = Sighting { stat, contents: none }
     if unreadable != last and not tasks.is_canceled() { report_mistake(mistake) }
