@@ -42,7 +42,8 @@
 - If the permit file is replaced during a check, the newest contents are checked first. If they have a
   mistake, the check that they interrupted starts again, and stems go on waiting, so that rule 12 holds.
 - While a new permit is being checked, a repeat is only printed if it isn't the old permit's.
-- A permit file that's replaced again within a second may never be seen.
+- A permit file that's replaced again within a second may never be seen. One that's a pipe is only read
+  at the start.
 - Two different GGAs with one time conflict, as from two receivers, or from several reports a second
   with whole-second times.
 - No sentence carries a date, so a time is taken as the nearest one to the server's clock. A GGA that's
@@ -68,7 +69,7 @@
   starts afresh.
 - For 12 hours after tracking starts afresh, a GGA isn't taken if it repeats one of the positions that
   were forgotten, or has the time of one that had no fix or was withdrawn. Any other old GGA that
-  arrives when the clock shows its time can't be told from a new one.
+  arrives when the clock shows its time can't be told from a new one, and nor can any after a restart.
 - Through a step back of up to a minute, the clock that judges stems and questions doesn't go back past
   the last stem that was saved since the start.
 - Past positions are kept for 61 minutes by their own times, which covers a stem's hour even if the

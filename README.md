@@ -120,7 +120,7 @@ name and its saved `felled_at`. Under the same permit, nothing is printed.
 |-|-|
 | `$PHRVR,17,LOGGED*hh` | The stem is in the harvest log. |
 | `$PHRVR,17,REFUSED,reason*hh` | It isn't, and never will be. |
-| `$PHRVR,17,RETRY*hh` | There's no verdict yet, because the stem is waiting for its positions or a new permit's check, or saving failed. |
+| `$PHRVR,17,RETRY*hh` | There's no verdict yet, because the stem is waiting for its positions or a permit's check, or saving failed. |
 
 A question is judged afresh each time, in its turn among the lines, as a new stem dated at the latest
 position's time. It changes nothing, and a later stem is judged as usual, whatever the answer was.
@@ -188,7 +188,7 @@ withdrawn, if the stem was over an hour old, or if it was saved by a version wit
 `block` names the first listed block that the row's felling position is inside, whatever the verdict.
 It's empty if there's none, if the permit had a plain `boundary`, or in a row from an earlier version.
 `zone` is only filled for `no_cut_zone`, and names the first listed zone that covers that position.
-A version without those two columns can't open a data folder once this one has saved a stem there.
+A version without those two columns can't open a data folder in which a stem has a block or a zone.
 
 The server overwrites those files, and writes them all again when it starts, so edit only a copy.
 
@@ -242,8 +242,8 @@ they do. "The position" is the latest one that the server has taken. Two limits 
   its line is handled. Nothing else saves a stem, and nothing that's received can switch the permit.
 - A permit only judges if its file was looked at in the last 2 seconds, and no new contents were waiting
   to be checked when the line's turn came. Otherwise a new stem waits, with nothing saved, and a repeat
-  gets its verdict. **That each look notices a new file is only tested.** The next rules are for a
-  permit that may judge.
+  gets its verdict. **Looking at the file, and noting what's new and when, is only tested.** The next
+  rules are for a permit that may judge.
 - Its number is in use exactly when a saved stem, logged or refused, has that number and the active
   permit's name. So no new stem gets `number_in_use` because of another permit's stems.
 - It's logged exactly when all of these hold:
@@ -256,9 +256,9 @@ they do. "The position" is the latest one that the server has taken. Two limits 
 - If it's refused, the reason is the first check that fails. For `no_cut_zone`, the zone is the first
   listed that covers the felling position.
 - It waits, with nothing saved, in just these cases:
-  - The last GGA that was taken, with a fix or not, is over `max_age_seconds` old, and no undated or
-    future one has come since. The stem's number is unused, and it's at most an hour old and dated at
-    most `max_age_seconds` after that GGA.
+  - The last GGA that was taken, with a fix or not, is over `max_age_seconds` old, and hasn't been
+    withdrawn for an undated or future one, or for a step back of the clock. The stem's number is unused,
+    and it's at most an hour old and dated at most `max_age_seconds` after that GGA.
   - It would be logged, but for how old the position looked when it came.
 - "Inside" is exact: off the boundary, with an odd number of crossings due east. A point that's
   further north, south, east or west than every corner is never inside.
@@ -272,7 +272,7 @@ they do. "The position" is the latest one that the server has taken. Two limits 
 
 **Asking**
 - A question gets `checking_permit` if the permit may not judge, by the same rule as for a stem.
-- Otherwise it's judged by the same checks as a stem with an unused number that's dated at the
+- Any other is judged by the same checks as a stem with an unused number that's dated at the
   position's time, and by the same positions and permit. It gets `CLEAR` exactly when those pass, and
   otherwise the first reason, with any zone's name. That both go by the same clock is only tested.
 - A question doesn't change the positions, the permit or the saved stems.
@@ -295,8 +295,8 @@ before the reply, is only tested.**
   numbers. The same goes for the refused stems' file. A name gains a `'` where a spreadsheet could take
   it for a formula.
 - The first time after a start, a file is only replaced if it's missing, has been renamed, or was found
-  to list no stem that the new one lacks. **Comparing the two is only tested.** Nothing but a day's two
-  files is overwritten or renamed there, and a rename never replaces a file.
+  to list no stem that the new one lacks. **Comparing the two is only tested.** Writing a day's files
+  overwrites or renames nothing else, and a rename never replaces a file.
 
 The rest is only tested:
 - Decoding a permit's JSON, accepting a sound boundary and refusing one that crosses itself, and

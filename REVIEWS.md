@@ -104,3 +104,7 @@ Each of these was seen. They're numbered on from the last review's.
 13. **Should ignored lines be reported?** Sentences that ended in just CR, in LF CR, or with a space or
     a NUL after the checksum got no reply and no message. Nor did those behind an NMEA tag block. A
     machine that sends them logs nothing, and nobody is told why.
+
+## Since then
+The second review's three bugs and gaps 1, 3, 4, 7, 8 and 12 have been dealt with, as README.md and
+NOTES.md now describe. The owner settled the other gaps as the program behaves.

@@ -27,7 +27,11 @@ pub type LogFiles {
   is_failing: Bool = false,
 }
 
-pub fn LogFiles.new(folder: Path) -> LogFiles { LogFiles { folder } }
+pub fn LogFiles.new(folder: Path) -> LogFiles {
+  claim result.stems_written.size == 0
+
+  LogFiles { folder }
+}
 
 // Runs until it's canceled.
 pub fn LogFiles.keep_up_to_date(edit self) {
@@ -90,6 +94,12 @@ fn LogFiles.replace(edit self, file: LogFile, text: Str, count: Int) {
       and ((old @stems_written).has(file) or any make_way(folder, cleared, checked) returned _ {
         folder == old @folder and cleared == file and checked == text
       })
+  }
+
+  claim every other: LogFile {
+    if @stems_written.has(other) {
+      (old @stems_written).has(other) or (other == file and io.save returned _)
+    }
   }
 
   // One file that can't be kept doesn't hold up the others.

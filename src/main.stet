@@ -21,9 +21,11 @@ import ./tracking
 claim never uses saved_state.Database.change except [talk.announce, talk.store_time]
 claim never uses talk.announce except [talk.serve]
 
-// Only the permit file can switch the permit.
+// Only the permit file can switch the permit, or let it go on judging.
 claim never uses ActivePermit.offer except [active_permit.follow_file]
 claim never uses ActivePermit.accept except [active_permit.follow_file]
+claim never uses ActivePermit.reject except [active_permit.follow_file]
+claim never uses ActivePermit.mark_seen except [active_permit.follow_file]
 
 data Options is cli.Cli {
   listen: net.Address,  // where the machine sends its datagrams

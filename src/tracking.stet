@@ -79,6 +79,7 @@ pub fn Tracker.new(started_at: Moment) -> Tracker {
 pub fn Tracker.latest(self, steady: MonotonicTime) -> Latest {
   claim result.position == @position
   claim result.dated == if @is_withdrawn { none } else { @last_taken }
+  claim result.since_taken == steady - @steady_taken and result.since_made == steady - @steady_made
 
   Latest {
     position: @position,
