@@ -1,10 +1,5 @@
 # Notes
 
-## Open questions about the spec
-- **What if a position looked old when it came, and the server's clock is then set back?** Either it
-  really is old, and rule 13 forbids logging, or the clock was fast, and rule 2 forbids refusing. Here a
-  stem that would be logged waits for the next position, and a question gets `STOP,clock_mismatch`.
-
 ## Rules that must always hold
 1. A stem is logged only if the machine's latest position is recent, and both it and the stem's
    felling position are of a quality that the active permit accepts, and inside its boundary or one
@@ -67,6 +62,9 @@
 - If the server's clock is set back, and a GGA arrives while the position is over 2 seconds ahead of it,
   the position is withdrawn, and the next has to be newer. If that would take over a minute, tracking
   starts afresh.
+- If a position looked old when it came, and the server's clock is then set back, it may really be old,
+  or the clock may have been fast. So a stem that would be logged waits for the next position, and a
+  question gets `STOP,clock_mismatch`.
 - For 12 hours after tracking starts afresh, a GGA isn't taken if it repeats one of the positions that
   were forgotten, or has the time of one that had no fix or was withdrawn. Any other old GGA that
   arrives when the clock shows its time can't be told from a new one, and nor can any after a restart.
