@@ -4,57 +4,23 @@ import tasks
 import server/scenarios {
   becomes_true, checkpoint, main_host, move_clock, power_loss, read_file, read_file_bytes,
   reload_config, remove_file, send_sigterm, set_disk_fault, start, stored_rows, udp_connect_to,
-  wait, write_bytes, write_file,
+  wait, write_file,
 }
 import ./nmea
 import ./permits { Checker }
 import ./samples {
-  corner, nest, no_cut_zones, permit_with, rectangle, stand_permit, two_blocks, west_permit, zone,
-  zoned_permit,
+  corner, east_permit, nest, next_stand_permit, no_cut_zones, permit_with, rectangle, stand_permit,
+  two_blocks, west_permit, zone, zoned_permit,
 }
 import ./tracking { Gap }
+import ./scenes/harness {
+  advice, announce, boundary, clock, dated_gga, endings_in, expect_logged, gga, gga_at, hhmmss,
+  in_114, in_115, in_stand, inside, log_path, log_rows, now, numbers_in, off_stand, outside,
+  positions_in, question, rename_over, reply, report, send, stem, stem_at, stems_in, switch_to,
+  wait_until, with_permit, with_server, with_stand,
+}
 
 with scenarios
-
-fn with_server(scene: fn()) { with_permit(west_permit, scene) }
-
-fn with_permit(permit: Str, scene: fn()) {
-  scenarios.run(
-    main,
-    settings: ["--listen", "127.0.0.1:8090", "--permit", "permit.json", "--data", "data"],
-    files: [("permit.json", permit)],
-    () => {
-      udp_connect_to("machine", 8090)
-      wait(1s)
-      scene()
-    },
-  )
-}
-
-// Sends one datagram, and returns the reply, which is empty if there wasn't one.
-fn send(datagram: Str, from: Str = "machine", patience: Duration = 100ms) -> Text {
-  write_bytes(from, datagram, patience).bytes().utf8_lossy()
-}
-
-fn reply(fields: Str) -> Text { nmea.frame("PHRVR,{fields}") }
-
-fn now() -> Moment { Moment.from_ms(checkpoint().at) }
-
-fn hhmmss(moment: Moment) -> Text { "{moment}"[11..23].replace(":", "") }
-
-// The machine's clock, as hhmmss.sss.
-fn clock(offset: Duration = 0s) -> Text { hhmmss(now() + offset) }
-
-// Longitudes, which are named for where they lie in the west permit.
-const inside = "02430.000"
-const boundary = "02500.000"
-const outside = "02530.000"
-
-fn gga(longitude: Str, quality: Int = 4, offset: Duration = 0s) -> Text {
-  nmea.frame("GNGGA,{clock(offset)},6130.000,N,{longitude},E,{quality},12,0.8,120.5,M,19.1,M,,")
-}
-
-fn stem(number: Int, offset: Duration = 0s) -> Text { nmea.frame("PHRVS,{number},{clock(offset)}") }
 
 test "a stem is logged only from a good position, and otherwise the reason is given" {
   with_server(() => {
@@ -282,11 +248,6 @@ test "a shutdown is prompt and clean" {
   })
 }
 
-// The square next to the west permit's, on the `outside` side. It accepts plain GPS too.
-fn east_permit() -> Text {
-  west_permit.replace("west", "east").replace("24", "26").replace("[4, 5]", "[1, 4]")
-}
-
 test "replacing the file switches the permit, and earlier verdicts stand" {
   with_server(() => {
     (logged, refused) = (stem(1), stem(2))
@@ -356,16 +317,6 @@ test "a permit file with a mistake is reported, and can't replace a permit or st
 }
 
 // ## The log's files
-
-// A scene begins on 2027-03-01.
-fn log_rows(kind: Str, date: Str = "2027-03-01") -> List<Text> {
-  text = read_file("data/log/{date}-{kind}.csv") else return []
-  text.lines()[1..].map(line => "{line}")
-}
-
-fn numbers_in(kind: Str, date: Str = "2027-03-01") -> List<Text> {
-  log_rows(kind, date).map(row => "{row.cut(',').0}")
-}
 
 test "each stem is listed once, with its permit and position, in the file for its verdict" {
   with_server(() => {
@@ -454,40 +405,6 @@ test "whatever fails, the files catch up with the verdicts" {
 }
 
 // ## Where a stem was felled
-
-// Latitudes, which are named for where they lie in the stand's permit.
-const in_stand = "6130.000"
-const off_stand = "6130.200"
-
-// The scene is given a time at which the server is already listening.
-fn with_stand(scene: fn(Moment)) { with_permit(stand_permit, () => scene(now())) }
-
-fn dated_gga(dated: Moment, latitude: Str, quality: Int = 4) -> Text {
-  nmea.frame("GNGGA,{hhmmss(dated)},{latitude},N,02430.000,E,{quality},12,0.8,120.5,M,19.1,M,,")
-}
-
-fn wait_until(moment: Moment) {
-  if moment > now() { wait(moment - now()) }
-}
-
-// Sends a GGA at its own time, or at once if that has passed.
-fn report(dated: Moment, latitude: Str, quality: Int = 4) {
-  wait_until(dated)
-  expect send(dated_gga(dated, latitude, quality)) == ""
-}
-
-fn announce(number: Int, felled_at: Moment) -> Text {
-  send(nmea.frame("PHRVS,{number},{hhmmss(felled_at)}"))
-}
-
-// Each row's cells for the latest position, and then for the felling position.
-fn positions_in(kind: Str, date: Str = "2027-03-01") -> List<(Text, Text)> {
-  wait(2s)
-  log_rows(kind, date).map(row => {
-    cells = row.split(',').list()
-    (cells[4..8].join(","), cells[8..12].join(","))
-  })
-}
 
 fn cells_inside(dated: Moment, quality: Int = 4) -> Text {
   "{dated},61.500000000,24.500000000,{quality}"
@@ -826,28 +743,6 @@ test "an outage that's replayed in order costs no lawful tree, and logs no other
 
 // ## Blocks
 
-// Writes degrees north or east as a GGA does.
-fn angle_field(degrees: F64, degree_digits: Int) -> Text {
-  millionths = (degrees * 60e6).round().to_int() else panic("it's on the map")
-  minutes = "{(millionths / 1_000_000 % 60).zero_pad(2)}.{(millionths % 1_000_000).zero_pad(6)}"
-  "{(millionths / 60_000_000).zero_pad(degree_digits)}{minutes}"
-}
-
-fn gga_at(latitude: F64, longitude: F64, quality: Int = 4, offset: Duration = 0s) -> Text {
-  place = "{angle_field(latitude, 2)},N,{angle_field(longitude, 3)},E"
-  nmea.frame("GNGGA,{clock(offset)},{place},{quality},12,0.8,120.5,M,19.1,M,,")
-}
-
-fn stem_at(number: Int, latitude: F64, longitude: F64, quality: Int = 4) -> Text {
-  send(gga_at(latitude, longitude, quality) + stem(number))
-}
-
-// Each row's cells from `block` on.
-fn endings_in(kind: Str) -> List<Text> {
-  wait(2s)
-  csv.rows(log_rows(kind).join("\n"), ',').map(cells => cells[12..].join(","))
-}
-
 test "a stem is logged inside any block, and not on the edge between two" {
   with_permit(zoned_permit(), () => {
     expect stem_at(1, 61.5, 24.5) == reply("1,LOGGED")
@@ -1016,9 +911,6 @@ test "a name that begins with a hyphen can't run as a formula in a spreadsheet" 
 
 // ## Asking first
 
-fn question(number: Str) -> Text { nmea.frame("PHRVQ,{number}") }
-fn advice(fields: Str) -> Text { nmea.frame("PHRVA,{fields}") }
-
 test "a question is answered in its turn among the lines, and leaves no trace" {
   with_permit(zoned_permit(), () => {
     expect send(question("7")) == advice("7,STOP,no_position")
@@ -1146,31 +1038,8 @@ test "a question gets CLEAR exactly when a stem with the position's time is logg
 
 // ## Each permit's own numbers
 
-// The stand's permit is named Stand 114, and this one lies north of it.
-fn next_stand_permit() -> Text {
-  stand_permit.replace("114", "115").replace("61.498", "61.508").replace("61.502", "61.512")
-}
-
-// The latitudes of their middles.
-const in_114 = 61.5
-const in_115 = 61.51
-
-fn switch_to(permit: Str) { reload_config([("permit.json", permit)]) }
-
-fn expect_logged(numbers: [Int], latitude: F64) {
-  for number in numbers {
-    expect stem_at(number, latitude, 24.5) == reply("{number},LOGGED")
-  }
-}
-
 fn expect_in_use(number: Int, latitude: F64) {
   expect stem_at(number, latitude, 24.5) == reply("{number},REFUSED,number_in_use")
-}
-
-// Each row's permit and number.
-fn stems_in(kind: Str, date: Str = "2027-03-01") -> List<Text> {
-  wait(2s)
-  csv.rows(log_rows(kind, date).join("\n"), ',').map(cells => "{cells[3]}: {cells[0]}")
 }
 
 test "stem numbers start again with the next permit" {
@@ -1362,11 +1231,6 @@ SlowChecker is Checker {
     if contents.ends_with(long("")) and tasks.sleep(long_check) is not :woke { return :canceled }
     Checker.check(contents)
   }
-}
-
-fn rename_over(permit: Str) {
-  remove_file("permit.json")
-  write_file("permit.json", permit)
 }
 
 // The sound ones all have the stand's boundary, and differ in their names.
@@ -1638,8 +1502,6 @@ test "whatever the clock does, nothing is cleared or logged from a position that
 }
 
 // ## Files that know more than the store
-
-fn log_path(kind: Str, date: Str = "2027-03-01") -> Text { "data/log/{date}-{kind}.csv" }
 
 type Tampering =
   | nothing

@@ -14,6 +14,11 @@ pub const west_permit = """
   }
   """
 
+// The square next to the west permit's, to its east. It accepts plain GPS too.
+pub fn east_permit() -> Text {
+  west_permit.replace("west", "east").replace("24", "26").replace("[4, 5]", "[1, 4]")
+}
+
 // The permit in README.md.
 pub const stand_permit = """
   \{
@@ -28,6 +33,11 @@ pub const stand_permit = """
     ]
   }
   """
+
+// The stand's permit is named Stand 114, and this one lies north of it.
+pub fn next_stand_permit() -> Text {
+  stand_permit.replace("114", "115").replace("61.498", "61.508").replace("61.502", "61.512")
+}
 
 // ## Permits that are built from their parts
 
