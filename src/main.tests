@@ -14,10 +14,10 @@ import ./samples {
 }
 import ./tracking { Gap }
 import ./scenes/harness {
-  advice, announce, boundary, clock, dated_gga, endings_in, expect_logged, gga, gga_at, hhmmss,
-  in_114, in_115, in_stand, inside, log_path, log_rows, now, numbers_in, off_stand, outside,
-  positions_in, question, rename_over, reply, report, send, stem, stem_at, stems_in, switch_to,
-  wait_until, with_permit, with_server, with_stand,
+  Spot, advice, announce, endings_in, expect_logged, garbled_latitude, garbled_longitude, gga,
+  hhmmss, in_next_stand, inside, log_path, log_rows, now, numbers_in, off_stand, outside,
+  positions_in, question, rename_over, reply, report, send, spot, stem, stem_at, stems_in,
+  switch_to, wait_until, with_permit, with_server, with_stand,
 }
 
 with scenarios
@@ -27,11 +27,11 @@ test "a stem is logged only from a good position, and otherwise the reason is gi
     expect send(gga(inside)) == ""
     expect send(stem(1)) == reply("1,LOGGED")
     expect send(gga(outside) + stem(2)) == reply("2,REFUSED,outside_permit")
-    expect send(gga(boundary) + stem(3)) == reply("3,REFUSED,on_boundary")
+    expect send(gga(spot(61.5, 25.0)) + stem(3)) == reply("3,REFUSED,on_boundary")
     expect send(gga(inside, quality: 1) + stem(4)) == reply("4,REFUSED,unaccepted_quality")
     expect send(gga(inside, quality: 0) + stem(5)) == reply("5,REFUSED,no_fix")
-    expect send(gga("east") + stem(6)) == reply("6,REFUSED,unreadable_position")
-    expect send(gga(inside, offset: 1h) + stem(7)) == reply("7,REFUSED,clock_mismatch")
+    expect send(gga(garbled_longitude) + stem(6)) == reply("6,REFUSED,unreadable_position")
+    expect send(gga(inside, dated: now() + 1h) + stem(7)) == reply("7,REFUSED,clock_mismatch")
     wait(2s)
     expect send(gga(inside) + gga(outside) + stem(8)) == reply("8,REFUSED,conflicting_positions")
     expect send(gga(inside, quality: 5) + stem(9)) == reply("9,LOGGED")
@@ -62,19 +62,20 @@ test "a late position doesn't put the machine back inside, even after a restart"
 
 test "a late position from a machine whose clock is ahead doesn't undo a lost fix" {
   with_server(() => {
-    _ = send(gga(inside, offset: 1s))
-    late = gga(inside, offset: 1.4s)
+    _ = send(gga(inside, dated: now() + 1s))
+    late = gga(inside, dated: now() + 1.4s)
     _ = send("$GPGGA,,,,,,0,00,99.99,,,,,,*48\r\n")
     expect send(late + stem(1)) == reply("1,REFUSED,no_fix")
     wait(500ms)
-    expect send(gga(inside, offset: 1.5s) + stem(2, offset: 1.5s)) == reply("2,LOGGED")
+    expect send(gga(inside, dated: now() + 1.5s) + stem(2, dated: now() + 1.5s))
+      == reply("2,LOGGED")
   })
 }
 
 test "a late position from a machine whose clock is ahead isn't taken after a quick restart" {
   with_server(() => {
-    late = gga(inside, offset: 1.9s)
-    _ = send(gga(outside, offset: 2s))
+    late = gga(inside, dated: now() + 1.9s)
+    _ = send(gga(outside, dated: now() + 2s))
     power_loss()
     start([])
     expect send(late + stem(1)) == reply("1,REFUSED,no_position")
@@ -86,7 +87,7 @@ test "a late position from a machine whose clock is ahead isn't taken after a qu
 
 test "a repeat of an old, unreadable GGA doesn't cost a stem" {
   with_server(() => {
-    garbled = gga("east")
+    garbled = gga(garbled_longitude)
     _ = send(garbled)
     wait(4s)
     expect send(gga(inside) + garbled + stem(1)) == reply("1,LOGGED")
@@ -95,8 +96,8 @@ test "a repeat of an old, unreadable GGA doesn't cost a stem" {
 
 test "a late position from a machine whose clock is far ahead doesn't undo an unreadable GGA" {
   with_server(() => {
-    late = gga(inside, offset: 4s)
-    _ = send(gga("east", offset: 5s))
+    late = gga(inside, dated: now() + 4s)
+    _ = send(gga(garbled_longitude, dated: now() + 5s))
     wait(2.5s)
     expect send(late + stem(1)) == reply("1,REFUSED,clock_mismatch")
   })
@@ -115,9 +116,10 @@ test "a tree that was felled outside isn't logged once the machine is back insid
 test "a position with a bad checksum neither moves the machine nor refreshes it" {
   with_server(() => {
     _ = send(gga(inside))
-    expect send(gga(inside).replace(inside, outside) + stem(1)) == reply("1,LOGGED")
+    expect send(gga(inside).replace(inside.longitude, outside.longitude) + stem(1))
+      == reply("1,LOGGED")
     wait(6s)
-    expect send(gga(outside).replace(outside, inside) + stem(2))
+    expect send(gga(outside).replace(outside.longitude, inside.longitude) + stem(2))
       == reply("2,REFUSED,stale_position")
   })
 }
@@ -139,7 +141,7 @@ test "when several senders use one number at once, just one stem is logged" {
     _ = send(gga(inside))
     replies = simulate(only: [], () => tasks.map_index(3, i => {
       udp_connect_to("sender-{i}", 8090)
-      send(nmea.frame("PHRVS,1,{clock(100ms * i)}"), from: "sender-{i}", patience: 2s)
+      send(stem(1, dated: now() + 100ms * i), from: "sender-{i}", patience: 2s)
     }))
 
     expect replies.count(it => it == reply("1,LOGGED")) == 1
@@ -321,7 +323,7 @@ test "a permit file with a mistake is reported, and can't replace a permit or st
 test "each stem is listed once, with its permit and position, in the file for its verdict" {
   with_server(() => {
     expect send(stem(1)) == reply("1,REFUSED,no_position")
-    time = "{Moment.from_ms(checkpoint().at)}"
+    time = "{now()}"
     datagram = gga(inside) + stem(2)
     for _ in 0..2 { expect send(datagram) == reply("2,LOGGED") }
     later = now()
@@ -374,7 +376,7 @@ test "a row names the permit that judged it, and that name can't add a row or a 
     expect send(gga(inside) + stem(1)) == reply("1,LOGGED")
     south_west = west_permit.replace(": 6", ": -6").replace(": 2", ": -2")
     reload_config([("permit.json", south_west.replace("west", `a,\"b\"\n9`))])
-    position = nmea.frame("GPGGA,{clock()},6115.000,S,02445.000,W,5")
+    position = nmea.frame("GPGGA,{hhmmss(now())},6115.000,S,02445.000,W,5")
     expect send(position + stem(2)) == reply("2,LOGGED")
     wait(2s)
 
@@ -416,7 +418,7 @@ const no_cells = ",,,"
 test "a tree that was felled outside is refused, though its sentence arrives from inside" {
   with_stand(t => {
     report(t, off_stand)
-    report(t + 3s, in_stand)
+    report(t + 3s, inside)
     expect announce(1, t + 0.5s) == reply("1,REFUSED,outside_permit")
     expect announce(2, t + 3s) == reply("2,LOGGED")
     expect positions_in("refused") == [(cells_inside(t + 3s), cells_outside(t))]
@@ -425,9 +427,9 @@ test "a tree that was felled outside is refused, though its sentence arrives fro
 
 test "a tree that was felled with a poor fix or none is refused, though the fix is good now" {
   with_stand(t => {
-    report(t, in_stand, quality: 1)
-    report(t + 1s, in_stand, quality: 0)
-    report(t + 2s, in_stand)
+    report(t, inside, quality: 1)
+    report(t + 1s, inside, quality: 0)
+    report(t + 2s, inside)
     expect announce(1, t + 0.5s) == reply("1,REFUSED,unaccepted_quality")
     expect announce(2, t + 1.5s) == reply("2,REFUSED,no_fix")
     expect positions_in("refused")
@@ -437,7 +439,7 @@ test "a tree that was felled with a poor fix or none is refused, though the fix 
 
 test "a tree that was felled inside is refused if the machine has left" {
   with_stand(t => {
-    report(t, in_stand)
+    report(t, inside)
     report(t + 1s, off_stand)
     expect announce(1, t + 0.5s) == reply("1,REFUSED,outside_permit")
     expect positions_in("refused") == [(cells_outside(t + 1s), cells_inside(t))]
@@ -446,13 +448,13 @@ test "a tree that was felled inside is refused if the machine has left" {
 
 test "a row has the felling position, whatever its reason" {
   with_stand(t => {
-    report(t, in_stand)
+    report(t, inside)
     wait_until(t + 7s)
     expect announce(1, t + 6s) == reply("1,REFUSED,stale_position")
     expect announce(1, t + 1s) == reply("1,REFUSED,number_in_use")
-    report(t + 8s, in_stand)
+    report(t + 8s, inside)
     expect announce(2, t + 6s) == reply("2,REFUSED,stem_time_mismatch")
-    report(t + 9s, in_stand, quality: 0)
+    report(t + 9s, inside, quality: 0)
     expect announce(3, t) == reply("3,REFUSED,no_fix")
     expect positions_in("refused").map(it => it.1) == List.filled(4, cells_inside(t))
   })
@@ -473,10 +475,10 @@ test "both files have the felling position's columns straight after the latest p
 
 test "a position that was withdrawn doesn't vouch for a tree, once there's a newer one" {
   with_stand(t => {
-    report(t, in_stand)
+    report(t, inside)
     wait_until(t + 1s)
     _ = send(nmea.frame("GPGGA,,,,,,0,00,99.99,,,,,,"))
-    report(t + 4s, in_stand)
+    report(t + 4s, inside)
     expect announce(1, t + 0.5s) == reply("1,REFUSED,no_fix")
     expect announce(2, t + 3.5s) == reply("2,REFUSED,no_fix")
   })
@@ -484,7 +486,7 @@ test "a position that was withdrawn doesn't vouch for a tree, once there's a new
 
 test "a tree that was felled before the first position is refused" {
   with_stand(t => {
-    report(t, in_stand)
+    report(t, inside)
     expect announce(1, t - 0.5s) == reply("1,REFUSED,no_position")
     expect announce(2, t - 61m) == reply("2,REFUSED,stem_time_mismatch")
   })
@@ -492,8 +494,8 @@ test "a tree that was felled before the first position is refused" {
 
 test "a tree is refused if it was felled too long after the position before it" {
   with_stand(t => {
-    report(t, in_stand)
-    report(t + 8s, in_stand)
+    report(t, inside)
+    report(t + 8s, inside)
     expect announce(1, t + 5s) == reply("1,LOGGED")
     expect announce(2, t + 5.001s) == reply("2,REFUSED,stem_time_mismatch")
   })
@@ -502,19 +504,19 @@ test "a tree is refused if it was felled too long after the position before it" 
 test "a position that came too late to be taken isn't a felling position" {
   with_stand(t => {
     report(t, off_stand)
-    report(t + 2s, in_stand)
-    report(t + 1s, in_stand)
+    report(t + 2s, inside)
+    report(t + 1s, inside)
     expect announce(1, t + 1.5s) == reply("1,REFUSED,outside_permit")
   })
 }
 
 test "a restart forgets the felling positions" {
   with_stand(t => {
-    report(t, in_stand)
+    report(t, inside)
     power_loss()
     start([])
-    report(t, in_stand)
-    report(now(), in_stand)
+    report(t, inside)
+    report(now(), inside)
     expect announce(1, t + 0.5s) == reply("1,REFUSED,no_position")
   })
 }
@@ -533,7 +535,7 @@ test "a felling position is judged by the permit that's active when its stem is 
 
 test "a stem that's 7.5 seconds late is logged, and keeps that verdict after a restart" {
   with_stand(t => {
-    for second in 0..=8 { report(t + 1s * second, in_stand) }
+    for second in 0..=8 { report(t + 1s * second, inside) }
     expect announce(1, t + 0.5s) == reply("1,LOGGED")
     expect positions_in("harvest") == [(cells_inside(t + 8s), cells_inside(t))]
     rows = log_rows("harvest")
@@ -550,7 +552,7 @@ test "after the link was down, stems are judged by the positions that were held 
   with_stand(t => {
     wait_until(t + 20s)
     for second in 0..=20 {
-      report(t + 1s * second, if second == 10 { off_stand } else { in_stand })
+      report(t + 1s * second, if second == 10 { off_stand } else { inside })
     }
 
     expect announce(1, t + 3s) == reply("1,LOGGED")
@@ -560,13 +562,13 @@ test "after the link was down, stems are judged by the positions that were held 
 
 test "a stem that couldn't be saved for a while is logged once it can be" {
   with_stand(t => {
-    report(t, in_stand)
+    report(t, inside)
     announcement = stem(1)
     set_disk_fault(:full)
     expect send(announcement, patience: 10s) == reply("1,RETRY")
     wait(20s)
     set_disk_fault(:ok)
-    expect send(dated_gga(now(), in_stand) + announcement, patience: 10s) == reply("1,LOGGED")
+    expect send(gga(inside) + announcement, patience: 10s) == reply("1,LOGGED")
   })
 }
 
@@ -575,16 +577,16 @@ test "a stem may be up to an hour late, with 20 positions a second in that time"
     move_clock(1h - 1m)
     for first in 0..70_800 by 100 {
       ggas = List.filled_by(100, i => {
-        dated_gga(t + 50ms * (first + i), if first + i == 1 { off_stand } else { in_stand })
+        gga(if first + i == 1 { off_stand } else { inside }, dated: t + 50ms * (first + i))
       })
 
       _ = send(ggas.join(""), patience: 1ms)
     }
 
-    report(t + 1h - 0.5s, in_stand)
+    report(t + 1h - 0.5s, inside)
     expect announce(1, t + 49ms) == reply("1,LOGGED")
     expect announce(2, t + 50ms) == reply("2,REFUSED,outside_permit")
-    report(t + 1h + 0.2s, in_stand)
+    report(t + 1h + 0.2s, inside)
     expect announce(3, t + 100ms) == reply("3,REFUSED,stem_time_mismatch")
     expect announce(4, t + 1s) == reply("4,LOGGED")
     expect positions_in("refused").map(it => it.1) == [cells_outside(t + 50ms), no_cells]
@@ -593,9 +595,9 @@ test "a stem may be up to an hour late, with 20 positions a second in that time"
 
 test "a new stem that's a whole day late is taken for today's, since it has no date" {
   with_stand(t => {
-    report(t, in_stand)
+    report(t, inside)
     move_clock(24h - 5s)
-    report(t + 24h - 4s, in_stand)
+    report(t + 24h - 4s, inside)
     expect announce(1, t) == reply("1,LOGGED")
     expect positions_in("harvest", "2027-03-02").map(it => it.1) == [cells_inside(t + 24h - 4s)]
   })
@@ -604,12 +606,12 @@ test "a new stem that's a whole day late is taken for today's, since it has no d
 // ## A day's work on a bad link
 // This goes by where the machine really was at each felling, which only the test knows.
 
-table Place | latitude: Str | quality: Int {
-  lawful    | in_stand      | 4
-  unlawful  | off_stand     | 4
-  poor_fix  | in_stand      | 1
-  no_fix    | in_stand      | 0
-  garbled   | "north"       | 4
+table Place | spot: Spot       | quality: Int {
+  lawful    | inside           | 4
+  unlawful  | off_stand        | 4
+  poor_fix  | inside           | 1
+  no_fix    | inside           | 0
+  garbled   | garbled_latitude | 4
 }
 
 table Pause | length: Duration {
@@ -624,7 +626,7 @@ data Tree { number: Int, felled_at: Moment, is_lawful: Bool }
 // The machine reports a place, and then fells a tree.
 fn fell(number: Int, place: Place, before_felling: Pause) -> Tree {
   reported_at = now()
-  report(reported_at, place.latitude, place.quality)
+  report(reported_at, place.spot, place.quality)
   felled_at = reported_at + before_felling.length
   wait_until(felled_at + 1ms)
   Tree { number, felled_at, is_lawful: place is :lawful and before_felling is not :too_long }
@@ -647,7 +649,7 @@ test "a tree is only logged if it was felled in a lawful place, whenever its ste
 
         // A stem that waits is sent again from the place that's likeliest to get it logged.
         if answer == reply("{tree.number},RETRY") {
-          report(now(), in_stand)
+          report(now(), inside)
           answer = announce(tree.number, tree.felled_at)
         }
 
@@ -672,7 +674,7 @@ test "a lawful tree is logged, however late within the hour its stem arrives" (
     }
 
     for tree in queued {
-      report(now(), in_stand)
+      report(now(), inside)
 
       // The stem arrives at some moment between these two readings of the clock.
       least_delay = now() - tree.felled_at
@@ -694,11 +696,11 @@ test "a lawful tree is logged, however late within the hour its stem arrives" (
 test "a stem that's replayed among its positions waits for the rest of them" {
   with_stand(t => {
     wait_until(t + 20s)
-    for second in 0..=3 { report(t + 1s * second, in_stand) }
+    for second in 0..=3 { report(t + 1s * second, inside) }
     expect announce(1, t + 3.5s) == reply("1,RETRY")
     expect stored_rows("stems").is_empty()
 
-    for second in 4..=20 { report(t + 1s * second, in_stand) }
+    for second in 4..=20 { report(t + 1s * second, inside) }
     expect announce(1, t + 3.5s) == reply("1,LOGGED")
 
     wait_until(t + 27s)
@@ -711,7 +713,7 @@ test "a stem that's replayed among its positions waits for the rest of them" {
 
 test "a repeat or a used number doesn't wait, and no stem waits for over an hour" {
   with_stand(t => {
-    report(t, in_stand)
+    report(t, inside)
     expect announce(1, t) == reply("1,LOGGED")
     move_clock(1h - 2s)
     expect announce(1, t) == reply("1,LOGGED")
@@ -729,12 +731,12 @@ test "an outage that's replayed in order costs no lawful tree, and logs no other
     back_at = t + 1s * places.size + 10s
     wait_until(back_at)
     for number, place in places {
-      report(t + 1s * number, place.latitude, place.quality)
+      report(t + 1s * number, place.spot, place.quality)
       expect announce(number, t + 1s * number + 0.5s) == reply("{number},RETRY")
     }
 
     for number, place in places {
-      report(now(), in_stand)
+      report(now(), inside)
       answer = announce(number, t + 1s * number + 0.5s)
       expect answer.contains(if place is :lawful { ",LOGGED" } else { ",REFUSED," })
     }
@@ -745,10 +747,10 @@ test "an outage that's replayed in order costs no lawful tree, and logs no other
 
 test "a stem is logged inside any block, and not on the edge between two" {
   with_permit(zoned_permit(), () => {
-    expect stem_at(1, 61.5, 24.5) == reply("1,LOGGED")
-    expect stem_at(2, 61.5, 24.51) == reply("2,LOGGED")
-    expect stem_at(3, 61.5, 24.505) == reply("3,REFUSED,on_boundary")
-    expect stem_at(4, 61.503, 24.5) == reply("4,REFUSED,outside_permit")
+    expect stem_at(1, inside) == reply("1,LOGGED")
+    expect stem_at(2, spot(61.5, 24.51)) == reply("2,LOGGED")
+    expect stem_at(3, spot(61.5, 24.505)) == reply("3,REFUSED,on_boundary")
+    expect stem_at(4, spot(61.503, 24.5)) == reply("4,REFUSED,outside_permit")
     expect endings_in("harvest") == ["west", "east"]
     expect endings_in("refused") == [",on_boundary,", ",outside_permit,"]
   })
@@ -756,9 +758,9 @@ test "a stem is logged inside any block, and not on the edge between two" {
 
 test "where blocks overlap, one's edge is inside the other, and the first that fits is named" {
   with_permit(permit_with([two_blocks(east_begins: 24.504)]), () => {
-    expect stem_at(1, 61.5, 24.505) == reply("1,LOGGED")
-    expect stem_at(2, 61.5, 24.5045) == reply("2,LOGGED")
-    expect stem_at(3, 61.5, 24.504) == reply("3,LOGGED")
+    expect stem_at(1, spot(61.5, 24.505)) == reply("1,LOGGED")
+    expect stem_at(2, spot(61.5, 24.5045)) == reply("2,LOGGED")
+    expect stem_at(3, spot(61.5, 24.504)) == reply("3,LOGGED")
     expect endings_in("harvest") == ["east", "west", "west"]
   })
 }
@@ -766,8 +768,8 @@ test "where blocks overlap, one's edge is inside the other, and the first that f
 test "the machine may have moved to another block since the felling" {
   with_permit(permit_with([two_blocks()]), () => {
     announcement = stem(1)
-    _ = send(gga_at(61.5, 24.51))
-    expect send(gga_at(61.5, 24.5) + announcement) == reply("1,LOGGED")
+    _ = send(gga(spot(61.5, 24.51)))
+    expect send(gga(inside) + announcement) == reply("1,LOGGED")
     expect endings_in("harvest") == ["east"]
   })
 }
@@ -775,14 +777,14 @@ test "the machine may have moved to another block since the felling" {
 test "a row names its felling position's block, whatever the verdict" {
   with_permit(permit_with([two_blocks()]), () => {
     too_old = stem(4)
-    expect stem_at(1, 61.5, 24.5, quality: 1) == reply("1,REFUSED,unaccepted_quality")
-    expect stem_at(1, 61.5, 24.51) == reply("1,REFUSED,number_in_use")
+    expect stem_at(1, inside, quality: 1) == reply("1,REFUSED,unaccepted_quality")
+    expect stem_at(1, spot(61.5, 24.51)) == reply("1,REFUSED,number_in_use")
     announcement = stem(2)
     wait(1s)
-    expect send(gga_at(61.503, 24.5) + announcement) == reply("2,REFUSED,outside_permit")
-    expect stem_at(3, 61.5, 24.5, quality: 0) == reply("3,REFUSED,no_fix")
+    expect send(gga(spot(61.503, 24.5)) + announcement) == reply("2,REFUSED,outside_permit")
+    expect stem_at(3, inside, quality: 0) == reply("3,REFUSED,no_fix")
     move_clock(1h)
-    expect send(gga_at(61.5, 24.5) + too_old) == reply("4,REFUSED,stem_time_mismatch")
+    expect send(gga(inside) + too_old) == reply("4,REFUSED,stem_time_mismatch")
     expect endings_in("refused") == [
       "west,unaccepted_quality,", "east,number_in_use,", "east,outside_permit,", ",no_fix,",
       ",stem_time_mismatch,",
@@ -794,23 +796,23 @@ test "a row names its felling position's block, whatever the verdict" {
 
 test "a stem is refused within a brook's margin, beside it or beyond its end" {
   with_permit(zoned_permit(), () => {
-    expect stem_at(1, 61.49913, 24.5) == reply("1,REFUSED,no_cut_zone")
-    expect stem_at(2, 61.499, 24.49573) == reply("2,REFUSED,no_cut_zone")
-    expect stem_at(3, 61.49914, 24.5) == reply("3,LOGGED")
-    expect stem_at(4, 61.499, 24.4957) == reply("4,LOGGED")
+    expect stem_at(1, spot(61.49913, 24.5)) == reply("1,REFUSED,no_cut_zone")
+    expect stem_at(2, spot(61.499, 24.49573)) == reply("2,REFUSED,no_cut_zone")
+    expect stem_at(3, spot(61.49914, 24.5)) == reply("3,LOGGED")
+    expect stem_at(4, spot(61.499, 24.4957)) == reply("4,LOGGED")
     expect endings_in("refused") == ["west,no_cut_zone,brook", "west,no_cut_zone,brook"]
   })
 }
 
 test "a row names the first zone that covers its stem, unless there's an earlier reason" {
   with_permit(zoned_permit(), () => {
-    expect stem_at(1, 61.501, 24.50093) == reply("1,REFUSED,no_cut_zone")
-    expect stem_at(2, 61.501, 24.50096) == reply("2,LOGGED")
-    expect stem_at(3, 61.499, 24.506) == reply("3,REFUSED,no_cut_zone")
-    expect stem_at(4, 61.4995, 24.506) == reply("4,REFUSED,no_cut_zone")
-    expect stem_at(5, 61.499, 24.5041) == reply("5,REFUSED,no_cut_zone")
-    expect stem_at(6, 61.499, 24.505) == reply("6,REFUSED,on_boundary")
-    expect stem_at(7, 61.501, 24.5, quality: 1) == reply("7,REFUSED,unaccepted_quality")
+    expect stem_at(1, spot(61.501, 24.50093)) == reply("1,REFUSED,no_cut_zone")
+    expect stem_at(2, spot(61.501, 24.50096)) == reply("2,LOGGED")
+    expect stem_at(3, spot(61.499, 24.506)) == reply("3,REFUSED,no_cut_zone")
+    expect stem_at(4, spot(61.4995, 24.506)) == reply("4,REFUSED,no_cut_zone")
+    expect stem_at(5, spot(61.499, 24.5041)) == reply("5,REFUSED,no_cut_zone")
+    expect stem_at(6, spot(61.499, 24.505)) == reply("6,REFUSED,on_boundary")
+    expect stem_at(7, spot(61.501, 24.5), quality: 1) == reply("7,REFUSED,unaccepted_quality")
     expect endings_in("refused") == [
       "west,no_cut_zone,nest", "east,no_cut_zone,group", "east,no_cut_zone,group",
       "west,no_cut_zone,brook", ",on_boundary,", "west,unaccepted_quality,",
@@ -821,12 +823,12 @@ test "a row names the first zone that covers its stem, unless there's an earlier
 test "zones apply to where a tree was felled, and not to where the machine is now" {
   with_permit(zoned_permit(), () => {
     t = now()
-    _ = send(gga_at(61.5, 24.51))
+    _ = send(gga(spot(61.5, 24.51)))
     wait_until(t + 1s)
-    _ = send(gga_at(61.499, 24.5))
+    _ = send(gga(spot(61.499, 24.5)))
     expect announce(1, t + 0.5s) == reply("1,LOGGED")
     wait_until(t + 2s)
-    _ = send(gga_at(61.5, 24.5))
+    _ = send(gga(inside))
     expect announce(2, t + 1.5s) == reply("2,REFUSED,no_cut_zone")
     expect endings_in("harvest") == ["east"] and endings_in("refused") == ["west,no_cut_zone,brook"]
   })
@@ -835,12 +837,12 @@ test "zones apply to where a tree was felled, and not to where the machine is no
 test "a verdict keeps its block and zone after another permit and a restart" {
   with_permit(zoned_permit(), () => {
     announcement = stem(1)
-    expect send(gga_at(61.501, 24.5) + announcement) == reply("1,REFUSED,no_cut_zone")
+    expect send(gga(spot(61.501, 24.5)) + announcement) == reply("1,REFUSED,no_cut_zone")
     reload_config([("permit.json", stand_permit)])
     power_loss()
     start([])
     expect send(announcement) == reply("1,REFUSED,no_cut_zone")
-    expect stem_at(2, 61.501, 24.5) == reply("2,LOGGED")
+    expect stem_at(2, spot(61.501, 24.5)) == reply("2,LOGGED")
     expect endings_in("refused") == ["west,no_cut_zone,nest"] and endings_in("harvest") == [""]
   })
 }
@@ -848,22 +850,22 @@ test "a verdict keeps its block and zone after another permit and a restart" {
 fn permit_with_zones(zones: [Text]) -> Text { permit_with([two_blocks(), no_cut_zones(zones)]) }
 
 test "a mistake in the blocks or zones is printed, and the old permit stays active" {
-  spot = corner(61.501, 24.5)
+  point = corner(61.501, 24.5)
   stand = "\"boundary\": {rectangle(61.498, 61.502, 24.495, 24.505)}"
   (file, complaint) = each(
     (permit_with([stand, two_blocks()]), "either a boundary or blocks"),
     (permit_with([]), "either a boundary or blocks"),
     (permit_with([`"blocks": []`]), "can't be empty"),
     (permit_with_zones([nest(), nest()]), "two are named nest"),
-    (permit_with_zones([zone("a,b", 1.0, "point", spot)]), "letters, digits or hyphens"),
+    (permit_with_zones([zone("a,b", 1.0, "point", point)]), "letters, digits or hyphens"),
     (
-      permit_with_zones([zone("a", 1.0, "point", "{spot}, \"line\": [{spot}, {spot}]")]),
+      permit_with_zones([zone("a", 1.0, "point", "{point}, \"line\": [{point}, {point}]")]),
       "exactly one",
     ),
-    (permit_with_zones([zone("a", 1.0, "line", "[{spot}]")]), "at least two corners"),
+    (permit_with_zones([zone("a", 1.0, "line", "[{point}]")]), "at least two corners"),
     (permit_with_zones([nest().replace(`"margin_metres": 50,`, "")]), "margin_metres"),
-    (permit_with_zones([zone("a", -1.0, "point", spot)]), "0 to 1,000"),
-    (permit_with_zones([zone("a", 1000.5, "point", spot)]), "0 to 1,000"),
+    (permit_with_zones([zone("a", -1.0, "point", point)]), "0 to 1,000"),
+    (permit_with_zones([zone("a", 1000.5, "point", point)]), "0 to 1,000"),
     (permit_with_zones([zone("a", 1.0, "point", corner(80.1, 24.5))]), "within latitudes"),
   )
 
@@ -871,7 +873,7 @@ test "a mistake in the blocks or zones is printed, and the old permit stays acti
     since = checkpoint()
     reload_config([("permit.json", file)])
     expect becomes_true(5s, () => since.was_logged(complaint))
-    expect stem_at(1, 61.499, 24.506) == reply("1,REFUSED,no_cut_zone")
+    expect stem_at(1, spot(61.499, 24.506)) == reply("1,REFUSED,no_cut_zone")
   })
 }
 
@@ -879,9 +881,9 @@ test "a permit with a plain boundary may have zones, or an empty list of them" {
   with_permit(zoned_permit(), () => {
     with_nest = stand_permit.replace(`"boundary"`, "{no_cut_zones([nest()])}, \"boundary\"")
     reload_config([("permit.json", with_nest)])
-    expect stem_at(1, 61.501, 24.5) == reply("1,REFUSED,no_cut_zone")
+    expect stem_at(1, spot(61.501, 24.5)) == reply("1,REFUSED,no_cut_zone")
     reload_config([("permit.json", with_nest.replace(nest(), ""))])
-    expect stem_at(2, 61.501, 24.5) == reply("2,LOGGED")
+    expect stem_at(2, spot(61.501, 24.5)) == reply("2,LOGGED")
     expect endings_in("refused") == [",no_cut_zone,nest"]
   })
 }
@@ -889,8 +891,8 @@ test "a permit with a plain boundary may have zones, or an empty list of them" {
 test "a line that ends where it began is accepted, and leaves the ground inside it free" {
   ring = rectangle(61.499, 61.501, 24.498, 24.502).replace("]", ", {corner(61.499, 24.498)}]")
   with_permit(permit_with_zones([zone("ring", 5.0, "line", ring)]), () => {
-    expect stem_at(1, 61.5, 24.498) == reply("1,REFUSED,no_cut_zone")
-    expect stem_at(2, 61.5, 24.5) == reply("2,LOGGED")
+    expect stem_at(1, spot(61.5, 24.498)) == reply("1,REFUSED,no_cut_zone")
+    expect stem_at(2, inside) == reply("2,LOGGED")
   })
 }
 
@@ -904,7 +906,7 @@ test "a permit file may have 4 MiB, and no more" {
 
 test "a name that begins with a hyphen can't run as a formula in a spreadsheet" {
   with_permit(zoned_permit().replace("west", "-A1").replace(`"nest"`, `"-B2"`), () => {
-    expect stem_at(1, 61.501, 24.5) == reply("1,REFUSED,no_cut_zone")
+    expect stem_at(1, spot(61.501, 24.5)) == reply("1,REFUSED,no_cut_zone")
     expect endings_in("refused") == ["'-A1,no_cut_zone,'-B2"]
   })
 }
@@ -915,20 +917,20 @@ test "a question is answered in its turn among the lines, and leaves no trace" {
   with_permit(zoned_permit(), () => {
     expect send(question("7")) == advice("7,STOP,no_position")
     datagram =
-      gga_at(61.501, 24.5) + question("7") + gga_at(61.5, 24.5, offset: 1ms) + question("007")
+      gga(spot(61.501, 24.5)) + question("7") + gga(inside, dated: now() + 1ms) + question("007")
     expect send(datagram) == advice("7,STOP,no_cut_zone,nest") + advice("7,CLEAR")
     wait(6s)
     expect send(question("8")) == advice("8,STOP,stale_position")
     expect send(question("x")) == advice(",STOP,unreadable_question")
     expect send(question("8").replace(",8", ",9")) == ""
     expect stored_rows("stems").is_empty() and endings_in(each("harvest", "refused")).is_empty()
-    expect stem_at(7, 61.5, 24.5) == reply("7,LOGGED")
+    expect stem_at(7, inside) == reply("7,LOGGED")
   })
 }
 
 test "a question is judged afresh whatever its number, and promises a later stem nothing" {
   with_permit(stand_permit, () => {
-    expect send(gga_at(61.501, 24.5) + stem(1) + question("1"))
+    expect send(gga(spot(61.501, 24.5)) + stem(1) + question("1"))
       == reply("1,LOGGED") + advice("1,CLEAR")
     expect send(question("2")) == advice("2,CLEAR")
     reload_config([("permit.json", zoned_permit())])
@@ -940,7 +942,7 @@ test "a question is judged afresh whatever its number, and promises a later stem
 test "a stale position gives a question stale_position, however old it is" {
   age = each(6s, 2h, 13h, 24h)
   with_permit(zoned_permit(), () => {
-    _ = send(gga_at(61.501, 24.5))
+    _ = send(gga(spot(61.501, 24.5)))
     move_clock(age)
     expect send(question("1")) == advice("1,STOP,stale_position")
   })
@@ -949,8 +951,8 @@ test "a stale position gives a question stale_position, however old it is" {
 test "a question is answered while stems can't be saved" {
   with_permit(zoned_permit(), () => {
     set_disk_fault(:full)
-    expect send(gga_at(61.5, 24.5) + stem(1), patience: 10s) == reply("1,RETRY")
-    expect send(gga_at(61.5, 24.5) + question("1")) == advice("1,CLEAR")
+    expect send(gga(inside) + stem(1), patience: 10s) == reply("1,RETRY")
+    expect send(gga(inside) + question("1")) == advice("1,CLEAR")
   })
 }
 
@@ -962,7 +964,7 @@ test "a question agrees with a stem after the server's clock is set back" {
   )
 
   with_stand(t => {
-    report(t, in_stand)
+    report(t, inside)
     wait(age)
     _ = announce(1, t + age)
     move_clock(step)
@@ -973,7 +975,7 @@ test "a question agrees with a stem after the server's clock is set back" {
 
 test "a question doesn't move the clock that stems are judged by" {
   with_stand(t => {
-    report(t, in_stand)
+    report(t, inside)
     wait(6s)
     if each(false, true) {
       expect send(question("1")) == advice("1,STOP,stale_position")
@@ -986,7 +988,7 @@ test "a question doesn't move the clock that stems are judged by" {
 
 test "whatever fails, a question gets the right answer or none, and saves nothing" {
   with_permit(zoned_permit(), () => {
-    answer = simulate(() => send(gga_at(61.501, 24.5) + stem(1) + question("2"), patience: 2s))
+    answer = simulate(() => send(gga(spot(61.501, 24.5)) + stem(1) + question("2"), patience: 2s))
     expect answer == "" or answer.ends_with(advice("2,STOP,no_cut_zone,nest"))
     wait(10s)
     expect stored_rows("stems").size <= 1
@@ -995,7 +997,7 @@ test "whatever fails, a question gets the right answer or none, and saves nothin
 
 test "when several senders ask and announce at once, each gets its own answers" {
   with_permit(zoned_permit(), () => {
-    _ = send(gga_at(61.5, 24.5))
+    _ = send(gga(inside))
     replies = simulate(only: [], () => tasks.map_index(3, i => {
       udp_connect_to("sender-{i}", 8090)
       send(question("{(i + 1) % 3}") + stem(i), from: "sender-{i}", patience: 2s)
@@ -1007,7 +1009,7 @@ test "when several senders ask and announce at once, each gets its own answers" 
   })
 }
 
-table Spot | latitude: F64 | longitude: F64 | quality: Int | answer: Str {
+table Stop | latitude: F64 | longitude: F64 | quality: Int | answer: Str {
   west     | 61.5          | 24.5           | 4            | "CLEAR"
   east     | 61.5          | 24.51          | 5            | "CLEAR"
   seam     | 61.5          | 24.505         | 4            | "STOP,on_boundary"
@@ -1019,16 +1021,16 @@ table Spot | latitude: F64 | longitude: F64 | quality: Int | answer: Str {
 }
 
 test "a question gets CLEAR exactly when a stem with the position's time is logged" (
-  drive: List<(Spot, Pause)>,
+  drive: List<(Stop, Pause)>,
 ) {
   with_permit(zoned_permit(), () => {
-    for number, (spot, pause) in drive {
+    for number, (stop, pause) in drive {
       announcement = stem(number)
-      _ = send(gga_at(spot.latitude, spot.longitude, spot.quality))
+      _ = send(gga(spot(stop.latitude, stop.longitude), stop.quality))
       wait(pause.length)
 
-      is_stale = pause.length >= 5s and spot is not :lost
-      answer = if is_stale { "STOP,stale_position" } else { spot.answer }
+      is_stale = pause.length >= 5s and stop is not :lost
+      answer = if is_stale { "STOP,stale_position" } else { stop.answer }
       replies = send(question("{number}") + announcement)
       expect replies.starts_with(advice("{number},{answer}"))
       expect replies.ends_with(reply("{number},LOGGED")) == (answer == "CLEAR")
@@ -1038,34 +1040,34 @@ test "a question gets CLEAR exactly when a stem with the position's time is logg
 
 // ## Each permit's own numbers
 
-fn expect_in_use(number: Int, latitude: F64) {
-  expect stem_at(number, latitude, 24.5) == reply("{number},REFUSED,number_in_use")
+fn expect_in_use(number: Int, place: Spot) {
+  expect stem_at(number, place) == reply("{number},REFUSED,number_in_use")
 }
 
 test "stem numbers start again with the next permit" {
   with_permit(stand_permit, () => {
-    expect_logged([1, 2], in_114)
+    expect_logged([1, 2], inside)
     switch_to(next_stand_permit())
-    expect_logged([1, 2], in_115)
-    expect_in_use(1, in_115)
+    expect_logged([1, 2], in_next_stand)
+    expect_in_use(1, in_next_stand)
     expect stems_in("harvest").size == 4 and stems_in("refused") == ["Stand 115: 1"]
   })
 }
 
 test "a refused stem only uses up its number under its own permit" {
   with_permit(stand_permit, () => {
-    expect stem_at(5, 61.503, 24.5) == reply("5,REFUSED,outside_permit")
-    expect_in_use(5, in_114)
+    expect stem_at(5, spot(61.503, 24.5)) == reply("5,REFUSED,outside_permit")
+    expect_in_use(5, inside)
     switch_to(next_stand_permit())
-    expect_logged([5], in_115)
+    expect_logged([5], in_next_stand)
   })
 }
 
 test "going back to a permit carries on with its numbers, even after a restart" {
   with_permit(stand_permit, () => {
-    expect_logged([1], in_114)
+    expect_logged([1], inside)
     switch_to(next_stand_permit())
-    expect_logged([1, 2], in_115)
+    expect_logged([1, 2], in_next_stand)
     if each(true, false) {
       send_sigterm()
       write_file("permit.json", stand_permit)
@@ -1074,29 +1076,29 @@ test "going back to a permit carries on with its numbers, even after a restart" 
       switch_to(stand_permit)
     }
 
-    expect_in_use(1, in_114)
-    expect_logged([2], in_114)
+    expect_in_use(1, inside)
+    expect_logged([2], inside)
   })
 }
 
 test "only a sound permit with another name frees a number" {
   with_permit(stand_permit, () => {
-    expect_logged([1], in_114)
+    expect_logged([1], inside)
     switch_to(stand_permit.replace(`"max_age_seconds": 5`, `"max_age_seconds": 10`))
-    expect_in_use(1, in_114)
+    expect_in_use(1, inside)
     switch_to(permit_with([]).replace("115", "116"))
-    expect_in_use(1, in_114)
+    expect_in_use(1, inside)
     switch_to(stand_permit.replace("Stand", "stand"))
-    expect_logged([1], in_114)
+    expect_logged([1], inside)
   })
 }
 
 test "correcting a permit's corners, zones and qualities frees no number" {
   with_permit(next_stand_permit(), () => {
-    expect_logged([1], in_115)
+    expect_logged([1], in_next_stand)
     switch_to(zoned_permit().replace("[4, 5]", "[4]"))
-    expect_in_use(1, in_114)
-    expect_logged([2], in_114)
+    expect_in_use(1, inside)
+    expect_logged([2], inside)
   })
 }
 
@@ -1117,46 +1119,46 @@ test "names that differ by any byte have their own numbers" {
   with_permit(stand_permit, () => {
     for name in names {
       switch_to(stand_permit.replace("Stand 114", name))
-      expect_logged([0, Int.max_value()], in_114)
+      expect_logged([0, Int.max_value()], inside)
     }
 
     power_loss()
     start([])
     for name in names {
       switch_to(stand_permit.replace("Stand 114", name))
-      expect_in_use(Int.max_value(), in_114)
+      expect_in_use(Int.max_value(), inside)
     }
   })
 }
 
 test "a stem waits for its positions, though another permit has used its number" {
   with_permit(stand_permit, () => {
-    expect_logged([1], in_114)
+    expect_logged([1], inside)
     switch_to(next_stand_permit())
     t = now()
-    _ = send(gga_at(in_115, 24.5))
+    _ = send(gga(in_next_stand))
     wait_until(t + 7s)
     expect announce(1, t + 1s) == reply("1,RETRY")
-    _ = send(gga_at(in_115, 24.5))
+    _ = send(gga(in_next_stand))
     expect announce(1, t + 1s) == reply("1,LOGGED")
   })
 }
 
 test "a repeat isn't counted again under another permit, and uses up none of its numbers" {
   with_permit(stand_permit, () => {
-    datagram = gga_at(in_114, 24.5) + stem(1)
+    datagram = gga(inside) + stem(1)
     expect send(datagram) == reply("1,LOGGED")
     switch_to(stand_permit.replace("114", "115"))
     move_clock(each(0s, 24h))
     expect send(datagram) == reply("1,LOGGED")
     expect stored_rows("stems").size == 1
-    expect_logged([1], in_114)
+    expect_logged([1], inside)
   })
 }
 
 test "when several senders use one number during a switch, each permit logs it once" {
   with_permit(stand_permit, () => {
-    expect_logged([1], in_114)
+    expect_logged([1], inside)
     t = now()
     _ = simulate(
       only: [],
@@ -1164,7 +1166,7 @@ test "when several senders use one number during a switch, each permit logs it o
         () => switch_to(stand_permit.replace("114", "115")),
         () => tasks.map_index(3, i => {
           udp_connect_to("sender-{i}", 8090)
-          sentence = nmea.frame("PHRVS,1,{hhmmss(t + 100ms * i)}")
+          sentence = stem(1, dated: t + 100ms * i)
 
           // One that comes during the permit's check is asked for again.
           if send(sentence, from: "sender-{i}", patience: 2s) == reply("1,RETRY") {
@@ -1177,7 +1179,7 @@ test "when several senders use one number during a switch, each permit logs it o
 
     // This one is only logged if they all came before the switch. It mustn't have a sender's time.
     wait(1s)
-    _ = stem_at(1, in_114, 24.5)
+    _ = stem_at(1, inside)
     expect stems_in("harvest") == ["Stand 114: 1", "Stand 115: 1"]
     expect endings_in("refused") == List<Text>.filled(3, ",number_in_use,")
   })
@@ -1185,9 +1187,9 @@ test "when several senders use one number during a switch, each permit logs it o
 
 test "a file keeps each permit's rows together, in the order of their numbers" {
   with_permit(next_stand_permit(), () => {
-    expect_logged([10, 2], in_115)
+    expect_logged([10, 2], in_next_stand)
     switch_to(stand_permit)
-    expect_logged([10, 9, 1], in_114)
+    expect_logged([10, 9, 1], inside)
     expect stems_in("harvest")
       == ["Stand 114: 1", "Stand 114: 9", "Stand 114: 10", "Stand 115: 2", "Stand 115: 10"]
   })
@@ -1201,8 +1203,8 @@ test "both files order the names byte by byte, and a start orders an earlier day
   with_permit(stand_permit, () => {
     for number, name in names {
       switch_to(stand_permit.replace("Stand 114", name))
-      expect_logged([number], in_114)
-      expect_in_use(number, in_114)
+      expect_logged([number], inside)
+      expect_in_use(number, inside)
     }
 
     move_clock(48h)
@@ -1277,7 +1279,7 @@ test "from 2 seconds after a rename, only the last sound permit judges, as soon 
         wait_until(renamed_at + 1s * second)
         number += 1
         may_wait = now() <= checked_by
-        replies = send(gga_at(in_114, 24.5) + stem(number) + question("7"))
+        replies = send(gga(inside) + stem(number) + question("7"))
         was_judging = replies == reply("{number},LOGGED") + advice("7,CLEAR")
         if was_judging {
           expected_rows.push("{last_sound.name}: {number}")
@@ -1295,7 +1297,7 @@ test "from 2 seconds after a rename, only the last sound permit judges, as soon 
 }
 
 fn expect_checking(number: Int) {
-  expect send(gga_at(in_114, 24.5) + stem(number) + question("7"))
+  expect send(gga(inside) + stem(number) + question("7"))
     == reply("{number},RETRY") + advice("7,STOP,checking_permit")
 }
 
@@ -1303,30 +1305,30 @@ test "a start with a long permit doesn't hold up the first switch" with Checker 
   with_permit(long(stand_permit), () => {
     rename_over(next_stand_permit())
     wait(2s)
-    expect stem_at(1, in_114, 24.5) == reply("1,REFUSED,outside_permit")
+    expect stem_at(1, inside) == reply("1,REFUSED,outside_permit")
   })
 }
 
 test "while a permit is checked, new stems wait, and other sentences are handled as usual"
     with Checker = SlowChecker {} {
   with_permit(stand_permit, () => {
-    (logged, refused) = (stem(1), stem(2, offset: -1m))
+    (logged, refused) = (stem(1), stem(2, dated: now() - 1m))
     verdicts = reply("1,LOGGED") + reply("2,REFUSED,no_position")
-    expect send(gga_at(in_114, 24.5) + logged + refused) == verdicts
+    expect send(gga(inside) + logged + refused) == verdicts
     rename_over(long(next_stand_permit()))
     wait(2s)
 
     // The first has a number that only the old permit has used.
     waiting = stem(1) + stem(3)
-    expect send(gga_at(in_115, 24.5) + waiting) == reply("1,RETRY") + reply("3,RETRY")
+    expect send(gga(in_next_stand) + waiting) == reply("1,RETRY") + reply("3,RETRY")
     expect send(logged + refused) == verdicts
-    expect send(gga_at(in_115, 24.5, quality: 0) + question("7") + question("x"))
+    expect send(gga(in_next_stand, quality: 0) + question("7") + question("x"))
       == advice("7,STOP,checking_permit") + advice(",STOP,unreadable_question")
     expect send(nmea.frame("PHRVS,x")) == reply(",REFUSED,unreadable_stem")
     expect stored_rows("stems").size == 2
 
     wait(long_check)
-    expect send(gga_at(in_115, 24.5) + waiting) == reply("1,LOGGED") + reply("3,LOGGED")
+    expect send(gga(in_next_stand) + waiting) == reply("1,LOGGED") + reply("3,LOGGED")
     expect stems_in("harvest") == ["Stand 114: 1", "Stand 115: 1", "Stand 115: 3"]
   })
 }
@@ -1342,7 +1344,7 @@ test "contents that are active or were rejected hold up nothing" with Checker = 
       if number == 4 { reload_config([]) }
       if number == 8 or number == 16 { rename_over(wrong) }
       if number == 12 { rename_over(long(stand_permit)) }
-      expect_logged([number], in_114)
+      expect_logged([number], inside)
       wait(1s)
     }
   })
@@ -1355,9 +1357,9 @@ test "going back to the active permit ends a check at once" with Checker = SlowC
     expect_checking(1)
     rename_over(long(stand_permit))
     wait(1.1s)
-    expect_logged([1], in_114)
+    expect_logged([1], inside)
     wait(2 * long_check)
-    expect_logged([2], in_114)
+    expect_logged([2], inside)
   })
 }
 
@@ -1370,7 +1372,7 @@ test "a mistake that follows a sound permit doesn't bring back the one before"
     wait(2s)
     expect_checking(1)
     wait(long_check)
-    expect_logged([1], in_115)
+    expect_logged([1], in_next_stand)
   })
 }
 
@@ -1381,7 +1383,7 @@ test "SIGHUPs don't make a check start again" with Checker = SlowChecker {} {
       wait(1s)
     }
 
-    expect_logged([1], in_115)
+    expect_logged([1], in_next_stand)
   })
 }
 
@@ -1391,7 +1393,7 @@ test "a server that was held up looks at the permit file before it judges" {
     with_permit(stand_permit, () => {
       main_host().pause(3s)
       rename_over(file)
-      expect send(gga_at(in_114, 24.5) + stem(1), patience: 5s) == reply("1,{verdict}")
+      expect send(gga(inside) + stem(1), patience: 5s) == reply("1,{verdict}")
     })
   }
 }
@@ -1400,7 +1402,7 @@ test "a server that was held up looks at the permit file before it judges" {
 
 test "a position isn't trusted again when a clock that was set back catches up with it" {
   with_stand(t => {
-    (position, first) = (dated_gga(t, in_stand), stem(1))
+    (position, first) = (gga(inside, dated: t), stem(1))
     expect send(position + first) == reply("1,LOGGED")
     move_clock(-120s)
 
@@ -1413,13 +1415,13 @@ test "a position isn't trusted again when a clock that was set back catches up w
     expect announce(2, t + 1s) == reply("2,REFUSED,clock_mismatch")
     expect send(first) == reply("1,LOGGED")
     wait(3s)
-    expect_logged([3], in_114)
+    expect_logged([3], inside)
   })
 }
 
 test "a position ages while the clock that judges stems stands still" {
   with_stand(t => {
-    expect_logged([1], in_114)
+    expect_logged([1], inside)
     move_clock(-30s)
     wait(6.5s)
     expect send(question("7")) == advice("7,CLEAR")
@@ -1434,11 +1436,11 @@ test "a position ages while the clock that judges stems stands still" {
 test "a position that looked old when it came isn't trusted after a step back, but a stem waits" {
   with_stand(t => {
     wait_until(t + 20s)
-    report(t, in_stand)
+    report(t, inside)
     move_clock(-18s)
     expect send(question("7")) == advice("7,STOP,clock_mismatch")
     expect announce(1, t) == reply("1,RETRY")
-    report(now(), in_stand)
+    report(now(), inside)
     expect announce(1, t) == reply("1,LOGGED")
   })
 }
@@ -1463,19 +1465,19 @@ test "whatever the clock does, nothing is cleared or logged from a position that
   happenings: List<(Happening, Bool)>,
 ) {
   with_stand(t => {
-    report(t, in_stand)
+    report(t, inside)
     var taken: List<Moment> = [t], set_back = 0s, newest_made = t
     for number, (happening, fells) in happenings.first_items(12) {
       match happening {
         :new_gga(is_held_up) => {
           dated = if is_held_up { now() - 30s } else { now() }
           newest_made = max(newest_made, dated + set_back)
-          if send(dated_gga(dated, in_stand) + question("7")) == advice("7,CLEAR")
+          if send(gga(inside, dated: dated) + question("7")) == advice("7,CLEAR")
               and not is_held_up {
             taken.push(dated)
           }
         }
-        :repeat_gga(back) => _ = send(dated_gga(taken.reversed()[back % taken.size], in_stand))
+        :repeat_gga(back) => _ = send(gga(inside, dated: taken.reversed()[back % taken.size]))
         :pause(span) => wait(span.length)
         :step_back(span, and_a_day) => {
           step = span.length + if and_a_day { 24h } else { 0s }
@@ -1486,7 +1488,7 @@ test "whatever the clock does, nothing is cleared or logged from a position that
           dated = taken.reversed()[back % taken.size]
           ahead = Duration.from_ms((dated - now()).ms().floor_mod(86_400_000))
           if ahead < 10m { wait(ahead) }
-          if repeats { _ = send(dated_gga(dated, in_stand)) }
+          if repeats { _ = send(gga(inside, dated: dated)) }
         }
       }
 
@@ -1542,7 +1544,7 @@ fn Tampering.apply(self, text: Str, other_text: Str) -> (List<u8>, Bool) {
 // Saves two stems of each kind, and stops the server.
 fn fill_both_files() {
   for number in 1..=4 {
-    _ = stem_at(number, if number <= 2 { in_114 } else { in_115 }, 24.5)
+    _ = stem_at(number, if number <= 2 { inside } else { in_next_stand })
   }
 
   send_sigterm()
@@ -1617,7 +1619,7 @@ test "a file that can't be kept isn't replaced until it can be, and holds up no 
 
     since = checkpoint()
     start([])
-    expect stem_at(5, in_115, 24.5) == reply("5,REFUSED,outside_permit")
+    expect stem_at(5, in_next_stand) == reply("5,REFUSED,outside_permit")
     wait(5s)
     expect read_file(log_path("harvest")) == "not a log"
     expect numbers_in("refused") == ["3", "4", "5"]
@@ -1633,13 +1635,13 @@ test "a file is kept when its day's first stem comes, if the store had lost that
   with_permit(stand_permit, () => {
     lost = "stem,felled_at\r\n1,2027-03-01T08:00:00.000Z\r\n"
     write_file(log_path("harvest"), lost)
-    expect_logged([1], in_114)
+    expect_logged([1], inside)
     wait(2s)
     expect read_file("{log_path("harvest")}.kept-1") == lost and numbers_in("harvest") == ["1"]
 
     // Later, the file is just overwritten.
     write_file(log_path("harvest"), lost)
-    expect_logged([2], in_114)
+    expect_logged([2], inside)
     wait(2s)
     expect read_file("{log_path("harvest")}.kept-2") is none and numbers_in("harvest") == ["1", "2"]
   })
@@ -1651,13 +1653,13 @@ test "a stem that's waiting outlasts a later GGA that gives no position" {
   gap = each(Gap.no_fix, Gap.unreadable_position, Gap.conflicting_positions)
   with_stand(t => {
     wait_until(t + 20s)
-    for second in 0..=1 { report(t + 1s * second, in_stand) }
+    for second in 0..=1 { report(t + 1s * second, inside) }
     expect announce(1, t + 1s) == reply("1,RETRY")
 
     match gap {
-      :no_fix => report(t + 2s, in_stand, quality: 0)
-      :unreadable_position => report(t + 2s, "north")
-      else => for latitude in [in_stand, off_stand] { report(t + 2s, latitude) }
+      :no_fix => report(t + 2s, inside, quality: 0)
+      :unreadable_position => report(t + 2s, garbled_latitude)
+      else => for place in [inside, off_stand] { report(t + 2s, place) }
     }
 
     expect announce(1, t + 1s) == reply("1,RETRY")
@@ -1665,7 +1667,7 @@ test "a stem that's waiting outlasts a later GGA that gives no position" {
     expect announce(3, t + 8s) == reply("3,REFUSED,{gap.name}")
     expect send(question("7")) == advice("7,STOP,{gap.name}")
 
-    for second in 3..=20 { report(t + 1s * second, in_stand) }
+    for second in 3..=20 { report(t + 1s * second, inside) }
     expect announce(1, t + 1s) == reply("1,LOGGED")
     expect announce(2, t + 2s) == reply("2,REFUSED,{gap.name}")
   })
@@ -1673,8 +1675,8 @@ test "a stem that's waiting outlasts a later GGA that gives no position" {
 
 test "a loss of fix that's recent refuses a stem at once" {
   with_stand(t => {
-    report(t, in_stand)
-    report(t + 1s, in_stand, quality: 0)
+    report(t, inside)
+    report(t + 1s, inside, quality: 0)
     expect announce(1, t) == reply("1,REFUSED,no_fix")
     wait_until(t + 5.9s)
     expect announce(2, t) == reply("2,REFUSED,no_fix")
@@ -1689,9 +1691,11 @@ test "no stem waits behind a GGA that's undated or dated in the future" {
   (last_quality, is_dated) = (each(4, 0), each(false, true))
   with_stand(t => {
     wait_until(t + 20s)
-    report(t, in_stand)
-    report(t + 1s, in_stand, last_quality)
-    _ = send(if is_dated { gga(inside, offset: 10s) } else { nmea.frame("GPGGA,,,,,,0,00,,,,,,,") })
+    report(t, inside)
+    report(t + 1s, inside, last_quality)
+    _ = send(
+      if is_dated { gga(inside, dated: now() + 10s) } else { nmea.frame("GPGGA,,,,,,0,00,,,,,,,") }
+    )
     wait(each(0s, 20s))
     expect announce(1, t) == reply("1,REFUSED,{if is_dated { "clock_mismatch" } else { "no_fix" }}")
   })
@@ -1705,8 +1709,8 @@ test "a lawful tree is logged after a replay, whenever in it the stem is sent ag
     wait_until(t + 30s)
     for number, (place, conflicts) in outage.first_items(12) {
       dated = t + 1s * number
-      report(dated, place.latitude, place.quality)
-      if conflicts { report(dated, "6130.001") }
+      report(dated, place.spot, place.quality)
+      if conflicts { report(dated, Spot { ..inside, latitude: "6130.001" }) }
 
       is_lawful = place is :lawful and not conflicts
       trees.push(Tree { number, felled_at: dated + 0.5s, is_lawful })
@@ -1716,7 +1720,7 @@ test "a lawful tree is logged after a replay, whenever in it the stem is sent ag
     }
 
     for tree in trees {
-      report(now(), in_stand)
+      report(now(), inside)
       answer = announce(tree.number, tree.felled_at)
       expect answer.contains(if tree.is_lawful { ",LOGGED" } else { ",REFUSED," })
     }
@@ -1728,7 +1732,7 @@ test "a lawful tree is logged after a replay, whenever in it the stem is sent ag
 test "a repeat of another permit's stem is printed, since it may be a new tree" {
   with_stand(t => {
     sentence = stem(1)
-    expect send(gga_at(in_114, 24.5) + sentence) == reply("1,LOGGED")
+    expect send(gga(inside) + sentence) == reply("1,LOGGED")
     before_repeat = checkpoint()
     expect send(sentence) == reply("1,LOGGED") and before_repeat.log_lines().is_empty()
 
@@ -1737,7 +1741,7 @@ test "a repeat of another permit's stem is printed, since it may be a new tree" 
       move_clock(delay)
       wait(2s)
       since = checkpoint()
-      expect send(gga_at(61.6, 24.5) + sentence) == reply("1,LOGGED")
+      expect send(gga(spot(61.6, 24.5)) + sentence) == reply("1,LOGGED")
       expect since.log_lines() is [line]
         and line.contains("stem 1 ")
         and line.contains("Stand 114")
@@ -1760,7 +1764,7 @@ test "each stem that's answered has a row under the active permit, or else a lin
     for sending in sendings {
       name = "Stand {114 + sending.permit}"
       switch_to(stand_permit.replace("Stand 114", name))
-      _ = send(gga_at(if sending.is_inside { in_114 } else { in_115 }, 24.5))
+      _ = send(gga(if sending.is_inside { inside } else { in_next_stand }))
 
       since = checkpoint()
       felled_at = t + 1s * sending.second

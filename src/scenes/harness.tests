@@ -42,52 +42,45 @@ pub fn now() -> Moment { Moment.from_ms(checkpoint().at) }
 
 pub fn hhmmss(moment: Moment) -> Text { "{moment}"[11..23].replace(":", "") }
 
-// The machine's clock, as hhmmss.sss.
-pub fn clock(offset: Duration = 0s) -> Text { hhmmss(now() + offset) }
-
 pub fn wait_until(moment: Moment) {
   if moment > now() { wait(moment - now()) }
 }
 
 // ## Places
 
-// Longitudes, which are named for where they lie in the west permit.
-pub const inside = "02430.000"
-pub const boundary = "02500.000"
-pub const outside = "02530.000"
+// A GGA's two fields, north and east.
+pub data Spot { latitude: Text, longitude: Text }
 
-// Latitudes, which are named for where they lie in the stand's permit.
-pub const in_stand = "6130.000"
-pub const off_stand = "6130.200"
-
-// The latitudes of their middles.
-pub const in_114 = 61.5
-pub const in_115 = 61.51
-
-// ## Sentences
-
-pub fn gga(longitude: Str, quality: Int = 4, offset: Duration = 0s) -> Text {
-  nmea.frame("GNGGA,{clock(offset)},6130.000,N,{longitude},E,{quality},12,0.8,120.5,M,19.1,M,,")
+pub fn spot(latitude: F64, longitude: F64) -> Spot {
+  Spot { latitude: angle_field(latitude, 2), longitude: angle_field(longitude, 3) }
 }
 
-pub fn dated_gga(dated: Moment, latitude: Str, quality: Int = 4) -> Text {
-  nmea.frame("GNGGA,{hhmmss(dated)},{latitude},N,02430.000,E,{quality},12,0.8,120.5,M,19.1,M,,")
-}
-
-// Writes degrees north or east as a GGA does.
 fn angle_field(degrees: F64, degree_digits: Int) -> Text {
   millionths = (degrees * 60e6).round().to_int() else panic("it's on the map")
   minutes = "{(millionths / 1_000_000 % 60).zero_pad(2)}.{(millionths % 1_000_000).zero_pad(6)}"
   "{(millionths / 60_000_000).zero_pad(degree_digits)}{minutes}"
 }
 
-pub fn gga_at(latitude: F64, longitude: F64, quality: Int = 4, offset: Duration = 0s) -> Text {
-  place = "{angle_field(latitude, 2)},N,{angle_field(longitude, 3)},E"
-  nmea.frame("GNGGA,{clock(offset)},{place},{quality},12,0.8,120.5,M,19.1,M,,")
+// The middle of the stand. It's inside the west permit too, and in none of the zoned one's zones.
+pub const inside: Spot = spot(61.5, 24.5)
+
+pub const outside: Spot = spot(61.5, 25.5)                 // Only the east permit has this one.
+pub const off_stand: Spot = spot(61.5 + 0.2 / 60.0, 24.5)  // It's just north of the stand.
+pub const in_next_stand: Spot = spot(61.51, 24.5)
+
+pub const garbled_latitude: Spot = Spot { ..inside, latitude: "north" }
+pub const garbled_longitude: Spot = Spot { ..inside, longitude: "east" }
+
+// ## Sentences
+// A GGA or a stem is dated now, unless it's given a time.
+
+pub fn gga(place: Spot, quality: Int = 4, dated: Moment? = none) -> Text {
+  position = "{place.latitude},N,{place.longitude},E,{quality}"
+  nmea.frame("GNGGA,{hhmmss(dated else now())},{position},12,0.8,120.5,M,19.1,M,,")
 }
 
-pub fn stem(number: Int, offset: Duration = 0s) -> Text {
-  nmea.frame("PHRVS,{number},{clock(offset)}")
+pub fn stem(number: Int, dated: Moment? = none) -> Text {
+  nmea.frame("PHRVS,{number},{hhmmss(dated else now())}")
 }
 
 pub fn question(number: Str) -> Text { nmea.frame("PHRVQ,{number}") }
@@ -102,23 +95,20 @@ pub fn send(datagram: Str, from: Str = "machine", patience: Duration = 100ms) ->
 }
 
 // Sends a GGA at its own time, or at once if that has passed.
-pub fn report(dated: Moment, latitude: Str, quality: Int = 4) {
+pub fn report(dated: Moment, place: Spot, quality: Int = 4) {
   wait_until(dated)
-  expect send(dated_gga(dated, latitude, quality)) == ""
+  expect send(gga(place, quality, dated)) == ""
 }
 
-pub fn announce(number: Int, felled_at: Moment) -> Text {
-  send(nmea.frame("PHRVS,{number},{hhmmss(felled_at)}"))
+pub fn announce(number: Int, felled_at: Moment) -> Text { send(stem(number, felled_at)) }
+
+// Sends a GGA and a stem together, and returns the reply.
+pub fn stem_at(number: Int, place: Spot, quality: Int = 4) -> Text {
+  send(gga(place, quality) + stem(number))
 }
 
-pub fn stem_at(number: Int, latitude: F64, longitude: F64, quality: Int = 4) -> Text {
-  send(gga_at(latitude, longitude, quality) + stem(number))
-}
-
-pub fn expect_logged(numbers: [Int], latitude: F64) {
-  for number in numbers {
-    expect stem_at(number, latitude, 24.5) == reply("{number},LOGGED")
-  }
+pub fn expect_logged(numbers: [Int], place: Spot) {
+  for number in numbers { expect stem_at(number, place) == reply("{number},LOGGED") }
 }
 
 // ## Reading the log's files
