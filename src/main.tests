@@ -1,5 +1,4 @@
 // These tests run the real main on a simulated network, disk and clock.
-import csv
 import tasks
 import server/scenarios {
   becomes_true, checkpoint, main_host, move_clock, power_loss, read_file, read_file_bytes,
@@ -14,10 +13,10 @@ import ./samples {
 }
 import ./tracking { Gap }
 import ./scenes/harness {
-  Spot, advice, announce, endings_in, expect_logged, garbled_latitude, garbled_longitude, gga,
-  hhmmss, in_next_stand, inside, log_path, log_rows, now, numbers_in, off_stand, outside,
-  positions_in, question, rename_over, reply, report, send, spot, stem, stem_at, stems_in,
-  switch_to, wait_until, with_permit, with_server, with_stand,
+  Kind, Spot, advice, announce, endings_in, expect_logged, first_day, garbled_latitude,
+  garbled_longitude, gga, hhmmss, in_next_stand, inside, log_columns, log_path, log_rows, now,
+  numbers_in, off_stand, outside, positions_in, question, rename_over, reply, report, send, spot,
+  stem, stem_at, stems_in, switch_to, wait_until, with_permit, with_server, with_stand,
 }
 
 with scenarios
@@ -238,7 +237,7 @@ test "a shutdown waits for a stem that's being saved" {
       },
     )
     expect answer == reply("1,LOGGED")
-    expect numbers_in("harvest") == ["1"]
+    expect numbers_in(:harvest) == ["1"]
   })
 }
 
@@ -268,7 +267,7 @@ test "replacing the file switches the permit, and earlier verdicts stand" {
 test "a position that was inside the last permit is judged by the new one" {
   with_server(() => {
     _ = send(gga(inside))
-    reload_config([("permit.json", east_permit())])
+    switch_to(east_permit())
     expect send(stem(1)) == reply("1,REFUSED,outside_permit")
   })
 }
@@ -308,7 +307,7 @@ test "whenever a permit is replaced, it judges every stem from about a second la
 test "a permit file with a mistake is reported, and can't replace a permit or start the server" {
   with_server(() => {
     since = checkpoint()
-    reload_config([("permit.json", east_permit().replace("62", "92"))])
+    switch_to(east_permit().replace("62", "92"))
     expect becomes_true(5s, () => since.was_logged("isn't a latitude and a longitude"))
     expect send(gga(inside) + stem(1)) == reply("1,LOGGED")
 
@@ -330,10 +329,10 @@ test "each stem is listed once, with its permit and position, in the file for it
     expect send(gga(outside) + stem(3)) == reply("3,REFUSED,outside_permit")
     wait(2s)
 
-    expect log_rows("harvest") is [logged]
-      and logged.starts_with("2,{time},2027-03-01T")
+    expect log_rows(:harvest) is [logged]
+      and logged.starts_with("2,{time},{first_day}T")
       and logged.ends_with(",west" + ",{time},61.500000000,24.500000000,4".repeat(2) + ",")
-    expect log_rows("refused") is [first, second]
+    expect log_rows(:refused) is [first, second]
       and first.ends_with(",west,,,,,,,,,,no_position,")
       and second.ends_with(
         ",west" + ",{later},61.500000000,25.500000000,4".repeat(2) + ",,outside_permit,"
@@ -347,11 +346,11 @@ test "each day has its own files, and a start writes them again" {
     move_clock(48h)
     expect send(gga(inside) + stem(2)) == reply("2,LOGGED")
     send_sigterm()
-    expect numbers_in("harvest") == ["1"] and numbers_in("harvest", "2027-03-03") == ["2"]
+    expect numbers_in(:harvest) == ["1"] and numbers_in(:harvest, "2027-03-03") == ["2"]
 
-    remove_file("data/log/2027-03-01-harvest.csv")
+    remove_file(log_path(:harvest))
     start([])
-    expect becomes_true(2s, () => numbers_in("harvest") == ["1"])
+    expect becomes_true(2s, () => numbers_in(:harvest) == ["1"])
   })
 }
 
@@ -365,9 +364,9 @@ test "a later stem is added to its day's file, even if that isn't the latest day
       wait(2s)
     }
 
-    expect numbers_in("harvest") == ["0", "3"]
-    expect numbers_in("harvest", "2027-03-02") == ["2"]
-    expect numbers_in("harvest", "2027-03-03") == ["1"]
+    expect numbers_in(:harvest) == ["0", "3"]
+    expect numbers_in(:harvest, "2027-03-02") == ["2"]
+    expect numbers_in(:harvest, "2027-03-03") == ["1"]
   })
 }
 
@@ -375,17 +374,15 @@ test "a row names the permit that judged it, and that name can't add a row or a 
   with_server(() => {
     expect send(gga(inside) + stem(1)) == reply("1,LOGGED")
     south_west = west_permit.replace(": 6", ": -6").replace(": 2", ": -2")
-    reload_config([("permit.json", south_west.replace("west", `a,\"b\"\n9`))])
+    switch_to(south_west.replace("west", `a,\"b\"\n9`))
     position = nmea.frame("GPGGA,{hhmmss(now())},6115.000,S,02445.000,W,5")
     expect send(position + stem(2)) == reply("2,LOGGED")
     wait(2s)
 
-    text = read_file("data/log/2027-03-01-harvest.csv") else ""
-    expect csv.rows(text, ',') is [_, second, first]
-      and first[3] == "west"
-      and second[3] == "a,\"b\"\n9"
-      and second[5..8].join(" ") == "-61.250000000 -24.750000000 5"
-      and second[8..12] == second[4..8]
+    expect log_columns(:harvest, ["permit"]) == ["a,\"b\"\n9", "west"]
+    expect positions_in(:harvest) is [(latest, felling), _]
+      and latest.ends_with(",-61.250000000,-24.750000000,5")
+      and felling == latest
   })
 }
 
@@ -401,8 +398,8 @@ test "whatever fails, the files catch up with the verdicts" {
     udp_connect_to("later", 8090)
     was_logged = send(gga(inside) + announcement, from: "later", patience: 2s) == reply("1,LOGGED")
     wait(2s)
-    expect numbers_in(if was_logged { "harvest" } else { "refused" }) == ["1"]
-    expect numbers_in(if was_logged { "refused" } else { "harvest" }).is_empty()
+    expect numbers_in(if was_logged { :harvest } else { :refused }) == ["1"]
+    expect numbers_in(if was_logged { :refused } else { :harvest }).is_empty()
   })
 }
 
@@ -421,7 +418,7 @@ test "a tree that was felled outside is refused, though its sentence arrives fro
     report(t + 3s, inside)
     expect announce(1, t + 0.5s) == reply("1,REFUSED,outside_permit")
     expect announce(2, t + 3s) == reply("2,LOGGED")
-    expect positions_in("refused") == [(cells_inside(t + 3s), cells_outside(t))]
+    expect positions_in(:refused) == [(cells_inside(t + 3s), cells_outside(t))]
   })
 }
 
@@ -432,7 +429,7 @@ test "a tree that was felled with a poor fix or none is refused, though the fix 
     report(t + 2s, inside)
     expect announce(1, t + 0.5s) == reply("1,REFUSED,unaccepted_quality")
     expect announce(2, t + 1.5s) == reply("2,REFUSED,no_fix")
-    expect positions_in("refused")
+    expect positions_in(:refused)
       == [(cells_inside(t + 2s), cells_inside(t, quality: 1)), (cells_inside(t + 2s), no_cells)]
   })
 }
@@ -442,7 +439,7 @@ test "a tree that was felled inside is refused if the machine has left" {
     report(t, inside)
     report(t + 1s, off_stand)
     expect announce(1, t + 0.5s) == reply("1,REFUSED,outside_permit")
-    expect positions_in("refused") == [(cells_outside(t + 1s), cells_inside(t))]
+    expect positions_in(:refused) == [(cells_outside(t + 1s), cells_inside(t))]
   })
 }
 
@@ -456,7 +453,7 @@ test "a row has the felling position, whatever its reason" {
     expect announce(2, t + 6s) == reply("2,REFUSED,stem_time_mismatch")
     report(t + 9s, inside, quality: 0)
     expect announce(3, t) == reply("3,REFUSED,no_fix")
-    expect positions_in("refused").map(it => it.1) == List.filled(4, cells_inside(t))
+    expect positions_in(:refused).map(it => it.1) == List.filled(4, cells_inside(t))
   })
 }
 
@@ -466,9 +463,8 @@ test "both files have the felling position's columns straight after the latest p
     wait(2s)
     heading = "stem,felled_at,judged_at,permit,position_at,latitude,longitude,quality,"
       + "felled_position_at,felled_latitude,felled_longitude,felled_quality,block"
-    for (kind, expected) in [("harvest", heading), ("refused", heading + ",reason,zone")] {
-      expect read_file("data/log/2027-03-01-{kind}.csv") is some(text)
-        and text.lines()[0] == expected
+    for (kind, expected) in [(Kind.harvest, heading), (Kind.refused, heading + ",reason,zone")] {
+      expect read_file(log_path(kind)) is some(text) and text.lines()[0] == expected
     }
   })
 }
@@ -527,7 +523,7 @@ test "a felling position is judged by the permit that's active when its stem is 
     _ = send(gga(inside))
     east_tree = stem(2)
     _ = send(gga(outside))
-    reload_config([("permit.json", east_permit())])
+    switch_to(east_permit())
     expect send(gga(outside) + west_tree + east_tree)
       == reply("1,REFUSED,outside_permit") + reply("2,LOGGED")
   })
@@ -537,14 +533,14 @@ test "a stem that's 7.5 seconds late is logged, and keeps that verdict after a r
   with_stand(t => {
     for second in 0..=8 { report(t + 1s * second, inside) }
     expect announce(1, t + 0.5s) == reply("1,LOGGED")
-    expect positions_in("harvest") == [(cells_inside(t + 8s), cells_inside(t))]
-    rows = log_rows("harvest")
+    expect positions_in(:harvest) == [(cells_inside(t + 8s), cells_inside(t))]
+    rows = log_rows(:harvest)
 
     power_loss()
     start([])
     expect announce(1, t + 0.5s) == reply("1,LOGGED")
     wait(2s)
-    expect log_rows("harvest") == rows
+    expect log_rows(:harvest) == rows
   })
 }
 
@@ -589,7 +585,7 @@ test "a stem may be up to an hour late, with 20 positions a second in that time"
     report(t + 1h + 0.2s, inside)
     expect announce(3, t + 100ms) == reply("3,REFUSED,stem_time_mismatch")
     expect announce(4, t + 1s) == reply("4,LOGGED")
-    expect positions_in("refused").map(it => it.1) == [cells_outside(t + 50ms), no_cells]
+    expect positions_in(:refused).map(it => it.1) == [cells_outside(t + 50ms), no_cells]
   })
 }
 
@@ -599,7 +595,7 @@ test "a new stem that's a whole day late is taken for today's, since it has no d
     move_clock(24h - 5s)
     report(t + 24h - 4s, inside)
     expect announce(1, t) == reply("1,LOGGED")
-    expect positions_in("harvest", "2027-03-02").map(it => it.1) == [cells_inside(t + 24h - 4s)]
+    expect positions_in(:harvest, "2027-03-02").map(it => it.1) == [cells_inside(t + 24h - 4s)]
   })
 }
 
@@ -707,7 +703,7 @@ test "a stem that's replayed among its positions waits for the rest of them" {
     expect announce(2, t + 25s) == reply("2,RETRY")
     expect announce(3, t + 25.001s) == reply("3,REFUSED,stale_position")
     wait(2s)
-    expect numbers_in("harvest") == ["1"] and numbers_in("refused") == ["3"]
+    expect numbers_in(:harvest) == ["1"] and numbers_in(:refused) == ["3"]
   })
 }
 
@@ -751,8 +747,8 @@ test "a stem is logged inside any block, and not on the edge between two" {
     expect stem_at(2, spot(61.5, 24.51)) == reply("2,LOGGED")
     expect stem_at(3, spot(61.5, 24.505)) == reply("3,REFUSED,on_boundary")
     expect stem_at(4, spot(61.503, 24.5)) == reply("4,REFUSED,outside_permit")
-    expect endings_in("harvest") == ["west", "east"]
-    expect endings_in("refused") == [",on_boundary,", ",outside_permit,"]
+    expect endings_in(:harvest) == ["west", "east"]
+    expect endings_in(:refused) == [",on_boundary,", ",outside_permit,"]
   })
 }
 
@@ -761,7 +757,7 @@ test "where blocks overlap, one's edge is inside the other, and the first that f
     expect stem_at(1, spot(61.5, 24.505)) == reply("1,LOGGED")
     expect stem_at(2, spot(61.5, 24.5045)) == reply("2,LOGGED")
     expect stem_at(3, spot(61.5, 24.504)) == reply("3,LOGGED")
-    expect endings_in("harvest") == ["east", "west", "west"]
+    expect endings_in(:harvest) == ["east", "west", "west"]
   })
 }
 
@@ -770,7 +766,7 @@ test "the machine may have moved to another block since the felling" {
     announcement = stem(1)
     _ = send(gga(spot(61.5, 24.51)))
     expect send(gga(inside) + announcement) == reply("1,LOGGED")
-    expect endings_in("harvest") == ["east"]
+    expect endings_in(:harvest) == ["east"]
   })
 }
 
@@ -785,7 +781,7 @@ test "a row names its felling position's block, whatever the verdict" {
     expect stem_at(3, inside, quality: 0) == reply("3,REFUSED,no_fix")
     move_clock(1h)
     expect send(gga(inside) + too_old) == reply("4,REFUSED,stem_time_mismatch")
-    expect endings_in("refused") == [
+    expect endings_in(:refused) == [
       "west,unaccepted_quality,", "east,number_in_use,", "east,outside_permit,", ",no_fix,",
       ",stem_time_mismatch,",
     ]
@@ -800,7 +796,7 @@ test "a stem is refused within a brook's margin, beside it or beyond its end" {
     expect stem_at(2, spot(61.499, 24.49573)) == reply("2,REFUSED,no_cut_zone")
     expect stem_at(3, spot(61.49914, 24.5)) == reply("3,LOGGED")
     expect stem_at(4, spot(61.499, 24.4957)) == reply("4,LOGGED")
-    expect endings_in("refused") == ["west,no_cut_zone,brook", "west,no_cut_zone,brook"]
+    expect endings_in(:refused) == ["west,no_cut_zone,brook", "west,no_cut_zone,brook"]
   })
 }
 
@@ -813,7 +809,7 @@ test "a row names the first zone that covers its stem, unless there's an earlier
     expect stem_at(5, spot(61.499, 24.5041)) == reply("5,REFUSED,no_cut_zone")
     expect stem_at(6, spot(61.499, 24.505)) == reply("6,REFUSED,on_boundary")
     expect stem_at(7, spot(61.501, 24.5), quality: 1) == reply("7,REFUSED,unaccepted_quality")
-    expect endings_in("refused") == [
+    expect endings_in(:refused) == [
       "west,no_cut_zone,nest", "east,no_cut_zone,group", "east,no_cut_zone,group",
       "west,no_cut_zone,brook", ",on_boundary,", "west,unaccepted_quality,",
     ]
@@ -830,7 +826,7 @@ test "zones apply to where a tree was felled, and not to where the machine is no
     wait_until(t + 2s)
     _ = send(gga(inside))
     expect announce(2, t + 1.5s) == reply("2,REFUSED,no_cut_zone")
-    expect endings_in("harvest") == ["east"] and endings_in("refused") == ["west,no_cut_zone,brook"]
+    expect endings_in(:harvest) == ["east"] and endings_in(:refused) == ["west,no_cut_zone,brook"]
   })
 }
 
@@ -838,12 +834,12 @@ test "a verdict keeps its block and zone after another permit and a restart" {
   with_permit(zoned_permit(), () => {
     announcement = stem(1)
     expect send(gga(spot(61.501, 24.5)) + announcement) == reply("1,REFUSED,no_cut_zone")
-    reload_config([("permit.json", stand_permit)])
+    switch_to(stand_permit)
     power_loss()
     start([])
     expect send(announcement) == reply("1,REFUSED,no_cut_zone")
     expect stem_at(2, spot(61.501, 24.5)) == reply("2,LOGGED")
-    expect endings_in("refused") == ["west,no_cut_zone,nest"] and endings_in("harvest") == [""]
+    expect endings_in(:refused) == ["west,no_cut_zone,nest"] and endings_in(:harvest) == [""]
   })
 }
 
@@ -871,7 +867,7 @@ test "a mistake in the blocks or zones is printed, and the old permit stays acti
 
   with_permit(zoned_permit(), () => {
     since = checkpoint()
-    reload_config([("permit.json", file)])
+    switch_to(file)
     expect becomes_true(5s, () => since.was_logged(complaint))
     expect stem_at(1, spot(61.499, 24.506)) == reply("1,REFUSED,no_cut_zone")
   })
@@ -880,11 +876,11 @@ test "a mistake in the blocks or zones is printed, and the old permit stays acti
 test "a permit with a plain boundary may have zones, or an empty list of them" {
   with_permit(zoned_permit(), () => {
     with_nest = stand_permit.replace(`"boundary"`, "{no_cut_zones([nest()])}, \"boundary\"")
-    reload_config([("permit.json", with_nest)])
+    switch_to(with_nest)
     expect stem_at(1, spot(61.501, 24.5)) == reply("1,REFUSED,no_cut_zone")
-    reload_config([("permit.json", with_nest.replace(nest(), ""))])
+    switch_to(with_nest.replace(nest(), ""))
     expect stem_at(2, spot(61.501, 24.5)) == reply("2,LOGGED")
-    expect endings_in("refused") == [",no_cut_zone,nest"]
+    expect endings_in(:refused) == [",no_cut_zone,nest"]
   })
 }
 
@@ -899,7 +895,7 @@ test "a line that ends where it began is accepted, and leaves the ground inside 
 test "a permit file may have 4 MiB, and no more" {
   (size, verdict) = each((4 << 20, "LOGGED"), ((4 << 20) + 1, "REFUSED,outside_permit"))
   with_server(() => {
-    reload_config([("permit.json", east_permit() + " ".repeat(size - east_permit().size))])
+    switch_to(east_permit() + " ".repeat(size - east_permit().size))
     expect send(gga(outside) + stem(1)) == reply("1,{verdict}")
   })
 }
@@ -907,7 +903,7 @@ test "a permit file may have 4 MiB, and no more" {
 test "a name that begins with a hyphen can't run as a formula in a spreadsheet" {
   with_permit(zoned_permit().replace("west", "-A1").replace(`"nest"`, `"-B2"`), () => {
     expect stem_at(1, spot(61.501, 24.5)) == reply("1,REFUSED,no_cut_zone")
-    expect endings_in("refused") == ["'-A1,no_cut_zone,'-B2"]
+    expect endings_in(:refused) == ["'-A1,no_cut_zone,'-B2"]
   })
 }
 
@@ -923,17 +919,17 @@ test "a question is answered in its turn among the lines, and leaves no trace" {
     expect send(question("8")) == advice("8,STOP,stale_position")
     expect send(question("x")) == advice(",STOP,unreadable_question")
     expect send(question("8").replace(",8", ",9")) == ""
-    expect stored_rows("stems").is_empty() and endings_in(each("harvest", "refused")).is_empty()
+    expect stored_rows("stems").is_empty() and endings_in(each(Kind.all)).is_empty()
     expect stem_at(7, inside) == reply("7,LOGGED")
   })
 }
 
 test "a question is judged afresh whatever its number, and promises a later stem nothing" {
-  with_permit(stand_permit, () => {
+  with_stand(_ => {
     expect send(gga(spot(61.501, 24.5)) + stem(1) + question("1"))
       == reply("1,LOGGED") + advice("1,CLEAR")
     expect send(question("2")) == advice("2,CLEAR")
-    reload_config([("permit.json", zoned_permit())])
+    switch_to(zoned_permit())
     expect send(stem(2) + question("2"))
       == reply("2,REFUSED,no_cut_zone") + advice("2,STOP,no_cut_zone,nest")
   })
@@ -1045,17 +1041,17 @@ fn expect_in_use(number: Int, place: Spot) {
 }
 
 test "stem numbers start again with the next permit" {
-  with_permit(stand_permit, () => {
+  with_stand(_ => {
     expect_logged([1, 2], inside)
     switch_to(next_stand_permit())
     expect_logged([1, 2], in_next_stand)
     expect_in_use(1, in_next_stand)
-    expect stems_in("harvest").size == 4 and stems_in("refused") == ["Stand 115: 1"]
+    expect stems_in(:harvest).size == 4 and stems_in(:refused) == ["Stand 115,1"]
   })
 }
 
 test "a refused stem only uses up its number under its own permit" {
-  with_permit(stand_permit, () => {
+  with_stand(_ => {
     expect stem_at(5, spot(61.503, 24.5)) == reply("5,REFUSED,outside_permit")
     expect_in_use(5, inside)
     switch_to(next_stand_permit())
@@ -1064,7 +1060,7 @@ test "a refused stem only uses up its number under its own permit" {
 }
 
 test "going back to a permit carries on with its numbers, even after a restart" {
-  with_permit(stand_permit, () => {
+  with_stand(_ => {
     expect_logged([1], inside)
     switch_to(next_stand_permit())
     expect_logged([1, 2], in_next_stand)
@@ -1082,7 +1078,7 @@ test "going back to a permit carries on with its numbers, even after a restart" 
 }
 
 test "only a sound permit with another name frees a number" {
-  with_permit(stand_permit, () => {
+  with_stand(_ => {
     expect_logged([1], inside)
     switch_to(stand_permit.replace(`"max_age_seconds": 5`, `"max_age_seconds": 10`))
     expect_in_use(1, inside)
@@ -1116,7 +1112,7 @@ test "names that differ by any byte have their own numbers" {
     `\u0000`.repeat(199) + "b",
   ]
 
-  with_permit(stand_permit, () => {
+  with_stand(_ => {
     for name in names {
       switch_to(stand_permit.replace("Stand 114", name))
       expect_logged([0, Int.max_value()], inside)
@@ -1132,7 +1128,7 @@ test "names that differ by any byte have their own numbers" {
 }
 
 test "a stem waits for its positions, though another permit has used its number" {
-  with_permit(stand_permit, () => {
+  with_stand(_ => {
     expect_logged([1], inside)
     switch_to(next_stand_permit())
     t = now()
@@ -1145,7 +1141,7 @@ test "a stem waits for its positions, though another permit has used its number"
 }
 
 test "a repeat isn't counted again under another permit, and uses up none of its numbers" {
-  with_permit(stand_permit, () => {
+  with_stand(_ => {
     datagram = gga(inside) + stem(1)
     expect send(datagram) == reply("1,LOGGED")
     switch_to(stand_permit.replace("114", "115"))
@@ -1157,7 +1153,7 @@ test "a repeat isn't counted again under another permit, and uses up none of its
 }
 
 test "when several senders use one number during a switch, each permit logs it once" {
-  with_permit(stand_permit, () => {
+  with_stand(_ => {
     expect_logged([1], inside)
     t = now()
     _ = simulate(
@@ -1180,8 +1176,8 @@ test "when several senders use one number during a switch, each permit logs it o
     // This one is only logged if they all came before the switch. It mustn't have a sender's time.
     wait(1s)
     _ = stem_at(1, inside)
-    expect stems_in("harvest") == ["Stand 114: 1", "Stand 115: 1"]
-    expect endings_in("refused") == List<Text>.filled(3, ",number_in_use,")
+    expect stems_in(:harvest) == ["Stand 114,1", "Stand 115,1"]
+    expect endings_in(:refused) == List<Text>.filled(3, ",number_in_use,")
   })
 }
 
@@ -1190,17 +1186,15 @@ test "a file keeps each permit's rows together, in the order of their numbers" {
     expect_logged([10, 2], in_next_stand)
     switch_to(stand_permit)
     expect_logged([10, 9, 1], inside)
-    expect stems_in("harvest")
-      == ["Stand 114: 1", "Stand 114: 9", "Stand 114: 10", "Stand 115: 2", "Stand 115: 10"]
+    expect stems_in(:harvest)
+      == ["Stand 114,1", "Stand 114,9", "Stand 114,10", "Stand 115,2", "Stand 115,10"]
   })
 }
 
 test "both files order the names byte by byte, and a start orders an earlier day's too" {
   names: List<Text> = ["ä", "a 9", "a 10", "a", "Z", "=b", "1", "𐀀", "Ａ"]
-  ordered: List<Text> = [
-    "1: 6", "'=b: 5", "Z: 4", "a: 3", "a 10: 2", "a 9: 1", "ä: 0", "Ａ: 8", "𐀀: 7",
-  ]
-  with_permit(stand_permit, () => {
+  ordered: List<Text> = ["1,6", "'=b,5", "Z,4", "a,3", "a 10,2", "a 9,1", "ä,0", "Ａ,8", "𐀀,7"]
+  with_stand(_ => {
     for number, name in names {
       switch_to(stand_permit.replace("Stand 114", name))
       expect_logged([number], inside)
@@ -1209,13 +1203,13 @@ test "both files order the names byte by byte, and a start orders an earlier day
 
     move_clock(48h)
     send_sigterm()
-    for kind in ["harvest", "refused"] {
+    for kind in Kind.all {
       expect stems_in(kind) == ordered
-      write_file("data/log/2027-03-01-{kind}.csv", "what an earlier version wrote\n")
+      write_file(log_path(kind), "what an earlier version wrote\n")
     }
 
     start([])
-    expect stems_in("harvest") == ordered and stems_in("refused") == ordered
+    expect stems_in(:harvest) == ordered and stems_in(:refused) == ordered
   })
 }
 
@@ -1282,7 +1276,7 @@ test "from 2 seconds after a rename, only the last sound permit judges, as soon 
         replies = send(gga(inside) + stem(number) + question("7"))
         was_judging = replies == reply("{number},LOGGED") + advice("7,CLEAR")
         if was_judging {
-          expected_rows.push("{last_sound.name}: {number}")
+          expected_rows.push("{last_sound.name},{number}")
           checked_by = renamed_at
           if not version.is_sound { rejected.add(version) }
         } else {
@@ -1291,7 +1285,7 @@ test "from 2 seconds after a rename, only the last sound permit judges, as soon 
       }
     }
 
-    expect stems_in("harvest").sorted() == expected_rows.sorted()
+    expect stems_in(:harvest).sorted() == expected_rows.sorted()
     expect stored_rows("stems").size == expected_rows.size
   })
 }
@@ -1311,7 +1305,7 @@ test "a start with a long permit doesn't hold up the first switch" with Checker 
 
 test "while a permit is checked, new stems wait, and other sentences are handled as usual"
     with Checker = SlowChecker {} {
-  with_permit(stand_permit, () => {
+  with_stand(_ => {
     (logged, refused) = (stem(1), stem(2, dated: now() - 1m))
     verdicts = reply("1,LOGGED") + reply("2,REFUSED,no_position")
     expect send(gga(inside) + logged + refused) == verdicts
@@ -1329,7 +1323,7 @@ test "while a permit is checked, new stems wait, and other sentences are handled
 
     wait(long_check)
     expect send(gga(in_next_stand) + waiting) == reply("1,LOGGED") + reply("3,LOGGED")
-    expect stems_in("harvest") == ["Stand 114: 1", "Stand 115: 1", "Stand 115: 3"]
+    expect stems_in(:harvest) == ["Stand 114,1", "Stand 115,1", "Stand 115,3"]
   })
 }
 
@@ -1365,7 +1359,7 @@ test "going back to the active permit ends a check at once" with Checker = SlowC
 
 test "a mistake that follows a sound permit doesn't bring back the one before"
     with Checker = SlowChecker {} {
-  with_permit(stand_permit, () => {
+  with_stand(_ => {
     rename_over(long(next_stand_permit()))
     wait(1.1s)
     if each(true, false) { rename_over("not a permit") } else { remove_file("permit.json") }
@@ -1377,7 +1371,7 @@ test "a mistake that follows a sound permit doesn't bring back the one before"
 }
 
 test "SIGHUPs don't make a check start again" with Checker = SlowChecker {} {
-  with_permit(stand_permit, () => {
+  with_stand(_ => {
     for _ in 0..6 {
       switch_to(long(next_stand_permit()))
       wait(1s)
@@ -1390,7 +1384,7 @@ test "SIGHUPs don't make a check start again" with Checker = SlowChecker {} {
 test "a server that was held up looks at the permit file before it judges" {
   (file, verdict) = each((stand_permit, "LOGGED"), (long(next_stand_permit()), "RETRY"))
   with Checker = SlowChecker {} {
-    with_permit(stand_permit, () => {
+    with_stand(_ => {
       main_host().pause(3s)
       rename_over(file)
       expect send(gga(inside) + stem(1), patience: 5s) == reply("1,{verdict}")
@@ -1550,7 +1544,7 @@ fn fill_both_files() {
   send_sigterm()
 }
 
-fn kept_files(kind: Str) -> List<List<u8>?> {
+fn kept_files(kind: Kind) -> List<List<u8>?> {
   List.filled_by(6, i => read_file_bytes("{log_path(kind)}.kept-{i + 1}"))
 }
 
@@ -1558,13 +1552,13 @@ test "a start keeps just the files that would be lost, each under the first free
   is_taken: [Bool; 3],
   starts: [(Tampering, Tampering); 2],
 ) {
-  kinds = ["harvest", "refused"]
-  with_permit(stand_permit, () => {
+  kinds = Kind.all
+  with_stand(_ => {
     fill_both_files()
     right = kinds.map(kind => read_file(log_path(kind)) else "")
     for i, _ in is_taken {
       if is_taken[i] {
-        write_file("{log_path("harvest")}.kept-{i + 1}", "kept earlier")
+        write_file("{log_path(:harvest)}.kept-{i + 1}", "kept earlier")
       }
     }
 
@@ -1576,7 +1570,7 @@ test "a start keeps just the files that would be lost, each under the first free
         write_file(log_path(kinds[at]), contents)
         if is_precious and expected[at].find(none) is some(free) {
           expected[at][free] = contents
-          names.push("2027-03-01-{kinds[at]}.csv.kept-{free + 1}")
+          names.push("{first_day}-{kinds[at].name}.csv.kept-{free + 1}")
         }
       }
 
@@ -1591,11 +1585,11 @@ test "a start keeps just the files that would be lost, each under the first free
 }
 
 test "whatever fails, a file that lists a lost stem is kept, and only once" {
-  with_permit(stand_permit, () => {
+  with_stand(_ => {
     fill_both_files()
-    right = read_file(log_path("harvest")) else ""
+    right = read_file(log_path(:harvest)) else ""
     (contents, _) = Tampering.another_stem.apply(right, "")
-    write_file(log_path("harvest"), contents)
+    write_file(log_path(:harvest), contents)
     simulate(() => {
       start([])
       wait(1s)
@@ -1605,45 +1599,45 @@ test "whatever fails, a file that lists a lost stem is kept, and only once" {
     power_loss()
     start([])
     wait(2s)
-    expect kept_files("harvest").count(it => it == contents) == 1
-    expect read_file(log_path("harvest")) == right
+    expect kept_files(:harvest).count(it => it == contents) == 1
+    expect read_file(log_path(:harvest)) == right
   })
 }
 
 test "a file that can't be kept isn't replaced until it can be, and holds up no other" {
-  with_permit(stand_permit, () => {
+  with_stand(_ => {
     fill_both_files()
-    kept = "{log_path("harvest")}.kept-1"
-    write_file(log_path("harvest"), "not a log")
+    kept = "{log_path(:harvest)}.kept-1"
+    write_file(log_path(:harvest), "not a log")
     main_host().edit_disk(disk => disk.denied.push(kept))
 
     since = checkpoint()
     start([])
     expect stem_at(5, in_next_stand) == reply("5,REFUSED,outside_permit")
     wait(5s)
-    expect read_file(log_path("harvest")) == "not a log"
-    expect numbers_in("refused") == ["3", "4", "5"]
+    expect read_file(log_path(:harvest)) == "not a log"
+    expect numbers_in(:refused) == ["3", "4", "5"]
     expect since.log_lines().count(line => line.contains("can't keep")) == 1
 
     main_host().edit_disk(disk => disk.denied.clear())
     wait(2s)
-    expect read_file(kept) == "not a log" and numbers_in("harvest") == ["1", "2"]
+    expect read_file(kept) == "not a log" and numbers_in(:harvest) == ["1", "2"]
   })
 }
 
 test "a file is kept when its day's first stem comes, if the store had lost that whole day" {
-  with_permit(stand_permit, () => {
-    lost = "stem,felled_at\r\n1,2027-03-01T08:00:00.000Z\r\n"
-    write_file(log_path("harvest"), lost)
+  with_stand(_ => {
+    lost = "stem,felled_at\r\n1,{first_day}T08:00:00.000Z\r\n"
+    write_file(log_path(:harvest), lost)
     expect_logged([1], inside)
     wait(2s)
-    expect read_file("{log_path("harvest")}.kept-1") == lost and numbers_in("harvest") == ["1"]
+    expect read_file("{log_path(:harvest)}.kept-1") == lost and numbers_in(:harvest) == ["1"]
 
     // Later, the file is just overwritten.
-    write_file(log_path("harvest"), lost)
+    write_file(log_path(:harvest), lost)
     expect_logged([2], inside)
     wait(2s)
-    expect read_file("{log_path("harvest")}.kept-2") is none and numbers_in("harvest") == ["1", "2"]
+    expect read_file("{log_path(:harvest)}.kept-2") is none and numbers_in(:harvest) == ["1", "2"]
   })
 }
 
@@ -1748,7 +1742,7 @@ test "a repeat of another permit's stem is printed, since it may be a new tree" 
         and line.contains("{t}")
     }
 
-    expect log_rows("harvest") is [row] and row.starts_with("1,{t},")
+    expect log_rows(:harvest) is [row] and row.starts_with("1,{t},")
     expect stored_rows("stems").size == 1
   })
 }

@@ -113,35 +113,53 @@ pub fn expect_logged(numbers: [Int], place: Spot) {
 
 // ## Reading the log's files
 
-pub fn log_path(kind: Str, date: Str = "2027-03-01") -> Text { "data/log/{date}-{kind}.csv" }
+pub type Kind = harvest | refused
 
-// A scene begins on 2027-03-01.
-pub fn log_rows(kind: Str, date: Str = "2027-03-01") -> List<Text> {
-  text = read_file("data/log/{date}-{kind}.csv") else return []
+// Every scene begins on this day.
+pub const first_day = "2027-03-01"
+
+pub fn log_path(kind: Kind, date: Str = first_day) -> Text { "data/log/{date}-{kind.name}.csv" }
+
+// The lines below the headings, just as they're written.
+pub fn log_rows(kind: Kind) -> List<Text> {
+  text = read_file(log_path(kind)) else return []
   text.lines()[1..].map(line => "{line}")
 }
 
-pub fn numbers_in(kind: Str, date: Str = "2027-03-01") -> List<Text> {
-  log_rows(kind, date).map(row => "{row.cut(',').0}")
+// Each row's cells under these headings, joined by commas.
+pub fn log_columns(kind: Kind, headings: [Str], date: Str = first_day) -> List<Text> {
+  rows = csv.rows(read_file(log_path(kind, date)) else return [], ',')
+  columns = headings.map(heading => rows[0].find(heading) else panic("there's no {heading}"))
+  expect rows.all(cells => cells.size == rows[0].size)
+  rows[1..].map(cells => columns.map(column => cells[column]).join(","))
 }
+
+pub fn numbers_in(kind: Kind, date: Str = first_day) -> List<Text> {
+  log_columns(kind, ["stem"], date)
+}
+
+// The files are about a second behind the verdicts. The helpers below wait for them.
+fn wait_for_files() { wait(2s) }
 
 // Each row's cells for the latest position, and then for the felling position.
-pub fn positions_in(kind: Str, date: Str = "2027-03-01") -> List<(Text, Text)> {
-  wait(2s)
-  log_rows(kind, date).map(row => {
-    cells = row.split(',').list()
-    (cells[4..8].join(","), cells[8..12].join(","))
-  })
+pub fn positions_in(kind: Kind, date: Str = first_day) -> List<(Text, Text)> {
+  wait_for_files()
+  latest = log_columns(kind, ["position_at", "latitude", "longitude", "quality"], date)
+  felled_headings = ["felled_position_at", "felled_latitude", "felled_longitude", "felled_quality"]
+  felling = log_columns(kind, felled_headings, date)
+  List.filled_by(latest.size, row => (latest[row], felling[row]))
 }
 
-// Each row's cells from `block` on.
-pub fn endings_in(kind: Str) -> List<Text> {
-  wait(2s)
-  csv.rows(log_rows(kind).join("\n"), ',').map(cells => cells[12..].join(","))
+// Each row's block, and a refusal's reason and zone.
+pub fn endings_in(kind: Kind) -> List<Text> {
+  wait_for_files()
+  match kind {
+    :harvest => log_columns(kind, ["block"])
+    :refused => log_columns(kind, ["block", "reason", "zone"])
+  }
 }
 
-// Each row's permit and number.
-pub fn stems_in(kind: Str, date: Str = "2027-03-01") -> List<Text> {
-  wait(2s)
-  csv.rows(log_rows(kind, date).join("\n"), ',').map(cells => "{cells[3]}: {cells[0]}")
+pub fn stems_in(kind: Kind) -> List<Text> {
+  wait_for_files()
+  log_columns(kind, ["permit", "stem"])
 }
