@@ -46,6 +46,14 @@ pub fn wait_until(moment: Moment) {
   if moment > now() { wait(moment - now()) }
 }
 
+// These are named for how they compare with the sample permits' `max_age_seconds`.
+pub table Pause | length: Duration {
+  instant       | 0s
+  brief         | 1s
+  max_age       | 5s
+  too_long      | 5.001s
+}
+
 // ## Places
 
 // A GGA's two fields, north and east.
