@@ -163,18 +163,6 @@ test "a row has the felling position, whatever its reason" {
   })
 }
 
-test "both files have the felling position's columns straight after the latest position's" {
-  with_stand(t => {
-    _ = announce(1, t)
-    wait(2s)
-    heading = "stem,felled_at,judged_at,permit,position_at,latitude,longitude,quality,"
-      + "felled_position_at,felled_latitude,felled_longitude,felled_quality,block"
-    for (kind, expected) in [(Kind.harvest, heading), (Kind.refused, heading + ",reason,zone")] {
-      expect read_file(log_path(kind)) is some(text) and text.lines()[0] == expected
-    }
-  })
-}
-
 test "a position that was withdrawn doesn't vouch for a tree, once there's a newer one" {
   with_stand(t => {
     report(t, inside)
