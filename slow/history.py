@@ -12,11 +12,7 @@ import time
 from datetime import datetime, timedelta, timezone
 
 sys.path.insert(0, str(pathlib.Path(__file__).resolve().parent.parent / "test"))
-from harness import INSIDE, OUTSIDE, check, circle, frame, gga, save_permit, start, stem
-
-
-def hhmmss(moment):
-    return moment.strftime("%H%M%S.%f")[:-3]
+from harness import INSIDE, OUTSIDE, Server, check, circle, gga, save_permit, stem
 
 
 def median_reply_seconds(numbers):
@@ -32,8 +28,7 @@ def median_reply_seconds(numbers):
 with tempfile.TemporaryDirectory() as folder:
     os.chdir(folder)
     save_permit("west", circle(24.5, corner_count=4))
-    server = start()
-    try:
+    with Server():
         before = median_reply_seconds(range(300))
 
         # Every other position is outside, and each datagram ends with a stem from the first two.
@@ -41,18 +36,12 @@ with tempfile.TemporaryDirectory() as folder:
         for batch in range(740):
             moments = [first + timedelta(milliseconds=100 * batch + i) for i in range(100)]
             time.sleep(max((moments[-1] - datetime.now(timezone.utc)).total_seconds(), 0))
-            datagram = "".join(
-                frame(f"GNGGA,{hhmmss(moment)},6130.000,N,{INSIDE if i % 2 else OUTSIDE},E,4")
-                for i, moment in enumerate(moments)
-            )
+            datagram = "".join(gga(INSIDE if i % 2 else OUTSIDE, at) for i, at in enumerate(moments))
             felled_at = first + timedelta(milliseconds=batch % 2)
             verdict = "LOGGED" if batch % 2 else "REFUSED,outside_permit"
             number = 1000 + batch
-            check(datagram + frame(f"PHRVS,{number},{hhmmss(felled_at)}"), f"{number},{verdict}")
+            check(datagram + stem(number, felled_at), f"{number},{verdict}")
 
         after = median_reply_seconds(range(300, 600))
         print(f"a reply took {before * 1000:.2f} ms at first, and {after * 1000:.2f} ms at the end")
         assert after < 2 * before + 0.001
-    finally:
-        server.kill()
-        server.wait()

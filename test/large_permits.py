@@ -3,7 +3,8 @@
 import statistics
 import time
 
-from harness import INSIDE, check, circle, frame, gga, named, save_members, save_permit, start, stem
+from harness import INSIDE, Server
+from harness import check, circle, frame, gga, named, save_members, save_permit, stem
 
 CORNERS = 50_000
 SQUARE = named(circle(24.5, corner_count=4))
@@ -41,11 +42,10 @@ def seconds_for(datagram, *replies, **options):
 
 
 save_permit("small", circle(24.5, corner_count=4))
-server = start()
-try:
+with Server() as server:
     for round_number, (name, members) in enumerate(permits()):
         save_members(name, separators=(",", ":"), **members)
-        assert any(f"active permit is {name}" in line for line in server.stderr)
+        server.wait_for(f"active permit is {name}")
 
         numbers = range(100 * round_number, 100 * round_number + 21)
         stems = [seconds_for(gga(INSIDE) + stem(number), f"{number},LOGGED") for number in numbers]
@@ -61,8 +61,3 @@ try:
 
         # A stem's reply also waits for the disk, whose speed isn't ours.
         assert min(stems) < 0.020 and statistics.median(questions) < 0.020
-
-    server.terminate()
-    assert server.wait(10) == 0
-finally:
-    server.kill()

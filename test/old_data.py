@@ -3,7 +3,8 @@
 import pathlib
 import shutil
 
-from harness import INSIDE, check, circle, clock, frame, gga, rows, save_permit, start, stem
+from harness import INSIDE, IN_NEXT_STAND, Server
+from harness import check, circle, frame, gga, rows, save_permit, save_stand, stem
 
 FELLED = ["felled_position_at", "felled_latitude", "felled_longitude", "felled_quality"]
 
@@ -23,14 +24,9 @@ def check_folder(archive, new_columns):
     old_harvest, old_refused = rows("harvest"), rows("refused")
     assert [row["stem"] for row in old_harvest + old_refused] == ["2", "1", "3", "4"]
 
-    server = start()
-    try:
+    with Server():
         check_repeats(old_harvest + old_refused)
         check(gga(INSIDE) + stem(5), "5,LOGGED")
-        server.terminate()
-        assert server.wait(10) == 0
-    finally:
-        server.kill()
 
     empty = dict.fromkeys(new_columns, "")
     first, new = sorted(rows("harvest"), key=lambda row: row["stem"])
@@ -39,11 +35,6 @@ def check_folder(archive, new_columns):
     assert [new[name] for name in FELLED] == [new["position_at"], "61.500000000", "24.500000000", "4"]
     assert not list(pathlib.Path("data/log").glob("*.kept-*"))
     shutil.rmtree("data")
-
-
-def save_stand(name, south):
-    north = south + 0.004
-    save_permit(name, [(south, 24.495), (south, 24.505), (north, 24.505), (north, 24.495)])
 
 
 # This folder is from when all permits shared their stem numbers.
@@ -57,23 +48,16 @@ def check_shared_numbers():
     ]
     shutil.rmtree("data/log")  # So the rows below come from the saved verdicts.
 
-    save_stand("Stand 114", south=61.498)
-    server = start()
-    try:
+    save_stand(114)
+    with Server() as server:
         check_repeats(old_rows)
         check(gga(INSIDE) + stem(1), "1,REFUSED,number_in_use")
         check(gga(INSIDE) + stem(2), "2,LOGGED")
 
-        save_stand("Stand 115", south=61.508)
-        assert any('active permit is "Stand 115"' in line for line in server.stderr)
+        save_stand(115)
+        server.wait_for('active permit is "Stand 115"')
         for number in [1, 2]:
-            position = frame(f"GNGGA,{clock()},6130.600,N,{INSIDE},E,4")
-            check(position + stem(number), f"{number},REFUSED,number_in_use")
-
-        server.terminate()
-        assert server.wait(10) == 0
-    finally:
-        server.kill()
+            check(gga(IN_NEXT_STAND) + stem(number), f"{number},REFUSED,number_in_use")
 
     all_rows = rows("harvest") + rows("refused")
     assert len(all_rows) == 7 and all(row in all_rows for row in old_rows)

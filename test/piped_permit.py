@@ -4,7 +4,7 @@ import os
 import pathlib
 import threading
 
-from harness import INSIDE, check, circle, gga, save_permit, start, stem
+from harness import INSIDE, Server, check, circle, gga, save_permit, stem
 
 save_permit("west", circle(24.5, corner_count=4))
 pipe = pathlib.Path("permit.json")
@@ -13,10 +13,6 @@ pipe.unlink()
 os.mkfifo(pipe)
 threading.Thread(target=pipe.write_bytes, args=[permit], daemon=True).start()
 
-server = start()
-try:
+with Server() as server:
     check(gga(INSIDE) + stem(1), "1,LOGGED")
-    server.terminate()
-    assert "failed" not in server.communicate(timeout=10)[1] and server.returncode == 0
-finally:
-    server.kill()
+assert "failed" not in server.printed

@@ -1,10 +1,9 @@
 #!/usr/bin/env python3
 # Runs the built server on real sockets and a real disk.
-import subprocess
 import time
 
-from harness import ADDRESS, COMMAND, INSIDE, OUTSIDE
-from harness import check, circle, gga, machine, rows, save_permit, start, stem
+from harness import ADDRESS, INSIDE, OUTSIDE, Server
+from harness import check, circle, failed_start, gga, machine, rows, save_permit, stem
 
 
 # This is the slowest shape to check, since all of its teeth span the same latitudes.
@@ -13,21 +12,19 @@ def comb(corner_count):
 
 
 save_permit("west", circle(24.5, corner_count=4))
-server = start()
-try:
+with Server() as server:
     inside, logged, outside, refused = gga(INSIDE), stem(1), gga(OUTSIDE), stem(2)
     check(inside + logged, "1,LOGGED")
     check(outside + refused, "2,REFUSED,outside_permit")
-    assert subprocess.run(COMMAND, capture_output=True, timeout=60).returncode == 3
-
+    assert failed_start() == 3
     server.kill()
-    server.wait()
-    server = start()
+
+with Server() as server:
     check(gga(INSIDE) + logged + refused, "1,LOGGED", "2,REFUSED,outside_permit")
 
     # This permit is near the limit of 4 MiB.
     save_permit("east", circle(25.5, corner_count=74_000))
-    assert any("active permit is east" in line for line in server.stderr)
+    server.wait_for("active permit is east")
 
     # Empty, binary and oversized datagrams get no reply. The last one is as large as is allowed.
     for junk in [b"", bytes(range(256)), stem(3).ljust(8193, "\n").encode()]:
@@ -41,11 +38,6 @@ try:
     time.sleep(3)
     machine.settimeout(10)
     check(gga(INSIDE) + stem(4), "4,RETRY")
-
-    server.terminate()
-    assert server.wait(10) == 0
-finally:
-    server.kill()
 
 expected = [(str(number), "east") for number in numbers] + [("1", "west")]
 assert [(row["stem"], row["permit"]) for row in rows("harvest")] == expected
