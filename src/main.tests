@@ -5,7 +5,9 @@ import server/scenarios {
   checkpoint, power_loss, send_sigterm, set_disk_fault, start, stored_rows, udp_connect_to, wait,
 }
 import ./nmea
-import ./scenes/harness { gga, inside, numbers_in, reply, send, stem, with_server }
+import ./scenes/harness {
+  advice, gga, inside, numbers_in, question, reply, report, send, stem, with_server, with_stand,
+}
 
 with scenarios
 
@@ -40,6 +42,22 @@ test "a datagram may hold several sentences, and only its stems are answered" {
         + reply(",REFUSED,unreadable_stem")
         + reply("2,REFUSED,no_position")
     expect send(reply("1,LOGGED")) == ""
+  })
+}
+
+test "a line is ignored unless it holds just a sentence, which needs no CR or line ending" {
+  with_stand(t => {
+    report(t, inside)
+    since = checkpoint()
+    bare = stem(1, dated: t).trim_end()
+    expect send("{bare} \r\n") == ""
+    expect send("{bare}\0") == ""
+    expect send(`\s:r1*0A\` + "{bare}\r\n") == ""
+    expect send("{bare}\r{question("7")}") == ""
+    expect since.log_lines().is_empty()
+
+    datagram = stem(1, dated: t + 1ms).trim_end() + "\n" + question("7").trim_end()
+    expect send(datagram) == reply("1,LOGGED") + advice("7,CLEAR")
   })
 }
 

@@ -72,6 +72,10 @@ pub fn no_cut_zones(zones: [Text]) -> Text { "\"no_cut_zones\": [{zones.join(", 
 
 pub fn nest() -> Text { zone("nest", 50.0, "point", corner(61.501, 24.5)) }
 
+pub fn stand_with_nest() -> Text {
+  stand_permit.replace(`"boundary"`, "{no_cut_zones([nest()])}, \"boundary\"")
+}
+
 // The two blocks, with a brook and a nest in the west one, and a group of trees across both.
 pub fn zoned_permit() -> Text {
   brook = zone("brook", 15.0, "line", "[{corner(61.499, 24.496)}, {corner(61.499, 24.504)}]")

@@ -1,9 +1,11 @@
 #!/usr/bin/env python3
-# Switches to and from permits that really take seconds to check. The gate's build is slow at that, so
-# they have 20,000 corners, unless an argument gives another number.
+# Switches permits on a real disk. The long ones really take seconds to check. The gate's build is
+# slow at that, so they have 20,000 corners, unless an argument gives another number.
+import os
 import shutil
 import sys
 import time
+from pathlib import Path
 
 from harness import INSIDE, IN_NEXT_STAND, Server, check, frame, gga, rows, save_stand, send, stem
 
@@ -45,6 +47,22 @@ def from_short_to_long():
     assert rows("refused") == []
 
 
-from_long_to_short()
-shutil.rmtree("data")
-from_short_to_long()
+def with_the_same_size_and_time():
+    permit = Path("permit.json")
+    save_stand(115)
+    next_contents = permit.read_bytes()
+    save_stand(114)
+    with Server():
+        earlier = permit.stat()
+        assert earlier.st_size == len(next_contents)
+        with permit.open("r+b") as file:
+            file.write(next_contents)
+        os.utime(permit, ns=(earlier.st_atime_ns, earlier.st_mtime_ns))
+        time.sleep(3)
+        check(gga(INSIDE) + stem(1), "1,REFUSED,outside_permit")
+        check(gga(IN_NEXT_STAND) + stem(2), "2,LOGGED")
+
+
+for switch in [from_long_to_short, from_short_to_long, with_the_same_size_and_time]:
+    switch()
+    shutil.rmtree("data")

@@ -4,7 +4,7 @@ import ../nmea
 import ../tracking { Gap }
 import ./harness {
   Pause, Spot, advice, announce, garbled_latitude, gga, inside, now, numbers_in, off_stand,
-  question, reply, report, send, wait_until, with_stand,
+  question, reply, report, send, stems_in, wait_until, with_stand,
 }
 
 with scenarios
@@ -119,6 +119,18 @@ test "a stem that's replayed among its positions waits for the rest of them" {
     expect announce(3, t + 25.001s) == reply("3,REFUSED,stale_position")
     wait(2s)
     expect numbers_in(:harvest) == ["1"] and numbers_in(:refused) == ["3"]
+  })
+}
+
+test "a stem that's waiting leaves no trace, so another tree can take its number" {
+  with_stand(t => {
+    report(t, inside)
+    wait_until(t + 7s)
+    expect announce(1, t) == reply("1,RETRY")
+    report(t + 7s, inside)
+    expect announce(1, t + 7s) == reply("1,LOGGED")
+    expect announce(1, t) == reply("1,REFUSED,number_in_use")
+    expect stems_in(:harvest) == ["Stand 114,1"] and stems_in(:refused) == ["Stand 114,1"]
   })
 }
 

@@ -1,11 +1,12 @@
 // Permits that have several blocks, or no-cut zones.
 import server/scenarios { becomes_true, checkpoint, move_clock, power_loss, start, wait }
 import ../samples {
-  corner, nest, no_cut_zones, permit_with, rectangle, stand_permit, two_blocks, zone, zoned_permit,
+  corner, nest, no_cut_zones, permit_with, rectangle, stand_permit, stand_with_nest, two_blocks,
+  zone, zoned_permit,
 }
 import ./harness {
-  announce, endings_in, gga, inside, now, reply, send, spot, stem, stem_at, switch_to, wait_until,
-  with_permit,
+  announce, endings_in, gga, inside, now, reply, report, send, spot, stem, stem_at, switch_to,
+  wait_until, with_permit,
 }
 
 with scenarios
@@ -101,6 +102,18 @@ test "zones apply to where a tree was felled, and not to where the machine is no
   })
 }
 
+test "a stem that overtakes its GGA is judged by the one before, and keeps that verdict" {
+  with_permit(stand_with_nest(), () => {
+    t = now()
+    report(t, spot(61.50054, 24.5))
+    wait_until(t + 3s)
+    expect announce(1, t + 3s) == reply("1,LOGGED")
+    report(t + 3s, spot(61.50056, 24.5))
+    expect announce(2, t + 3s) == reply("2,REFUSED,no_cut_zone")
+    expect announce(1, t + 3s) == reply("1,LOGGED")
+  })
+}
+
 test "a verdict keeps its block and zone after another permit and a restart" {
   with_permit(zoned_permit(), () => {
     announcement = stem(1)
@@ -146,10 +159,9 @@ test "a mistake in the blocks or zones is printed, and the old permit stays acti
 
 test "a permit with a plain boundary may have zones, or an empty list of them" {
   with_permit(zoned_permit(), () => {
-    with_nest = stand_permit.replace(`"boundary"`, "{no_cut_zones([nest()])}, \"boundary\"")
-    switch_to(with_nest)
+    switch_to(stand_with_nest())
     expect stem_at(1, spot(61.501, 24.5)) == reply("1,REFUSED,no_cut_zone")
-    switch_to(with_nest.replace(nest(), ""))
+    switch_to(stand_with_nest().replace(nest(), ""))
     expect stem_at(2, spot(61.501, 24.5)) == reply("2,LOGGED")
     expect endings_in(:refused) == [",no_cut_zone,nest"]
   })

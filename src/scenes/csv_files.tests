@@ -8,7 +8,7 @@ import ../samples { west_permit, zoned_permit }
 import ./harness {
   Kind, announce, endings_in, expect_logged, first_day, gga, hhmmss, in_next_stand, inside,
   log_columns, log_path, log_rows, now, numbers_in, outside, positions_in, reply, send, spot, stem,
-  stem_at, switch_to, with_permit, with_server, with_stand,
+  stem_at, stems_in, switch_to, with_permit, with_server, with_stand,
 }
 
 with scenarios
@@ -57,6 +57,20 @@ test "each day has its own files, and a start writes them again" {
     remove_file(log_path(:harvest))
     start([])
     expect becomes_true(2s, () => numbers_in(:harvest) == ["1"])
+  })
+}
+
+test "a removed file stays missing until its day's next stem, of either kind" {
+  with_stand(_ => {
+    expect_logged([1], inside)
+    expect stems_in(:harvest) == ["Stand 114,1"]
+    remove_file(log_path(:harvest))
+    wait(5s)
+    expect read_file(log_path(:harvest)) is none
+
+    expect stem_at(2, spot(61.6, 24.5)) == reply("2,REFUSED,outside_permit")
+    expect stems_in(:harvest) == ["Stand 114,1"]
+    for kind in Kind.all { expect kept_files(kind).all(it => it is none) }
   })
 }
 

@@ -81,6 +81,19 @@ test "a permit file with a mistake is reported, and can't replace a permit or st
   })
 }
 
+test "a removed permit file is reported once, and again at SIGHUP, and its permit stays active" {
+  with_stand(_ => {
+    since = checkpoint()
+    remove_file("permit.json")
+    wait(5s)
+    expect since.log_lines() is [line] and line.contains("reload: failed")
+    expect_logged([1], inside)
+    reload_config([])
+    wait(2s)
+    expect since.log_lines() is [first, second] and first == second
+  })
+}
+
 test "a permit file may have 4 MiB, and no more" {
   (size, verdict) = each((4 << 20, "LOGGED"), ((4 << 20) + 1, "REFUSED,outside_permit"))
   with_server(() => {
@@ -200,6 +213,23 @@ test "while a permit is checked, new stems wait, and other sentences are handled
     wait(long_check)
     expect send(gga(in_next_stand) + waiting) == reply("1,LOGGED") + reply("3,LOGGED")
     expect stems_in(:harvest) == ["Stand 114,1", "Stand 115,1", "Stand 115,3"]
+  })
+}
+
+test "while a permit is checked, a repeat is only printed if it isn't the old permit's"
+    with Checker = SlowChecker {} {
+  with_stand(_ => {
+    first = stem(1)
+    expect send(gga(inside) + first) == reply("1,LOGGED")
+    switch_to(next_stand_permit())
+    second = stem(2)
+    expect send(gga(in_next_stand) + second) == reply("2,LOGGED")
+    switch_to(long(stand_permit.replace("114", "116")))
+    expect_checking(3)
+
+    since = checkpoint()
+    expect send(first + second) == reply("1,LOGGED") + reply("2,LOGGED")
+    expect since.log_lines() is [line] and line.contains("stem 1 ") and line.contains("Stand 114")
   })
 }
 
