@@ -104,6 +104,13 @@ test "nor is a repeat taken if it had been withdrawn, or after starting afresh t
   expect position_after(reports + [(fix(200, 8), 200)]) == :unknown(:clock_mismatch)
 }
 
+test "a repeat from before starting afresh can still be too early, or conflict" {
+  reports = [(fix(100, 8), 100), (fix(0, 6), 0), (fix(3, 6), 3)]
+  expect position_after(reports + [(fix(100, 8), 4)]) == :unknown(:clock_mismatch)
+  expect position_after(reports + [(fix(100, 9), 100), (fix(100, 8), 100)])
+    == :unknown(:conflicting_positions)
+}
+
 // ## Earlier positions
 
 test "a moment has the newest position that isn't dated after it, even across midnight" {

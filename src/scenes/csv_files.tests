@@ -258,6 +258,45 @@ test "a file that can't be kept isn't replaced until it can be, and holds up no 
   })
 }
 
+test "a failure to write is printed once, and so is its end, when no file is left behind" {
+  with_stand(_ => {
+    fill_both_files()
+    write_file(log_path(:harvest), "not a log")
+    main_host().edit_disk(disk => disk.denied.push("{log_path(:harvest)}.kept-1"))
+    start([])
+    wait(1s)
+
+    since = checkpoint()
+    main_host().edit_disk(disk => disk.denied.push(log_path(:refused)))
+    expect stem_at(5, in_next_stand) == reply("5,REFUSED,outside_permit")
+    wait(5s)
+    expect numbers_in(:refused) == ["3", "4"]
+
+    // The harvest file still can't be kept.
+    main_host().edit_disk(disk => disk.denied.truncate(1))
+    wait(5s)
+    expect numbers_in(:refused) == ["3", "4", "5"]
+    expect since.log_lines() is [line] and line.contains("out of date")
+
+    main_host().edit_disk(disk => disk.denied.clear())
+    wait(5s)
+    expect since.log_lines() is [_, kept, last]
+      and kept.starts_with("kept ")
+      and last.contains("up to date again")
+  })
+}
+
+test "a start that fails on its permit leaves the files alone" {
+  with_stand(_ => {
+    since = checkpoint()
+    fill_both_files()
+    write_file(log_path(:harvest), "not a log")
+    write_file("permit.json", "not a permit")
+    start([])
+    expect since.exit_codes() == [0, 2] and read_file(log_path(:harvest)) == "not a log"
+  })
+}
+
 test "a file is kept when its day's first stem comes, if the store had lost that whole day" {
   with_stand(_ => {
     lost = "stem,felled_at\r\n1,{first_day}T08:00:00.000Z\r\n"

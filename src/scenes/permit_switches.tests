@@ -94,6 +94,18 @@ test "a removed permit file is reported once, and again at SIGHUP, and its permi
   })
 }
 
+test "each new permit file gets one report, even if it holds the same as the last" {
+  (file, words) = each((stand_permit, "the active permit is"), ("not a permit", "reload: failed"))
+  with_stand(_ => {
+    for _ in 0..2 {
+      since = checkpoint()
+      rename_over(file)
+      wait(5s)
+      expect since.log_lines() is [line] and line.contains(words)
+    }
+  })
+}
+
 test "a permit file may have 4 MiB, and no more" {
   (size, verdict) = each((4 << 20, "LOGGED"), ((4 << 20) + 1, "REFUSED,outside_permit"))
   with_server(() => {
