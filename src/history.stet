@@ -9,16 +9,18 @@ import ./tracking { Fix, Position }
 // arrive, and the minute by which the server's clock can be set back before tracking starts afresh.
 const reach = 61m
 
-type Entry { dated: Moment, position: Position }
-  claim if @position is :known(fix) { fix.taken_at == @dated }
+type Entry { made_at: Moment, position: Position }
+  claim if @position is :known(fix) { fix.made_at == @made_at }
 
 pub type History { entries: Deque<Entry> = Deque() }
   claim every i in 0..@entries.size {
-    every j in 0..i { @entries[j].dated < @entries[i].dated }
+    every j in 0..i { @entries[j].made_at < @entries[i].made_at }
   }
 
   // Only one entry is out of reach, so the history doesn't keep growing.
-  claim every i in 1..@entries.size { @entries[@entries.size - 1].dated - @entries[i].dated < 61m }
+  claim every i in 1..@entries.size {
+    @entries[@entries.size - 1].made_at - @entries[i].made_at < 61m
+  }
 
 pub fn History.new() -> History {
   claim every moment: Moment { result.ends_before(moment) }
@@ -28,33 +30,33 @@ pub fn History.new() -> History {
 }
 
 pub spec fn History.ends_before(self, moment: Moment) -> Bool {
-  @entries.size == 0 or @entries[@entries.size - 1].dated < moment
+  @entries.size == 0 or @entries[@entries.size - 1].made_at < moment
 }
 
-pub fn History.add(edit self, dated: Moment, position: Position) {
-  proved require @ends_before(dated)
-  proved require if position is :known(fix) { fix.taken_at == dated }
-  claim every moment: Moment { @ends_before(moment) == (dated < moment) }
+pub fn History.add(edit self, made_at: Moment, position: Position) {
+  proved require @ends_before(made_at)
+  proved require if position is :known(fix) { fix.made_at == made_at }
+  claim every moment: Moment { @ends_before(moment) == (made_at < moment) }
 
   // The new position stands from its own time on. Before that, nothing changes, except that what's
   // out of reach may be forgotten.
   claim every moment: Moment {
-    if moment >= dated {
+    if moment >= made_at {
       @at(moment) == position
     } else {
       @at(moment) == (old self).at(moment)
-        or (dated - moment > 61m and @at(moment) == :unknown(:no_position))
+        or (made_at - moment > 61m and @at(moment) == :unknown(:no_position))
     }
   }
 
-  @entries.push_back(Entry { dated, position })
+  @entries.push_back(Entry { made_at, position })
 
   // An entry stands until the next one's time, so it's that which has to be out of reach.
   spec all = @entries
-  while @entries.get(1) is some(next) and dated - next.dated >= reach {
+  while @entries.get(1) is some(next) and made_at - next.made_at >= reach {
     invariant 1 <= @entries.size <= all.size
     invariant every i in 0..@entries.size { @entries[i] == all[all.size - @entries.size + i] }
-    invariant @entries.size == all.size or dated - @entries[0].dated >= reach
+    invariant @entries.size == all.size or made_at - @entries[0].made_at >= reach
 
     @entries.pop_front()
   }
@@ -65,7 +67,7 @@ pub fn History.add(edit self, dated: Moment, position: Position) {
 
 // The newest position that's dated at or before this moment.
 pub fn History.at(self, moment: Moment) -> Position {
-  claim if result is :known(fix) { fix.taken_at <= moment }
+  claim if result is :known(fix) { fix.made_at <= moment }
 
   count = @count_until(moment)
   if count == 0 { :unknown(:no_position) } else { @entries[count - 1].position }
@@ -76,18 +78,18 @@ pub fn History.at(self, moment: Moment) -> Position {
 pub fn History.may_hold(self, report: Report) -> Bool {
   :fix(time, quality, point) = report else return false
   newest = @entries.last() else return false
-  taken_at = time_of_day.nearest(time, newest.dated)
-  entry = @entries.get(@count_until(taken_at) - 1) else return false
+  made_at = time_of_day.nearest(time, newest.made_at)
+  entry = @entries.get(@count_until(made_at) - 1) else return false
 
-  entry.dated == taken_at and match entry.position {
-    :known(fix) => fix == Fix { taken_at, quality, point }
+  entry.made_at == made_at and match entry.position {
+    :known(fix) => fix == Fix { made_at, quality, point }
     :unknown(_) => true
   }
 }
 
 fn History.count_until(self, moment: Moment) -> Size {
   claim result <= @entries.size
-  claim every i in 0..@entries.size { (i < result) == (@entries[i].dated <= moment) }
+  claim every i in 0..@entries.size { (i < result) == (@entries[i].made_at <= moment) }
 
-  @entries.size.partition_point(i => @entries[i].dated <= moment)
+  @entries.size.partition_point(i => @entries[i].made_at <= moment)
 }

@@ -1,8 +1,8 @@
 import ./points { Point }
 import ./tracking { Fix }
 
-fn known(dated: Moment) -> Position {
-  :known(Fix { taken_at: dated, quality: 4, point: Point { latitude: 0, longitude: 0 } })
+fn known(made_at: Moment) -> Position {
+  :known(Fix { made_at: made_at, quality: 4, point: Point { latitude: 0, longitude: 0 } })
 }
 
 const start: Moment = Moment.epoch() + 24h * 20_000
@@ -20,7 +20,10 @@ test "a position stands from its own time until the next one's" {
 
 test "an old position is kept while it stands at any moment that's within reach" {
   var history = History()
-  for dated in [start, start + 5h, start + 5h + 61m - 1ms] { history.add(dated, known(dated)) }
+  for made_at in [start, start + 5h, start + 5h + 61m - 1ms] {
+    history.add(made_at, known(made_at))
+  }
+
   expect history.at(start + 5h - 1ms) == known(start)
 
   history.add(start + 5h + 61m, :unknown(:no_fix))

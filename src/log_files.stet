@@ -238,7 +238,7 @@ fn cells(number: StemNumber, entry: Entry) -> List<Text> {
 fn position_cells(position: Fix?) -> List<Text> {
   match position {
     some(fix) => [
-      "{fix.taken_at}",
+      "{fix.made_at}",
       points.degrees_text(fix.point.latitude),
       points.degrees_text(fix.point.longitude),
       "{fix.quality}",
@@ -275,7 +275,7 @@ spec fn belongs_under(heading: Str, cell: Str, number: StemNumber, entry: Entry)
     ("judged_at", _, _) => cell == "{entry.judged_at}"
     ("permit", _, _) => cell == entry.permit
     ("block", _, _) => cell == (entry.block else "")
-    ("position_at", some(fix), _) | ("felled_position_at", _, some(fix)) => cell == "{fix.taken_at}"
+    ("position_at", some(fix), _) | ("felled_position_at", _, some(fix)) => cell == "{fix.made_at}"
     ("latitude", some(fix), _) | ("felled_latitude", _, some(fix)) =>
       cell == points.degrees_text(fix.point.latitude)
     ("longitude", some(fix), _) | ("felled_longitude", _, some(fix)) =>

@@ -161,7 +161,7 @@ spec fn gga_meaning(fields: [[u8]]) -> Report {
   quality = value_of_digits(fields[5], 10)
   if quality == 0 { return :no_fix(time) }
 
-  taken_at = time else return :unreadable(none)
+  made_at = time else return :unreadable(none)
   from_equator = angle(fields[1], 2) else return :unreadable(time)
   from_greenwich = angle(fields[3], 3) else return :unreadable(time)
   is_valid = quality <= 9
@@ -173,7 +173,7 @@ spec fn gga_meaning(fields: [[u8]]) -> Report {
 
   latitude = if fields[2] == "S" { -from_equator } else { from_equator }
   longitude = if fields[4] == "W" { -from_greenwich } else { from_greenwich }
-  :fix(taken_at, quality, Point { latitude, longitude })
+  :fix(made_at, quality, Point { latitude, longitude })
 }
 
 // Some digits of degrees and then a decimal of minutes, in billionths of a minute.

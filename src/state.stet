@@ -151,7 +151,7 @@ pub fn State.announce(
     @stems.row(id) is some(saved)
       and saved.fix is some(fix)
       and saved.felled_fix is some(felled_fix)
-      and felled_fix.taken_at <= saved.felled_at
+      and felled_fix.made_at <= saved.felled_at
       and verdicts.is_permitted(
         saved.felled_at,
         :known(fix),

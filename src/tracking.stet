@@ -1,7 +1,11 @@
 // The machine's latest position, and those before it. Datagrams can be delayed, repeated and
 // reordered, so "latest" goes by the time in each report, and not by when it arrives.
+//
+// A report is "made" by the machine, and `made_at` is always the time that's written in it. It's
+// "taken" when the tracker accepts it as the latest.
 must not panic
 
+import server/store
 import ./history { History }
 import ./permits { Quality }
 import ./points { Point }
@@ -19,7 +23,10 @@ const max_wait = 1m
 // that's much later than this could be the next day's.
 const max_memory = 12h
 
-pub data Fix { taken_at: Moment, quality: Quality, point: Point }
+pub data Fix { made_at: Moment, quality: Quality, point: Point }
+
+// Data folders have this field under its earlier name.
+pub Fix is store.Row { made_at as "taken_at" }
 
 // Why there's no position. A case's name is the reason that's reported.
 pub type Gap =
@@ -38,10 +45,10 @@ pub fn Position.fix(self) -> Fix? {
 // The latest position, and its age by the steady clock, which can't be set back.
 pub data Latest {
   position: Position,
-  dated: Moment?,  // The time in its report, with a fix or not, unless that has been withdrawn.
+  made_at: Moment?,  // The time in its report, with a fix or not, unless that has been withdrawn.
   since_taken: Duration,
   since_made: Duration,  // This adds how old it looked when it was taken.
-} where if position is :known(fix) { dated == fix.taken_at }
+} where if position is :known(fix) { made_at == fix.made_at }
 
 // The positions that the tracker had when it started afresh.
 data Abandoned { at: MonotonicTime, history: History }
@@ -51,7 +58,7 @@ data Abandoned { at: MonotonicTime, history: History }
 pub type Tracker {
   pub readonly as_of: Moment,
   pub readonly position: Position,
-  last_taken: Moment? = none,    // The time in the last report that was taken as the latest.
+  last_made_at: Moment? = none,  // The time in the last report that was taken as the latest.
   earlier: History = History(),  // How each report before that stood when the next was taken.
   is_withdrawn: Bool = false,    // A report with no usable time has come since the last was taken.
 
@@ -61,16 +68,16 @@ pub type Tracker {
   abandoned: List<Abandoned> = [],
 }
   claim if @position is :known(fix) {
-    fix.taken_at == @as_of and @last_taken == @as_of and not @is_withdrawn
+    fix.made_at == @as_of and @last_made_at == @as_of and not @is_withdrawn
   }
-  claim if @last_taken is some(dated) { dated <= @as_of and @earlier.ends_before(dated) }
-  claim if @last_taken is none { @earlier == History() }
+  claim if @last_made_at is some(made_at) { made_at <= @as_of and @earlier.ends_before(made_at) }
+  claim if @last_made_at is none { @earlier == History() }
 
 // A report that may be from before the start is ignored, since an earlier run may have heard a
 // newer one.
 pub fn Tracker.new(started_at: Moment) -> Tracker {
   claim result.as_of == started_at + 2s and result.position == :unknown(:no_position)
-  claim result.last_taken is none and result.abandoned.size == 0
+  claim result.last_made_at is none and result.abandoned.size == 0
   claim every moment: Moment { result.position_at(moment) == :unknown(:no_position) }
 
   Tracker { as_of: started_at + max_clock_lead, position: :unknown(:no_position) }
@@ -78,12 +85,12 @@ pub fn Tracker.new(started_at: Moment) -> Tracker {
 
 pub fn Tracker.latest(self, steady: MonotonicTime) -> Latest {
   claim result.position == @position
-  claim result.dated == if @is_withdrawn { none } else { @last_taken }
+  claim result.made_at == if @is_withdrawn { none } else { @last_made_at }
   claim result.since_taken == steady - @steady_taken and result.since_made == steady - @steady_made
 
   Latest {
     position: @position,
-    dated: if @is_withdrawn { none } else { @last_taken },
+    made_at: if @is_withdrawn { none } else { @last_made_at },
     since_taken: steady - @steady_taken,
     since_made: steady - @steady_made,
   }
@@ -92,9 +99,9 @@ pub fn Tracker.latest(self, steady: MonotonicTime) -> Latest {
 // Where the machine was at a moment, by the newest report that was taken and isn't dated after it.
 pub fn Tracker.position_at(self, moment: Moment) -> Position {
   // A position from after a felling can't vouch for it.
-  claim if result is :known(fix) { fix.taken_at <= moment }
+  claim if result is :known(fix) { fix.made_at <= moment }
 
-  if @last_taken is some(dated) and dated <= moment { @position } else { @earlier.at(moment) }
+  if @last_made_at is some(made_at) and made_at <= moment { @position } else { @earlier.at(moment) }
 }
 
 // `steady` is the steady clock's reading at `now`.
@@ -134,15 +141,15 @@ pub fn Tracker.hear(edit self, report: Report, now: Moment, steady: MonotonicTim
   // A position is only ever replaced by a newer one, which is just what the report says.
   claim if @position is :known(fix) and @position != old @position {
     report is :fix(time, quality, point)
-      and fix == Fix { taken_at: time_of_day.nearest(time, now), quality, point }
-      and fix.taken_at > old @as_of
+      and fix == Fix { made_at: time_of_day.nearest(time, now), quality, point }
+      and fix.made_at > old @as_of
   }
 
   // A newer position is always taken, unless it's dated in the future.
   claim if report is :fix(time, quality, point) {
-    taken_at = time_of_day.nearest(time, now)
-    if taken_at > old @as_of and taken_at - now <= 2s and not is_abandoned {
-      @position == :known(Fix { taken_at, quality, point })
+    made_at = time_of_day.nearest(time, now)
+    if made_at > old @as_of and made_at - now <= 2s and not is_abandoned {
+      @position == :known(Fix { made_at, quality, point })
     }
   }
 
@@ -150,7 +157,7 @@ pub fn Tracker.hear(edit self, report: Report, now: Moment, steady: MonotonicTim
   claim if @position is :known(fix) { is_late_or_repeat(report, fix, now) or is_abandoned }
 
   // Those never cost the machine its position, unless the server's clock has been set back.
-  claim if old @position is :known(fix) and fix.taken_at - now <= 2s {
+  claim if old @position is :known(fix) and fix.made_at - now <= 2s {
     if is_late_or_repeat(report, fix, now) { self == old self }
   }
 
@@ -161,15 +168,15 @@ pub fn Tracker.hear(edit self, report: Report, now: Moment, steady: MonotonicTim
 
   // When a position is lost, or the reason for having none changes, that reason is true.
   claim if @position is :unknown(gap) and @position != old @position {
-    dated = report_time(report, now)
     match gap {
       :no_position => false
       :no_fix => report is :no_fix(_)
       :unreadable_position => report is :unreadable(_)
       :conflicting_positions => old @position is :known(fix)
-        and dated == fix.taken_at
+        and report_time(report, now) == fix.made_at
         and not is_late_or_repeat(report, fix, now)
-      :clock_mismatch => old @as_of - now > 2s or (dated is some(made_at) and made_at - now > 2s)
+      :clock_mismatch =>
+        old @as_of - now > 2s or (report_time(report, now) is some(made_at) and made_at - now > 2s)
     }
   }
 
@@ -177,7 +184,7 @@ pub fn Tracker.hear(edit self, report: Report, now: Moment, steady: MonotonicTim
   // is only forgotten when it's too old for any stem, even if the clock is set back by a minute.
   spec taken = if is_abandoned { none } else { time_if_taken(report, old @as_of, now) }
   claim if taken is some(made_at) {
-    @last_taken == made_at and says(report, @position, made_at) and every moment: Moment {
+    @last_made_at == made_at and says(report, @position, made_at) and every moment: Moment {
       if moment >= made_at {
         @position_at(moment) == @position
       } else {
@@ -189,8 +196,8 @@ pub fn Tracker.hear(edit self, report: Report, now: Moment, steady: MonotonicTim
 
   // Any other report can only withdraw the last one that was taken, or change the reason.
   claim if taken is none and old @as_of - now <= 1m {
-    @last_taken == old @last_taken and every moment: Moment {
-      if @last_taken is some(made_at) and moment >= made_at {
+    @last_made_at == old @last_made_at and every moment: Moment {
+      if @last_made_at is some(made_at) and moment >= made_at {
         @position_at(moment) == @position
       } else {
         @position_at(moment) == (old self).position_at(moment)
@@ -218,7 +225,8 @@ pub fn Tracker.hear(edit self, report: Report, now: Moment, steady: MonotonicTim
 
   // Starting afresh forgets them all.
   claim if old @as_of - now > 1m {
-    @last_taken is none and every moment: Moment { @position_at(moment) == :unknown(:no_position) }
+    @last_made_at is none
+      and every moment: Moment { @position_at(moment) == :unknown(:no_position) }
   }
 
   // In both cases the server's clock has been set back. After a long step, every report would look
@@ -231,10 +239,10 @@ pub fn Tracker.hear(edit self, report: Report, now: Moment, steady: MonotonicTim
 
   match report {
     :fix(time, quality, point) => {
-      taken_at = time_of_day.nearest(time, now)
-      would_be_taken = taken_at > @as_of and not is_in_future(taken_at, now)
+      made_at = time_of_day.nearest(time, now)
+      would_be_taken = made_at > @as_of and not is_in_future(made_at, now)
       if would_be_taken and @has_abandoned(report, steady) { return }
-      @hear_dated(taken_at, :known(Fix { taken_at, quality, point }), now, steady)
+      @hear_dated(made_at, :known(Fix { made_at, quality, point }), now, steady)
     }
     :no_fix(some(time)) =>
       @hear_dated(time_of_day.nearest(time, now), :unknown(:no_fix), now, steady)
@@ -257,7 +265,7 @@ spec fn time_if_taken(report: Report, as_of: Moment, now: Moment) -> Moment? {
 
 spec fn says(report: Report, position: Position, made_at: Moment) -> Bool {
   match report {
-    :fix(_, quality, point) => position == :known(Fix { taken_at: made_at, quality, point })
+    :fix(_, quality, point) => position == :known(Fix { made_at: made_at, quality, point })
     :no_fix(_) => position == :unknown(:no_fix)
     :unreadable(_) => position == :unknown(:unreadable_position)
   }
@@ -266,8 +274,8 @@ spec fn says(report: Report, position: Position, made_at: Moment) -> Bool {
 // The report is dated before the fix, or says just the same.
 spec fn is_late_or_repeat(report: Report, fix: Fix, now: Moment) -> Bool {
   made_at = report_time(report, now) else return false
-  made_at < fix.taken_at
-    or (report is :fix(_, quality, point) and fix == Fix { taken_at: made_at, quality, point })
+  made_at < fix.made_at
+    or (report is :fix(_, quality, point) and fix == Fix { made_at: made_at, quality, point })
 }
 
 pub fn is_in_future(moment: Moment, now: Moment) -> Bool { moment - now > max_clock_lead }
@@ -275,7 +283,7 @@ pub fn is_in_future(moment: Moment, now: Moment) -> Bool { moment - now > max_cl
 // The clock will show the old positions' times again, and a repeat of one would then look new.
 fn Tracker.start_afresh(edit self, now: Moment, steady: MonotonicTime) {
   var history = @earlier
-  if @last_taken is some(dated) { history.add(dated, @position) }
+  if @last_made_at is some(made_at) { history.add(made_at, @position) }
 
   var abandoned = @abandoned.filter(it => steady - it.at < max_memory)
   abandoned.push(Abandoned { at: steady, history })
@@ -288,27 +296,27 @@ fn Tracker.has_abandoned(self, report: Report, steady: MonotonicTime) -> Bool {
 
 fn Tracker.hear_dated(
   edit self,
-  taken_at: Moment,
+  made_at: Moment,
   position: Position,
   now: Moment,
   steady: MonotonicTime,
 ) {
-  proved require if position is :known(fix) { fix.taken_at == taken_at }
+  proved require if position is :known(fix) { fix.made_at == made_at }
 
-  if is_in_future(taken_at, now) {
+  if is_in_future(made_at, now) {
     @withdraw(:clock_mismatch, now)
 
     // An older report from the same clock could be held up until it no longer looks early.
-    if taken_at - now <= max_wait { @as_of = max(@as_of, taken_at) }
-  } else if taken_at > @as_of {
-    if @last_taken is some(dated) { @earlier.add(dated, @position) }
-    @last_taken = taken_at
-    @as_of = taken_at
+    if made_at - now <= max_wait { @as_of = max(@as_of, made_at) }
+  } else if made_at > @as_of {
+    if @last_made_at is some(last_made_at) { @earlier.add(last_made_at, @position) }
+    @last_made_at = made_at
+    @as_of = made_at
     @position = position
     @is_withdrawn = false
     @steady_taken = steady
-    @steady_made = steady - (now - taken_at)
-  } else if taken_at == @as_of and @position is :known(_) and position != @position {
+    @steady_made = steady - (now - made_at)
+  } else if made_at == @as_of and @position is :known(_) and position != @position {
     @position = :unknown(:conflicting_positions)
   }
 }

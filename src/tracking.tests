@@ -8,7 +8,7 @@ fn point(place: u8) -> Point { Point { latitude: 0, longitude: place } }
 fn fix(second: Int, place: u8) -> Report { :fix(second.floor_mod(86_400) * 1_000, 4, point(place)) }
 
 fn known(second: Int, place: u8) -> Position {
-  :known(Fix { taken_at: at(second), quality: 4, point: point(place) })
+  :known(Fix { made_at: at(second), quality: 4, point: point(place) })
 }
 
 // Each report is paired with the time when it arrives.
@@ -178,17 +178,17 @@ test "each position is the machine's last word by then, whatever is lost, late o
   var last_word = -1, doubted_at = at(-100)
 
   // When each report was made, and each one that was taken, with its fix unless that was withdrawn.
-  var made_at = List<Moment>(), taken = List<(Moment, Fix?)>()
+  var times_made = List<Moment>(), taken = List<(Moment, Fix?)>()
   for event in events {
     now += 100ms
     match event {
       :make(kind) => {
-        taken_at = now + 100ms * lead
-        time = taken_at.ms().floor_mod(86_400_000)
+        made_at = now + 100ms * lead
+        time = made_at.ms().floor_mod(86_400_000)
         place = point(u8.wrap(made.size))
-        made_at.push(taken_at)
+        times_made.push(made_at)
         made.push(match kind {
-          :good => (:fix(time, 4, place), Fix { taken_at, quality: 4, point: place })
+          :good => (:fix(time, 4, place), Fix { made_at, quality: 4, point: place })
           :lost => (:no_fix(time), none)
           :lost_with_no_time => (:no_fix(none), none)
           :garbled => (:unreadable(time), none)
@@ -202,14 +202,14 @@ test "each position is the machine's last word by then, whatever is lost, late o
         if report is :no_fix(none) | :unreadable(none) {
           doubted_at = now
           if edit taken.last() is some(latest) { latest.1 = none }
-        } else if index > last_word and made_at[index] - doubted_at > 2s {
-          taken.push((made_at[index], its_fix))
+        } else if index > last_word and times_made[index] - doubted_at > 2s {
+          taken.push((times_made[index], its_fix))
         }
 
         last_word = max(last_word, index)
 
         match made[last_word].1 {
-          some(good) if good.taken_at - doubted_at > 2s => expect tracker.position == :known(good)
+          some(good) if good.made_at - doubted_at > 2s => expect tracker.position == :known(good)
           else => expect tracker.position is :unknown(_)
         }
       }
@@ -217,8 +217,8 @@ test "each position is the machine's last word by then, whatever is lost, late o
     }
   }
 
-  for felled_at in made_at.flat_map(moment => [moment - 1ms, moment]) {
-    felling = taken.last_where(((dated, _)) => dated <= felled_at)
+  for felled_at in times_made.flat_map(moment => [moment - 1ms, moment]) {
+    felling = taken.last_where(((made_at, _)) => made_at <= felled_at)
     expect tracker.position_at(felled_at).fix() == felling?.1
   }
 }

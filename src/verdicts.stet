@@ -43,13 +43,13 @@ pub spec fn is_permitted(
   now: Moment,
 ) -> Bool {
   latest is :known(fix)
-    and -2s <= now - fix.taken_at <= permit.max_age
+    and -2s <= now - fix.made_at <= permit.max_age
     and now - felled_at <= 1h
-    and felled_at - fix.taken_at <= permit.max_age
+    and felled_at - fix.made_at <= permit.max_age
     and permit.accepted_qualities.has(fix.quality)
     and permit.area.encloses(fix.point)
     and felling is :known(felling_fix)
-    and felled_at - felling_fix.taken_at <= permit.max_age
+    and felled_at - felling_fix.made_at <= permit.max_age
     and permit.accepted_qualities.has(felling_fix.quality)
     and permit.area.encloses(felling_fix.point)
     and zones.leave_free(permit.no_cut_zones, felling_fix.point)
@@ -106,8 +106,8 @@ fn judge_by_clock(
   claim if result is :refused(refusal) {
     match (latest, felling) {
       (:unknown(gap), _) => refusal == :position_unknown(gap)
-      (:known(fix), _) if fix.taken_at - now > 2s => refusal == :position_unknown(:clock_mismatch)
-      (:known(fix), _) if now - fix.taken_at > permit.max_age => refusal is :stale_position
+      (:known(fix), _) if fix.made_at - now > 2s => refusal == :position_unknown(:clock_mismatch)
+      (:known(fix), _) if now - fix.made_at > permit.max_age => refusal is :stale_position
       (:known(_), _) if now - felled_at > 1h => refusal is :stem_time_mismatch
       (:known(fix), _) if not vouches(fix, felled_at, permit) =>
         is_fault_of(fix, refusal, felled_at, permit)
@@ -120,11 +120,11 @@ fn judge_by_clock(
   }
 
   if latest is :known(fix) {
-    if tracking.is_in_future(fix.taken_at, now) {
+    if tracking.is_in_future(fix.made_at, now) {
       return :refused(:position_unknown(:clock_mismatch))
     }
 
-    if now - fix.taken_at > permit.max_age { return :refused(:stale_position) }
+    if now - fix.made_at > permit.max_age { return :refused(:stale_position) }
     if is_too_late(felled_at, now) { return :refused(:stem_time_mismatch) }
   }
 
@@ -147,11 +147,11 @@ pub spec fn waits_for_positions(
   permit: Permit,
   now: Moment,
 ) -> Bool {
-  is_stale = latest.dated is some(dated)
-    and now - dated >= -2s
-    and now - dated > permit.max_age
+  is_stale = latest.made_at is some(made_at)
+    and now - made_at >= -2s
+    and now - made_at > permit.max_age
     and now - felled_at <= 1h
-    and felled_at - dated <= permit.max_age
+    and felled_at - made_at <= permit.max_age
   only_looked_old = is_permitted(felled_at, latest.position, felling, permit, now)
     and latest.since_taken <= permit.max_age + 2s < latest.since_made
   is_stale or only_looked_old
@@ -175,11 +175,11 @@ pub fn judge_or_wait(
   }
 
   // An old report says nothing of the machine now, even if it had no fix.
-  is_stale = latest.dated is some(dated)
-    and not tracking.is_in_future(dated, now)
-    and now - dated > permit.max_age
+  is_stale = latest.made_at is some(made_at)
+    and not tracking.is_in_future(made_at, now)
+    and now - made_at > permit.max_age
     and not is_too_late(felled_at, now)
-    and felled_at - dated <= permit.max_age
+    and felled_at - made_at <= permit.max_age
 
   // Either the position really is old, or the clock was fast when it came and has been put right.
   // A refusal is final, so the next position has to settle it.
@@ -199,14 +199,14 @@ pub fn judge_question(
 ) -> Verdict {
   claim match tracker.position {
     :known(fix) => result
-      == judge(fix.taken_at, tracker.latest(steady), tracker.position_at(fix.taken_at), permit, now)
+      == judge(fix.made_at, tracker.latest(steady), tracker.position_at(fix.made_at), permit, now)
     :unknown(gap) => result == :refused(:position_unknown(gap))
   }
 
   // The operator is never sent ahead from an old position, off the permit or into a zone.
   claim if result is :logged {
     tracker.position is :known(fix)
-      and now - fix.taken_at <= permit.max_age
+      and now - fix.made_at <= permit.max_age
       and is_really_recent(tracker.latest(steady), permit)
       and permit.area.encloses(fix.point)
       and zones.leave_free(permit.no_cut_zones, fix.point)
@@ -224,7 +224,7 @@ fn fault(position: Position, felled_at: Moment, permit: Permit) -> Refusal? {
     :unknown(gap) => return :position_unknown(gap)
   }
 
-  if felled_at - fix.taken_at > permit.max_age { return :stem_time_mismatch }
+  if felled_at - fix.made_at > permit.max_age { return :stem_time_mismatch }
   if not permit.accepted_qualities.has(fix.quality) { return :unaccepted_quality }
 
   match permit.area.locate(fix.point) {
@@ -235,13 +235,13 @@ fn fault(position: Position, felled_at: Moment, permit: Permit) -> Refusal? {
 }
 
 spec fn vouches(fix: Fix, felled_at: Moment, permit: Permit) -> Bool {
-  felled_at - fix.taken_at <= permit.max_age
+  felled_at - fix.made_at <= permit.max_age
     and permit.accepted_qualities.has(fix.quality)
     and permit.area.encloses(fix.point)
 }
 
 spec fn is_fault_of(fix: Fix, refusal: Refusal, felled_at: Moment, permit: Permit) -> Bool {
-  is_near = felled_at - fix.taken_at <= permit.max_age
+  is_near = felled_at - fix.made_at <= permit.max_age
   is_accepted = permit.accepted_qualities.has(fix.quality)
   match refusal {
     :number_in_use | :position_unknown(_) | :stale_position | :no_cut_zone(_) => false

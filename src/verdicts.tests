@@ -6,11 +6,7 @@ import ./zones { Zone }
 
 // A position from this long before the felling.
 fn fix(before: Duration = 0s, quality: Quality = 4, longitude: Longitude = 5) -> Position {
-  :known(Fix {
-    taken_at: Moment.epoch() - before,
-    quality,
-    point: Point { latitude: 0, longitude },
-  })
+  :known(Fix { made_at: Moment.epoch() - before, quality, point: Point { latitude: 0, longitude } })
 }
 
 // Judges a stem in a triangle that spans the longitudes 0 to 10 at the machine's latitude. The age
@@ -40,7 +36,7 @@ fn outcome(
   position = fix(felled_after_fix, quality, longitude)
   latest = Latest {
     position,
-    dated: position.fix()?.taken_at,
+    made_at: position.fix()?.made_at,
     since_taken: real_age,
     since_made: real_age,
   }
