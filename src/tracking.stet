@@ -42,13 +42,27 @@ pub fn Position.fix(self) -> Fix? {
   if self is :known(fix) { fix } else { none }
 }
 
-// The latest position, and its age by the steady clock, which can't be set back.
-pub data Latest {
-  position: Position,
-  made_at: Moment?,  // The time in its report, with a fix or not, unless that has been withdrawn.
+// When a report was made, and its real age. That's by the steady clock, which can't be set back.
+pub data Timing {
+  made_at: Moment,
   since_taken: Duration,
   since_made: Duration,  // This adds how old it looked when it was taken.
-} where if position is :known(fix) { made_at == fix.made_at }
+}
+
+// The timing is the last report's, with a fix or not. There's none if that has been withdrawn.
+pub data Latest { position: Position, timing: Timing? }
+  where if position is :known(fix) { timing?.made_at == fix.made_at }
+
+// The last report that was taken.
+data LastReport {
+  made_at: Moment,
+  steady_made: MonotonicTime,   // When it was made, by the steady clock.
+  steady_taken: MonotonicTime,  // When it was taken, by the steady clock.
+
+  // A later report was undated or dated in the future, or came when the server's clock had been
+  // set back to over 2 seconds before this one's fix. A conflict doesn't set this.
+  is_withdrawn: Bool = false,
+}
 
 // The positions that the tracker had when it started afresh.
 data Abandoned { at: MonotonicTime, history: History }
@@ -58,26 +72,23 @@ data Abandoned { at: MonotonicTime, history: History }
 pub type Tracker {
   pub readonly as_of: Moment,
   pub readonly position: Position,
-  last_made_at: Moment? = none,  // The time in the last report that was taken as the latest.
+  last: LastReport? = none,
   earlier: History = History(),  // How each report before that stood when the next was taken.
-  is_withdrawn: Bool = false,    // A report with no usable time has come since the last was taken.
-
-  // When that last report was taken, and when it was made, by the steady clock.
-  steady_taken: MonotonicTime = MonotonicTime.distant_past(),
-  steady_made: MonotonicTime = MonotonicTime.distant_past(),
   abandoned: List<Abandoned> = [],
 }
   claim if @position is :known(fix) {
-    fix.made_at == @as_of and @last_made_at == @as_of and not @is_withdrawn
+    fix.made_at == @as_of and @last?.made_at == @as_of and @last?.is_withdrawn == false
   }
-  claim if @last_made_at is some(made_at) { made_at <= @as_of and @earlier.ends_before(made_at) }
-  claim if @last_made_at is none { @earlier == History() }
+  claim if @last is some(last) {
+    last.made_at <= @as_of and @earlier.ends_before(last.made_at)
+  }
+  claim if @last is none { @earlier == History() }
 
 // A report that may be from before the start is ignored, since an earlier run may have heard a
 // newer one.
 pub fn Tracker.new(started_at: Moment) -> Tracker {
   claim result.as_of == started_at + 2s and result.position == :unknown(:no_position)
-  claim result.last_made_at is none and result.abandoned.size == 0
+  claim result.last is none and result.abandoned.size == 0
   claim every moment: Moment { result.position_at(moment) == :unknown(:no_position) }
 
   Tracker { as_of: started_at + max_clock_lead, position: :unknown(:no_position) }
@@ -85,14 +96,25 @@ pub fn Tracker.new(started_at: Moment) -> Tracker {
 
 pub fn Tracker.latest(self, steady: MonotonicTime) -> Latest {
   claim result.position == @position
-  claim result.made_at == if @is_withdrawn { none } else { @last_made_at }
-  claim result.since_taken == steady - @steady_taken and result.since_made == steady - @steady_made
+  claim match @last {
+    some(last) if not last.is_withdrawn => result.timing is some(timing)
+      and timing.made_at == last.made_at
+      and timing.since_taken == steady - last.steady_taken
+      and timing.since_made == steady - last.steady_made
+    else => result.timing is none
+  }
 
-  Latest {
-    position: @position,
-    made_at: if @is_withdrawn { none } else { @last_made_at },
-    since_taken: steady - @steady_taken,
-    since_made: steady - @steady_made,
+  Latest { position: @position, timing: @timing(steady) }
+}
+
+fn Tracker.timing(self, steady: MonotonicTime) -> Timing? {
+  last = try @last
+  if last.is_withdrawn { return none }
+
+  Timing {
+    made_at: last.made_at,
+    since_taken: steady - last.steady_taken,
+    since_made: steady - last.steady_made,
   }
 }
 
@@ -101,7 +123,7 @@ pub fn Tracker.position_at(self, moment: Moment) -> Position {
   // A position from after a felling can't vouch for it.
   claim if result is :known(fix) { fix.made_at <= moment }
 
-  if @last_made_at is some(made_at) and made_at <= moment { @position } else { @earlier.at(moment) }
+  if @last is some(last) and last.made_at <= moment { @position } else { @earlier.at(moment) }
 }
 
 // `steady` is the steady clock's reading at `now`.
@@ -184,7 +206,7 @@ pub fn Tracker.hear(edit self, report: Report, now: Moment, steady: MonotonicTim
   // is only forgotten when it's too old for any stem, even if the clock is set back by a minute.
   spec taken = if is_abandoned { none } else { time_if_taken(report, old @as_of, now) }
   claim if taken is some(made_at) {
-    @last_made_at == made_at and says(report, @position, made_at) and every moment: Moment {
+    @last?.made_at == made_at and says(report, @position, made_at) and every moment: Moment {
       if moment >= made_at {
         @position_at(moment) == @position
       } else {
@@ -196,8 +218,8 @@ pub fn Tracker.hear(edit self, report: Report, now: Moment, steady: MonotonicTim
 
   // Any other report can only withdraw the last one that was taken, or change the reason.
   claim if taken is none and old @as_of - now <= 1m {
-    @last_made_at == old @last_made_at and every moment: Moment {
-      if @last_made_at is some(made_at) and moment >= made_at {
+    @last?.made_at == (old @last)?.made_at and every moment: Moment {
+      if @last is some(last) and moment >= last.made_at {
         @position_at(moment) == @position
       } else {
         @position_at(moment) == (old self).position_at(moment)
@@ -207,26 +229,25 @@ pub fn Tracker.hear(edit self, report: Report, now: Moment, steady: MonotonicTim
 
   // The last report that was taken keeps its time, even through a conflict, until one comes that's
   // undated or dated in the future.
-  claim if old @as_of - now <= 2s {
+  claim if old @as_of - now <= 2s and @last is some(last) {
     is_usable = report_time(report, now) is some(made_at) and made_at - now <= 2s
-    @is_withdrawn == (not is_usable or (taken is none and old @is_withdrawn))
+    last.is_withdrawn == (not is_usable or (taken is none and (old @last)?.is_withdrawn == true))
   }
 
   // A position's real age counts from when it was taken, and nothing else renews it.
   claim if @position is :known(_) {
     if taken is some(made_at) {
-      @steady_taken == steady and @steady_made == steady - (now - made_at)
+      @last?.steady_taken == steady and @last?.steady_made == steady - (now - made_at)
     } else {
       @position == old @position
-        and @steady_taken == old @steady_taken
-        and @steady_made == old @steady_made
+        and @last?.steady_taken == (old @last)?.steady_taken
+        and @last?.steady_made == (old @last)?.steady_made
     }
   }
 
   // Starting afresh forgets them all.
   claim if old @as_of - now > 1m {
-    @last_made_at is none
-      and every moment: Moment { @position_at(moment) == :unknown(:no_position) }
+    @last is none and every moment: Moment { @position_at(moment) == :unknown(:no_position) }
   }
 
   // In both cases the server's clock has been set back. After a long step, every report would look
@@ -283,7 +304,7 @@ pub fn is_in_future(moment: Moment, now: Moment) -> Bool { moment - now > max_cl
 // The clock will show the old positions' times again, and a repeat of one would then look new.
 fn Tracker.start_afresh(edit self, now: Moment, steady: MonotonicTime) {
   var history = @earlier
-  if @last_made_at is some(made_at) { history.add(made_at, @position) }
+  if @last is some(last) { history.add(last.made_at, @position) }
 
   var abandoned = @abandoned.filter(it => steady - it.at < max_memory)
   abandoned.push(Abandoned { at: steady, history })
@@ -309,13 +330,10 @@ fn Tracker.hear_dated(
     // An older report from the same clock could be held up until it no longer looks early.
     if made_at - now <= max_wait { @as_of = max(@as_of, made_at) }
   } else if made_at > @as_of {
-    if @last_made_at is some(last_made_at) { @earlier.add(last_made_at, @position) }
-    @last_made_at = made_at
+    if @last is some(last) { @earlier.add(last.made_at, @position) }
+    @last = LastReport { made_at, steady_made: steady - (now - made_at), steady_taken: steady }
     @as_of = made_at
     @position = position
-    @is_withdrawn = false
-    @steady_taken = steady
-    @steady_made = steady - (now - made_at)
   } else if made_at == @as_of and @position is :known(_) and position != @position {
     @position = :unknown(:conflicting_positions)
   }
@@ -326,5 +344,5 @@ fn Tracker.hear_dated(
 fn Tracker.withdraw(edit self, gap: Gap, now: Moment) {
   @as_of = max(@as_of, now + max_clock_lead)
   @position = :unknown(gap)
-  @is_withdrawn = true
+  if edit @last is some(last) { last.is_withdrawn = true }
 }

@@ -58,7 +58,9 @@ pub spec fn is_permitted(
 // Rule 13 in NOTES.md. A position that's recent by a clock that hasn't been set back meets this
 // too, since it can only have been 2 seconds ahead when it was taken.
 pub spec fn is_really_recent(latest: Latest, permit: Permit) -> Bool {
-  latest.since_taken <= permit.max_age + 2s and latest.since_made <= permit.max_age + 2s
+  latest.timing is some(timing)
+    and timing.since_taken <= permit.max_age + 2s
+    and timing.since_made <= permit.max_age + 2s
 }
 
 // `latest` is where the machine is now, and `felling` is where it was at `felled_at`.
@@ -82,7 +84,9 @@ pub fn judge(
   }
 
   verdict = judge_by_clock(felled_at, latest.position, felling, permit, now)
-  if verdict is :logged and is_too_old(max(latest.since_taken, latest.since_made), permit) {
+  if verdict is :logged
+      and latest.timing is some(timing)
+      and is_too_old(max(timing.since_taken, timing.since_made), permit) {
     :refused(:position_unknown(:clock_mismatch))
   } else {
     verdict
@@ -147,13 +151,14 @@ pub spec fn waits_for_positions(
   permit: Permit,
   now: Moment,
 ) -> Bool {
-  is_stale = latest.made_at is some(made_at)
+  is_stale = latest.timing?.made_at is some(made_at)
     and now - made_at >= -2s
     and now - made_at > permit.max_age
     and now - felled_at <= 1h
     and felled_at - made_at <= permit.max_age
   only_looked_old = is_permitted(felled_at, latest.position, felling, permit, now)
-    and latest.since_taken <= permit.max_age + 2s < latest.since_made
+    and latest.timing is some(timing)
+    and timing.since_taken <= permit.max_age + 2s < timing.since_made
   is_stale or only_looked_old
 }
 
@@ -175,7 +180,7 @@ pub fn judge_or_wait(
   }
 
   // An old report says nothing of the machine now, even if it had no fix.
-  is_stale = latest.made_at is some(made_at)
+  is_stale = latest.timing?.made_at is some(made_at)
     and not tracking.is_in_future(made_at, now)
     and now - made_at > permit.max_age
     and not is_too_late(felled_at, now)
@@ -183,8 +188,9 @@ pub fn judge_or_wait(
 
   // Either the position really is old, or the clock was fast when it came and has been put right.
   // A refusal is final, so the next position has to settle it.
-  only_looked_old = is_too_old(latest.since_made, permit)
-    and not is_too_old(latest.since_taken, permit)
+  only_looked_old = latest.timing is some(timing)
+    and is_too_old(timing.since_made, permit)
+    and not is_too_old(timing.since_taken, permit)
     and judge_by_clock(felled_at, latest.position, felling, permit, now) is :logged
 
   if is_stale or only_looked_old { none } else { judge(felled_at, latest, felling, permit, now) }

@@ -2,6 +2,7 @@ import ./areas { Area }
 import ./permits { Quality }
 import ./points { Longitude, Point }
 import ./polygons { Polygon }
+import ./tracking { Timing }
 import ./zones { Zone }
 
 // A position from this long before the felling.
@@ -34,20 +35,9 @@ fn outcome(
   }
 
   position = fix(felled_after_fix, quality, longitude)
-  latest = Latest {
-    position,
-    made_at: position.fix()?.made_at,
-    since_taken: real_age,
-    since_made: real_age,
-  }
-
-  match judge(
-    Moment.epoch(),
-    latest,
-    felling,
-    permit,
-    now: Moment.epoch() - felled_after_fix + age,
-  ) {
+  made_at = Moment.epoch() - felled_after_fix
+  timing = Timing { made_at, since_taken: real_age, since_made: real_age }
+  match judge(Moment.epoch(), Latest { position, timing }, felling, permit, now: made_at + age) {
     :logged => "logged"
     :refused(refusal) => refusal.reason()
   }
