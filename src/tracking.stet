@@ -259,20 +259,66 @@ pub fn Tracker.hear(edit self, report: Report, now: Moment, steady: MonotonicTim
   }
 
   match report {
-    :fix(time, quality, point) => {
-      made_at = time_of_day.nearest(time, now)
-      would_be_taken = made_at > @as_of and not is_in_future(made_at, now)
-      if would_be_taken and @has_abandoned(report, steady) { return }
-      @hear_dated(made_at, :known(Fix { made_at, quality, point }), now, steady)
-    }
-    :no_fix(some(time)) =>
-      @hear_dated(time_of_day.nearest(time, now), :unknown(:no_fix), now, steady)
+    :fix(time, _, _) | :no_fix(some(time)) | :unreadable(some(time)) =>
+      @hear_dated(report, time_of_day.nearest(time, now), now, steady)
     :no_fix(none) => @withdraw(:no_fix, now)
-    :unreadable(some(time)) =>
-      @hear_dated(time_of_day.nearest(time, now), :unknown(:unreadable_position), now, steady)
     :unreadable(none) => @withdraw(:unreadable_position, now)
   }
 }
+
+fn Tracker.hear_dated(
+  edit self,
+  report: Report,
+  made_at: Moment,
+  now: Moment,
+  steady: MonotonicTime,
+) {
+  position: Position = match report {
+    :fix(_, quality, point) => :known(Fix { made_at, quality, point })
+    :no_fix(_) => :unknown(:no_fix)
+    :unreadable(_) => :unknown(:unreadable_position)
+  }
+
+  if is_in_future(made_at, now) {
+    @withdraw(:clock_mismatch, now)
+
+    // An older report from the same clock could be held up until it no longer looks early.
+    if made_at - now <= max_wait { @as_of = max(@as_of, made_at) }
+  } else if made_at > @as_of and not @has_abandoned(report, steady) {
+    if @last is some(last) { @earlier.add(last.made_at, @position) }
+    @last = LastReport { made_at, steady_made: steady - (now - made_at), steady_taken: steady }
+    @as_of = made_at
+    @position = position
+  } else if made_at == @as_of and @position is :known(_) and position != @position {
+    @position = :unknown(:conflicting_positions)
+  }
+}
+
+// A report with no usable time may be the newest, so no earlier position can be trusted after it.
+// If the machine's clock is ahead, an earlier position can be dated after this report's arrival.
+fn Tracker.withdraw(edit self, gap: Gap, now: Moment) {
+  @as_of = max(@as_of, now + max_clock_lead)
+  @position = :unknown(gap)
+  if edit @last is some(last) { last.is_withdrawn = true }
+}
+
+// The clock will show the old positions' times again, and a repeat of one would then look new.
+fn Tracker.start_afresh(edit self, now: Moment, steady: MonotonicTime) {
+  var history = @earlier
+  if @last is some(last) { history.add(last.made_at, @position) }
+
+  var abandoned = @abandoned.filter(it => steady - it.at < max_memory)
+  abandoned.push(Abandoned { at: steady, history })
+  self = Tracker { as_of: now + max_clock_lead, position: :unknown(:clock_mismatch), abandoned }
+}
+
+fn Tracker.has_abandoned(self, report: Report, steady: MonotonicTime) -> Bool {
+  @abandoned.any(it => steady - it.at < max_memory and it.history.may_hold(report))
+}
+
+pub fn is_in_future(moment: Moment, now: Moment) -> Bool { moment - now > max_clock_lead }
+
+// ## Terms for the claims
 
 spec fn report_time(report: Report, now: Moment) -> Moment? {
   time_of_day.nearest(try report.time(), now)
@@ -297,52 +343,4 @@ spec fn is_late_or_repeat(report: Report, fix: Fix, now: Moment) -> Bool {
   made_at = report_time(report, now) else return false
   made_at < fix.made_at
     or (report is :fix(_, quality, point) and fix == Fix { made_at: made_at, quality, point })
-}
-
-pub fn is_in_future(moment: Moment, now: Moment) -> Bool { moment - now > max_clock_lead }
-
-// The clock will show the old positions' times again, and a repeat of one would then look new.
-fn Tracker.start_afresh(edit self, now: Moment, steady: MonotonicTime) {
-  var history = @earlier
-  if @last is some(last) { history.add(last.made_at, @position) }
-
-  var abandoned = @abandoned.filter(it => steady - it.at < max_memory)
-  abandoned.push(Abandoned { at: steady, history })
-  self = Tracker { as_of: now + max_clock_lead, position: :unknown(:clock_mismatch), abandoned }
-}
-
-fn Tracker.has_abandoned(self, report: Report, steady: MonotonicTime) -> Bool {
-  @abandoned.any(it => steady - it.at < max_memory and it.history.may_hold(report))
-}
-
-fn Tracker.hear_dated(
-  edit self,
-  made_at: Moment,
-  position: Position,
-  now: Moment,
-  steady: MonotonicTime,
-) {
-  proved require if position is :known(fix) { fix.made_at == made_at }
-
-  if is_in_future(made_at, now) {
-    @withdraw(:clock_mismatch, now)
-
-    // An older report from the same clock could be held up until it no longer looks early.
-    if made_at - now <= max_wait { @as_of = max(@as_of, made_at) }
-  } else if made_at > @as_of {
-    if @last is some(last) { @earlier.add(last.made_at, @position) }
-    @last = LastReport { made_at, steady_made: steady - (now - made_at), steady_taken: steady }
-    @as_of = made_at
-    @position = position
-  } else if made_at == @as_of and @position is :known(_) and position != @position {
-    @position = :unknown(:conflicting_positions)
-  }
-}
-
-// A report with no usable time may be the newest, so no earlier position can be trusted after it.
-// If the machine's clock is ahead, an earlier position can be dated after this report's arrival.
-fn Tracker.withdraw(edit self, gap: Gap, now: Moment) {
-  @as_of = max(@as_of, now + max_clock_lead)
-  @position = :unknown(gap)
-  if edit @last is some(last) { last.is_withdrawn = true }
 }
