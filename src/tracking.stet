@@ -128,24 +128,32 @@ pub fn Tracker.position_at(self, moment: Moment) -> Position {
 
 // `steady` is the steady clock's reading at `now`.
 pub fn Tracker.hear(edit self, report: Report, now: Moment, steady: MonotonicTime) {
-  // This is never so until the server's clock has been set far back.
-  spec is_abandoned = (old self).has_abandoned(report, steady)
-  claim if old @as_of - now <= 1m { @abandoned == old @abandoned }
+  spec stated_time = report_time(report, now)
+  spec is_too_early = stated_time is some(made_at) and made_at - now > 2s
+  spec has_usable_time = stated_time is not none and not is_too_early
 
-  // The tracker never goes back in time, unless the server's clock has been set far back.
-  claim if old @as_of - now <= 1m { @as_of >= old @as_of }
+  // Neither of these is so until the server's clock has been set far back.
+  spec starts_afresh = old @as_of - now > 1m
+  spec is_abandoned = (old self).has_abandoned(report, steady)
+
+  spec is_taken =
+    has_usable_time and not is_abandoned and stated_time is some(made_at) and made_at > old @as_of
+
+  // ## How new the next report has to be
+
+  // The tracker never goes back in time, unless it starts afresh.
+  claim starts_afresh or @as_of >= old @as_of
 
   // It's never more than a minute ahead of the server's clock, so no report stops it for longer.
   claim @as_of - now <= 1m
 
   // Nor does a report hold up new positions for longer than its own time calls for.
   claim @as_of <= old @as_of
-    or @as_of == report_time(report, now)
-    or (@as_of == now + 2s
-      and (report_time(report, now) is not some(made_at) or made_at - now > 2s))
+    or @as_of == stated_time
+    or (@as_of == now + 2s and not has_usable_time)
 
   // A report that's dated up to a minute ahead counts as newer than all that's dated before it.
-  claim if report_time(report, now) is some(made_at) and made_at - now <= 1m {
+  claim if stated_time is some(made_at) and made_at - now <= 1m {
     @as_of >= made_at or is_abandoned
   }
 
@@ -158,7 +166,9 @@ pub fn Tracker.hear(edit self, report: Report, now: Moment, steady: MonotonicTim
   }
 
   // So does one that's dated too far ahead to be believed.
-  claim if report_time(report, now) is some(made_at) and made_at - now > 2s { @as_of >= now + 2s }
+  claim if is_too_early { @as_of >= now + 2s }
+
+  // ## Taking a position
 
   // A position is only ever replaced by a newer one, which is just what the report says.
   claim if @position is :known(fix) and @position != old @position {
@@ -167,13 +177,21 @@ pub fn Tracker.hear(edit self, report: Report, now: Moment, steady: MonotonicTim
       and fix.made_at > old @as_of
   }
 
-  // A newer position is always taken, unless it's dated in the future.
-  claim if report is :fix(time, quality, point) {
-    made_at = time_of_day.nearest(time, now)
-    if made_at > old @as_of and made_at - now <= 2s and not is_abandoned {
-      @position == :known(Fix { made_at, quality, point })
+  // A newer position is always taken, unless it's dated in the future or was abandoned.
+  claim if is_taken and report is :fix(time, quality, point) {
+    @position == :known(Fix { made_at: time_of_day.nearest(time, now), quality, point })
+  }
+
+  // A position's real age counts from when it was taken, and nothing else renews it.
+  claim if @position is :known(_) {
+    if is_taken and stated_time is some(made_at) {
+      @last?.steady_taken == steady and @last?.steady_made == steady - (now - made_at)
+    } else {
+      @position == old @position and @last == old @last
     }
   }
+
+  // ## Keeping or losing it
 
   // A position outlasts a report only if that's an older one, or a repeat.
   claim if @position is :known(fix) { is_late_or_repeat(report, fix, now) or is_abandoned }
@@ -184,7 +202,7 @@ pub fn Tracker.hear(edit self, report: Report, now: Moment, steady: MonotonicTim
   }
 
   // Nor does an older report change the reason for having none.
-  claim if report_time(report, now) is some(made_at) and made_at < old @as_of {
+  claim if stated_time is some(made_at) and made_at < old @as_of {
     if old @as_of - now <= 2s { self == old self }
   }
 
@@ -195,17 +213,24 @@ pub fn Tracker.hear(edit self, report: Report, now: Moment, steady: MonotonicTim
       :no_fix => report is :no_fix(_)
       :unreadable_position => report is :unreadable(_)
       :conflicting_positions => old @position is :known(fix)
-        and report_time(report, now) == fix.made_at
+        and stated_time == fix.made_at
         and not is_late_or_repeat(report, fix, now)
-      :clock_mismatch =>
-        old @as_of - now > 2s or (report_time(report, now) is some(made_at) and made_at - now > 2s)
+      :clock_mismatch => old @as_of - now > 2s or is_too_early
     }
   }
 
+  // The last report that was taken keeps its time, even through a conflict, until one comes that's
+  // undated or dated in the future.
+  claim if old @as_of - now <= 2s and @last is some(last) {
+    was_withdrawn = (old @last)?.is_withdrawn == true
+    last.is_withdrawn == (not has_usable_time or (was_withdrawn and not is_taken))
+  }
+
+  // ## Earlier positions
+
   // A report that's taken stands from its own time on, and earlier moments keep what they had. One
   // is only forgotten when it's too old for any stem, even if the clock is set back by a minute.
-  spec taken = if is_abandoned { none } else { time_if_taken(report, old @as_of, now) }
-  claim if taken is some(made_at) {
+  claim if is_taken and stated_time is some(made_at) {
     @last?.made_at == made_at and says(report, @position, made_at) and every moment: Moment {
       if moment >= made_at {
         @position_at(moment) == @position
@@ -217,7 +242,7 @@ pub fn Tracker.hear(edit self, report: Report, now: Moment, steady: MonotonicTim
   }
 
   // Any other report can only withdraw the last one that was taken, or change the reason.
-  claim if taken is none and old @as_of - now <= 1m {
+  claim if not is_taken and not starts_afresh {
     @last?.made_at == (old @last)?.made_at and every moment: Moment {
       if @last is some(last) and moment >= last.made_at {
         @position_at(moment) == @position
@@ -227,28 +252,12 @@ pub fn Tracker.hear(edit self, report: Report, now: Moment, steady: MonotonicTim
     }
   }
 
-  // The last report that was taken keeps its time, even through a conflict, until one comes that's
-  // undated or dated in the future.
-  claim if old @as_of - now <= 2s and @last is some(last) {
-    is_usable = report_time(report, now) is some(made_at) and made_at - now <= 2s
-    last.is_withdrawn == (not is_usable or (taken is none and (old @last)?.is_withdrawn == true))
-  }
-
-  // A position's real age counts from when it was taken, and nothing else renews it.
-  claim if @position is :known(_) {
-    if taken is some(made_at) {
-      @last?.steady_taken == steady and @last?.steady_made == steady - (now - made_at)
-    } else {
-      @position == old @position
-        and @last?.steady_taken == (old @last)?.steady_taken
-        and @last?.steady_made == (old @last)?.steady_made
-    }
-  }
-
-  // Starting afresh forgets them all.
-  claim if old @as_of - now > 1m {
+  // Starting afresh forgets them all, and nothing else abandons any.
+  claim if starts_afresh {
     @last is none and every moment: Moment { @position_at(moment) == :unknown(:no_position) }
   }
+
+  claim starts_afresh or @abandoned == old @abandoned
 
   // In both cases the server's clock has been set back. After a long step, every report would look
   // old until it had caught up.
@@ -322,12 +331,6 @@ pub fn is_in_future(moment: Moment, now: Moment) -> Bool { moment - now > max_cl
 
 spec fn report_time(report: Report, now: Moment) -> Moment? {
   time_of_day.nearest(try report.time(), now)
-}
-
-// A report is taken as the latest if it's newer than all before it, and isn't dated in the future.
-spec fn time_if_taken(report: Report, as_of: Moment, now: Moment) -> Moment? {
-  made_at = try report_time(report, now)
-  if made_at > as_of and made_at - now <= 2s { made_at } else { none }
 }
 
 spec fn says(report: Report, position: Position, made_at: Moment) -> Bool {
