@@ -172,7 +172,8 @@ pub fn State.announce(
     try verdicts.judge_or_wait(felled_at, tracker.latest(steady), felling, permit, now)
   }
 
-  felled_fix = if verdicts.is_too_late(felled_at, now) { none } else { felling.fix() }
+  is_expired = verdicts.stem_expired_by_server_clock(felled_at, now)
+  felled_fix = if is_expired { none } else { felling.fix() }
   entry = Entry {
     felled_at,
     judged_at: now,

@@ -59,8 +59,9 @@ data LastReport {
   steady_made: MonotonicTime,   // When it was made, by the steady clock.
   steady_taken: MonotonicTime,  // When it was taken, by the steady clock.
 
-  // A later report was undated or dated in the future, or came when the server's clock had been
-  // set back to over 2 seconds before this one's fix. A conflict doesn't set this.
+  // This is set by a later report that's undated or dated in the future. It's also set by any that
+  // finds this one's fix in the future, after a step back of the server's clock. A conflict isn't
+  // enough.
   is_withdrawn: Bool = false,
 }
 
@@ -70,7 +71,7 @@ data Abandoned { at: MonotonicTime, history: History }
 // `as_of` is the latest time, by the machine's clock, at which the report that `position` came from
 // can have been made.
 pub type Tracker {
-  pub readonly as_of: Moment,
+  as_of: Moment,
   pub readonly position: Position,
   last: LastReport? = none,
   earlier: History = History(),  // How each report before that stood when the next was taken.
