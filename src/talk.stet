@@ -15,35 +15,26 @@ import ./verdicts { Verdict }
 const max_datagram_size = 8_192
 const save_timeout = 10s
 
+// The tracker is just as the last GGA left it, or as it was at first if none has been heard.
+spec fn is_up_to_date(tracker: Tracker, at_first: Tracker) -> Bool {
+  if Tracker.hear called {
+    last Tracker.hear(heard) returned _ and identical(tracker, heard)
+  } else {
+    identical(tracker, at_first)
+  }
+}
+
 // Handles one datagram at a time, so that a stem is judged by the positions that came before it.
 // Returns when it's canceled, or if the socket fails.
 pub fn serve(socket: net.Socket, started_at: Moment) {
   // There's one tracker, and only hearing a report changes it.
-  claim before handle_line(_, current) {
-    if Tracker.hear called {
-      last Tracker.hear(heard) returned _ and identical(current, heard)
-    } else {
-      identical(current, Tracker(started_at))
-    }
-  }
+  claim before handle_line(_, current) { is_up_to_date(current, Tracker(started_at)) }
 
   // A stem gets the positions that the last GGA left, whichever datagram that was in.
-  claim before announce(_, current) {
-    if Tracker.hear called {
-      last Tracker.hear(heard) returned _ and identical(current, heard)
-    } else {
-      identical(current, Tracker(started_at))
-    }
-  }
+  claim before announce(_, current) { is_up_to_date(current, Tracker(started_at)) }
 
   // So does a question.
-  claim before ask(current) {
-    if Tracker.hear called {
-      last Tracker.hear(heard) returned _ and identical(current, heard)
-    } else {
-      identical(current, Tracker(started_at))
-    }
-  }
+  claim before ask(current) { is_up_to_date(current, Tracker(started_at)) }
 
   // What's handled is the datagram that has just arrived.
   claim before handle_datagram(handled, _) {
@@ -52,11 +43,7 @@ pub fn serve(socket: net.Socket, started_at: Moment) {
 
   var tracker = Tracker(started_at)
   loop {
-    invariant if Tracker.hear called {
-      last Tracker.hear(heard) returned _ and identical(tracker, heard)
-    } else {
-      identical(tracker, Tracker(started_at))
-    }
+    invariant is_up_to_date(tracker, Tracker(started_at))
 
     var datagram = List<u8>()
     match Udp.receive(socket, edit datagram, max_datagram_size) {
@@ -82,27 +69,13 @@ fn handle_datagram(datagram: [u8], edit tracker: Tracker) -> Text {
   }
 
   // Each line gets the tracker as the last GGA left it, and so does the caller.
-  claim before handle_line(_, current) {
-    if Tracker.hear called {
-      last Tracker.hear(heard) returned _ and identical(current, heard)
-    } else {
-      identical(current, old tracker)
-    }
-  }
+  claim before handle_line(_, current) { is_up_to_date(current, old tracker) }
 
-  claim if Tracker.hear called {
-    last Tracker.hear(heard) returned _ and identical(tracker, heard)
-  } else {
-    identical(tracker, old tracker)
-  }
+  claim is_up_to_date(tracker, old tracker)
 
   var replies = ""
   for line in datagram.split('\n') {
-    invariant if Tracker.hear called {
-      last Tracker.hear(heard) returned _ and identical(tracker, heard)
-    } else {
-      identical(tracker, old tracker)
-    }
+    invariant is_up_to_date(tracker, old tracker)
 
     invariant handle_line.calls.size <= lines.size
     invariant _rest.remaining() == lines[handle_line.calls.size..]
@@ -129,11 +102,7 @@ fn handle_line(line: [u8], edit tracker: Tracker) -> Text? {
   }
 
   claim Tracker.hear.calls.size == if sentences.parse(line) is :gga(_) { 1 } else { 0 }
-  claim if Tracker.hear called {
-    last Tracker.hear(heard) returned _ and identical(tracker, heard)
-  } else {
-    identical(tracker, old tracker)
-  }
+  claim is_up_to_date(tracker, old tracker)
 
   // Each stem is announced just as it was read, and the reply has its number and its answer.
   claim before announce(stem, current) {
