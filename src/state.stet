@@ -23,6 +23,8 @@ pub data Entry {
 // isn't part of the key, or a repeat that came after a switch would be counted again.
 type StemKey = (StemNumber, TimeOfDay)
 
+fn key_of(stem: Stem) -> StemKey { (stem.number, stem.time) }
+
 pub type SavedStem = (StemKey, Entry)
 
 data StemIndexes { day: store.Index<time.Date>, number: store.Index<(PermitName, StemNumber)> }
@@ -65,11 +67,11 @@ pub State is saved_state.Stored {
 pub fn State.entry_for(self, stem: Stem) -> Entry? {
   claim result == @stems.row((stem.number, stem.time))
 
-  @stems.get((stem.number, stem.time))
+  @stems.get(key_of(stem))
 }
 
-// Judges a stem and records the verdict. A repeat gets its first verdict, and changes nothing.
-// Returns none if the stem has to wait for its positions.
+// Judges a stem, and returns the entry that records its verdict. A repeat gets its first entry, and
+// changes nothing. Returns none if the stem has to wait for its positions.
 pub fn State.announce(
   edit self,
   stem: Stem,
@@ -77,7 +79,7 @@ pub fn State.announce(
   permit: Permit,
   now: Moment,
   steady: MonotonicTime,
-) -> Verdict? {
+) -> Entry? {
   spec id = (stem.number, stem.time)
   spec is_new_number = not (old self).has_used(permit.name, stem.number)
   spec felled = time_of_day.nearest(stem.time, now)
@@ -90,18 +92,18 @@ pub fn State.announce(
 
   claim (result is none) == waits
   claim if waits { identical(self, old self) }
-  claim if not waits { @stems.row(id) is some(saved) and saved.verdict == result }
+  claim if not waits { result == @stems.row(id) }
   claim @stems.differs_only_at(old @stems, id)
   claim if (old @stems).row(id) is some(first) {
     @stems.row(id) == first
   } else {
-    (result is some(:logged))
+    (result?.verdict is some(:logged))
       == (is_new_number
         and verdicts.is_permitted(felled, latest.position, at_felling, permit, now)
         and verdicts.is_really_recent(latest, permit))
   }
 
-  claim if is_new and result is some(given) {
+  claim if is_new and result?.verdict is some(given) {
     given
       == if is_new_number {
         verdicts.judge(felled, latest, at_felling, permit, now)
@@ -111,7 +113,7 @@ pub fn State.announce(
   }
 
   // No other tree has been logged with this number under this permit.
-  claim if is_new and result is some(:logged) {
+  claim if is_new and result?.verdict is some(:logged) {
     every other: StemKey {
       if other != id and @stems.row(other) is some(earlier) and earlier.verdict is :logged {
         other.0 != stem.number or earlier.permit != permit.name
@@ -120,7 +122,7 @@ pub fn State.announce(
   }
 
   // Other permits' stems never cost a new one its number.
-  claim if is_new and result is some(:refused(:number_in_use)) {
+  claim if is_new and result?.verdict is some(:refused(:number_in_use)) {
     any other: StemKey {
       other != id and other.0 == stem.number and @stems.row(other)?.permit == permit.name
     }
@@ -147,7 +149,7 @@ pub fn State.announce(
   }
 
   // So a logged stem's own entry is evidence enough that the permit allowed it.
-  claim if is_new and result is some(:logged) {
+  claim if is_new and result?.verdict is some(:logged) {
     @stems.row(id) is some(saved)
       and saved.fix is some(fix)
       and saved.felled_fix is some(felled_fix)
@@ -161,8 +163,7 @@ pub fn State.announce(
       )
   }
 
-  key = (stem.number, stem.time)
-  if @stems.get(key) is some(entry) { return entry.verdict }
+  if @entry_for(stem) is some(first) { return first }
 
   felled_at = time_of_day.nearest(stem.time, now)
   felling = tracker.position_at(felled_at)
@@ -184,8 +185,8 @@ pub fn State.announce(
     verdict,
   }
 
-  @stems.insert(key, entry)
-  verdict
+  @stems.insert(key_of(stem), entry)
+  entry
 }
 
 fn State.is_in_use(self, permit: PermitName, number: StemNumber) -> Bool {

@@ -62,7 +62,7 @@ test "only a number's first announcement under each permit can be logged" (
     stem = Stem { number: announced.number, time: announced.time }
     var tracker = Tracker(now - 1m)
     tracker.hear(:fix(0, 4, point), now, steady)
-    verdict = state.announce(stem, tracker, permit, now, steady)
+    verdict = state.announce(stem, tracker, permit, now, steady)?.verdict
 
     same_number = judged.filter(((earlier, _)) => earlier.number == announced.number)
     if same_number.first_where(((earlier, _)) => earlier.time == announced.time) is some(first) {

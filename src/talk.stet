@@ -4,10 +4,11 @@ import net
 import tasks
 import server/rules
 import server/saved_state
-import ./active_permit
+import ./active_permit { Standing }
 import ./nmea
+import ./permits { Permit }
 import ./sentences { Stem }
-import ./state { database, State }
+import ./state { database, Entry, State }
 import ./tracking { Tracker }
 import ./verdicts { Verdict }
 
@@ -145,6 +146,8 @@ fn handle_line(line: [u8], edit tracker: Tracker) -> Text? {
   }
 }
 
+// ## Stems
+
 fn announce(stem: Stem, tracker: Tracker) -> Text {
   claim before State.announce(_, judged, tracked, by, _, _) {
     judged == stem
@@ -154,8 +157,8 @@ fn announce(stem: Stem, tracker: Tracker) -> Text {
 
   // The machine is only told a verdict that has been saved.
   claim (result == "RETRY" and saved_state.Database.change failed _)
-    or any saved_state.Database<State>.change<Verdict?>(_, _) returned verdict {
-      match verdict {
+    or any saved_state.Database<State>.change<Entry?>(_, _) returned saved {
+      match saved?.verdict {
         some(:logged) => result == "LOGGED"
         some(:refused(refusal)) => result == "REFUSED,{refusal.reason()}"
         none => result == "RETRY"
@@ -163,7 +166,18 @@ fn announce(stem: Stem, tracker: Tracker) -> Text {
     }
 
   standing = active_permit.standing()
-  verdict = database.change(rules.no_caller(), (state, tx) => {
+  saved = judge_and_save(stem, tracker, standing) catch e {
+    Log.line("can't save stem {stem.number}: {e}")
+    none
+  }
+
+  if saved is some(entry) { report_if_from_another_permit(stem, entry, standing.permit) }
+  reply_words(saved?.verdict)
+}
+
+// Returns the stem's entry once that's on disk, or none if the stem has to wait.
+fn judge_and_save(stem: Stem, tracker: Tracker, standing: Standing) -> Entry? {
+  database.change(rules.no_caller(), (state, tx) => {
     claim before State.announce(now: judged_at, steady: at) {
       judged_at == (old tx).now and last steady_time returned at
     }
@@ -173,29 +187,35 @@ fn announce(stem: Stem, tracker: Tracker) -> Text {
       and if standing.may_judge(at) {
         last State.announce returned result
       } else {
-        identical(state, old state) and result == state.entry_for(stem)?.verdict
+        identical(state, old state) and result == state.entry_for(stem)
       }
 
     // The change may have had to wait for its turn, so the clock is read here.
     steady = steady_time()
-    if not standing.may_judge(steady) { return state.entry_for(stem)?.verdict }
-    state.announce(stem, tracker, standing.permit, tx.now, steady)
-  }) catch e {
-    Log.line("can't save stem {stem.number}: {e}")
-    return "RETRY"
-  }
+    if standing.may_judge(steady) {
+      state.announce(stem, tracker, standing.permit, tx.now, steady)
+    } else {
+      state.entry_for(stem)
+    }
+  })
+}
 
-  // Only a repeat can have been saved under another permit, and it may really be a new tree.
-  if database.state().entry_for(stem) is some(saved) and saved.permit != standing.permit.name {
-    Log.line("stem {stem.number} repeats one under {saved.permit}, felled at {saved.felled_at}")
+// Only a repeat can have been saved under another permit, and it may really be a new tree.
+fn report_if_from_another_permit(stem: Stem, entry: Entry, active: Permit) {
+  if entry.permit != active.name {
+    Log.line("stem {stem.number} repeats one under {entry.permit}, felled at {entry.felled_at}")
   }
+}
 
+fn reply_words(verdict: Verdict?) -> Text {
   match verdict {
     some(:logged) => "LOGGED"
     some(:refused(refusal)) => "REFUSED,{refusal.reason()}"
     none => "RETRY"
   }
 }
+
+// ## Questions
 
 fn ask(tracker: Tracker) -> Text {
   claim before verdicts.judge_question(tracked, by, now, at) {
@@ -228,6 +248,8 @@ fn ask(tracker: Tracker) -> Text {
     :refused(refusal) => "STOP,{refusal.reason()}"
   }
 }
+
+// ## Clocks
 
 // The store reads this clock too, so the claims above need a name for this module's readings.
 fn steady_time() -> MonotonicTime {
