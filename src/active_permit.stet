@@ -11,6 +11,11 @@ const look_interval = 1s
 // A permit may judge for this long after a look at its file, which may have been replaced since.
 const max_unseen = 2s
 
+// This long after a look, the next is overdue. It's halfway between those two, so that a look
+// that's on time holds up no stem, and a stem that isn't held up has time to be judged before
+// `max_unseen`.
+const look_overdue_after = (look_interval + max_unseen) / 2
+
 // What the permit file held at some time.
 type Contents = Frozen<List<u8>>
 
@@ -29,10 +34,16 @@ pub type Slot {
   seen_at: MonotonicTime = MonotonicTime.distant_past(),
 }
 
-pub fn Slot.new(take permit: Permit, take contents: List<u8>) -> Slot {
+fn Slot.new(take permit: Permit, take contents: List<u8>) -> Slot {
   claim result.permit.value == permit
 
   Slot { permit: Frozen.of(permit), contents: Frozen.of(contents) }
+}
+
+// Loads the permit that the server starts with. `follow_file` loads each one after that.
+pub fn load(path: Path) -> Slot {
+  contents = permits.read(path)
+  Slot(permits.from_contents(contents), contents)
 }
 
 // The active permit, and what's known of its file.
@@ -105,7 +116,7 @@ pub fn standing() -> Standing {
   claim last ActivePermit.get returned result
 
   _ = slot_changed.wait_until(look_interval, () => {
-    Clock.monotonic() - ActivePermit.get().seen_at < (look_interval + max_unseen) / 2
+    Clock.monotonic() - ActivePermit.get().seen_at < look_overdue_after
   })
 
   ActivePermit.get()
@@ -116,8 +127,14 @@ pub fn follow_file(path: Path) { _ = tasks.all(() => watch(path), check_successo
 
 // ## Watching the file
 
-// A new file can have the last one's size, time and inode, so it's read at every look.
-data Sighting { stat: io.Stat?, contents: Contents? }
+// What one look found. The file counts as changed if this differs from the last.
+//
+// A new file can have the last one's size, time and inode, so its contents are read at every look.
+// It can also have the same contents, or be unreadable too, and then `stat` gets it its own report.
+type Sighting =
+  | readable(stat: io.Stat?, contents: Contents)
+  | unreadable(stat: io.Stat?)
+  | stream  // It's a pipe, a socket or a device.
 
 fn watch(path: Path) {
   var last: Sighting? = none, hangups = 0
@@ -137,16 +154,16 @@ fn watch(path: Path) {
 fn look(path: Path, last: Sighting?) -> Sighting {
   stat = io.stat(path) catch _ { none }  // The read then fails too, and says why.
 
-  // Main has read all that a pipe held, and another read could wait forever.
-  if stat?.kind is some(:pipe | :socket | :char_device) { return Sighting { stat, contents: none } }
+  // `load` has read all that a stream held, and another read could wait forever.
+  if stat?.kind is some(:pipe | :socket | :char_device) { return :stream }
 
   contents = Frozen.of(permits.read(path) catch mistake {
-    unreadable = Sighting { stat, contents: none }
+    unreadable = Sighting.unreadable(stat)
     if unreadable != last and not tasks.is_canceled() { report_mistake(mistake) }
     return unreadable
   })
 
-  sighting = Sighting { stat, contents }
+  sighting = Sighting.readable(stat, contents)
   if sighting != last {
     match ActivePermit.offer(contents) {
       :active => report_active()
@@ -163,7 +180,7 @@ fn look(path: Path, last: Sighting?) -> Sighting {
 fn check_successors() {
   while not tasks.is_canceled() {
     if ActivePermit.next_to_check() is some(contents) {
-      check(contents)
+      accept_or_reject(contents)
     } else {
       _ = slot_changed.wait()
     }
@@ -171,7 +188,7 @@ fn check_successors() {
 }
 
 // Gives up if the file changes again, so that a slow check doesn't hold up the next switch.
-fn check(contents: Contents) {
+fn accept_or_reject(contents: Contents) {
   claim before ActivePermit.accept(accepted, permit) {
     last Checker.check(checked) returned :sound(sound)
       and checked == accepted.value

@@ -11,7 +11,6 @@ import tasks
 import server/saved_state
 import ./active_permit { ActivePermit }
 import ./log_files { LogFiles }
-import ./permits
 import ./state { database }
 import ./talk
 import ./tracking
@@ -61,8 +60,7 @@ fn main() -> u8 {
   system.private_file_modes()
   options = cli.read<Options>("stand-logger")
   permit_file = options.permit.path()
-  contents = permits.read(permit_file)
-  slot = active_permit.Slot(permits.check(contents), contents)
+  slot = active_permit.load(permit_file)
   data = options.data.path()
   _serving = serving.begin()
   with saved_state.Store = database.open_in(data), ActivePermit = take slot {

@@ -76,7 +76,8 @@ pub HelperThread is Checker {
 
 default Checker = HelperThread {}
 
-pub fn check(contents: [u8]) -> Permit {
+// Fails unless the contents are found to be a sound permit.
+pub fn from_contents(contents: [u8]) -> Permit {
   match Checker.check(contents) {
     :sound(permit) => permit
     :mistaken(mistake) => fail mistake

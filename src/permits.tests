@@ -7,7 +7,7 @@ with Fs, Disk, FileInfo, FileControl = FakeDisk.new()
 
 fn load_text(text: Str) -> Permit {
   Fs.files["permit.json"] = copy text.bytes
-  check(read("permit.json"))
+  from_contents(read("permit.json"))
 }
 
 // Returns the complaint about the sample file, after one edit to it.
