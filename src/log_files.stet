@@ -16,15 +16,20 @@ type Kind = harvest | refused
 
 data LogFile { day: time.Date, kind: Kind }
 
-fn LogFile.path(self, folder: Path) -> Path { "{folder}/{@day}-{@kind.name}.csv" }
+fn LogFile.name(self) -> Text { "{@day}-{@kind.name}.csv" }
+
+fn LogFile.path(self, folder: Path) -> Path { "{folder}/{@name()}" }
+
+type Problem = cannot_write | cannot_keep(LogFile)
 
 pub type LogFiles {
   folder: Path,
 
   // For each file that has been written since the start, how many stems its day had then.
   stems_written: Map<LogFile, Int> = Map(),
-  stuck: Set<LogFile> = Set(),  // Those that couldn't be kept, and have been reported.
-  is_failing: Bool = false,
+
+  // Those that have been printed and haven't ended, so that each is only printed once.
+  problems: Set<Problem> = Set(),
 }
 
 pub fn LogFiles.new(folder: Path) -> LogFiles {
@@ -45,14 +50,15 @@ pub fn LogFiles.keep_up_to_date(edit self) {
 pub fn LogFiles.update(edit self) {
   @write_changed_days(database.state()) catch e {
     if e.reason is :canceled { return }
-    if not @is_failing { Log.line("the log's files are out of date: {e}") }
-    @is_failing = true
+    if @problems.add(:cannot_write) { Log.line("the log's files are out of date: {e}") }
     return
   }
 
-  if not @stuck.is_empty() { return }
-  if @is_failing { Log.line("the log's files are up to date again") }
-  @is_failing = false
+  // They're still out of date while any can't be kept.
+  if @problems.size == 1 and @problems.has(:cannot_write) {
+    @problems.clear()
+    Log.line("the log's files are up to date again")
+  }
 }
 
 fn LogFiles.write_changed_days(edit self, state: State) {
@@ -72,15 +78,14 @@ fn LogFiles.write_changed_days(edit self, state: State) {
   // The latest day comes first, since it's the one that someone is likely to be waiting for.
   for day in state.days().reversed() {
     count = state.count_on(day)
-    (harvest, refused) = (LogFile { day, kind: :harvest }, LogFile { day, kind: :refused })
-    is_harvest_due = @stems_written.get(harvest) != count
-    is_refused_due = @stems_written.get(refused) != count
-    if not is_harvest_due and not is_refused_due { continue }
+    due = Kind.all.filter(kind => @stems_written.get(LogFile { day, kind }) != count)
+    if due.is_empty() { continue }
 
     stems = state.stems_on(day)
     io.make_folders(@folder)
-    if is_harvest_due { @replace(harvest, harvest_csv(stems), count) }
-    if is_refused_due { @replace(refused, refused_csv(stems), count) }
+    for kind in due {
+      @replace(LogFile { day, kind }, csv_text(kind, stems), count)
+    }
   }
 }
 
@@ -102,22 +107,26 @@ fn LogFiles.replace(edit self, file: LogFile, text: Str, count: Int) {
     }
   }
 
+  path = file.path(@folder)
+
   // One file that can't be kept doesn't hold up the others.
   if not @stems_written.has(file) {
     make_way(@folder, file, text) catch e {
       if e.reason is :canceled { fail e }
-      if @stuck.add(file) {
-        Log.line("can't keep {file.path(@folder)}, so it won't be replaced: {e}")
+      if @problems.add(:cannot_keep(file)) {
+        Log.line("can't keep {path}, so it won't be replaced: {e}")
       }
 
       return
     }
   }
 
-  @stuck.swap_remove(file)
-  io.save(file.path(@folder), text)
+  @problems.swap_remove(:cannot_keep(file))
+  io.save(path, text)
   @stems_written[file] = count
 }
+
+// ## Keeping a file that knows more than the store
 
 // Moves the file aside if replacing it with this text could lose a stem. Unlike a copy, that takes
 // no room, works on a file that can't be read, and isn't done twice after a crash.
@@ -137,9 +146,13 @@ fn make_way(folder: Path, file: LogFile, text: Str) {
     e.reason is :missing
   }
 
+  if not is_expendable { keep_under_free_name(folder, file) }
+}
+
+fn keep_under_free_name(folder: Path, file: LogFile) {
   var number = 1
-  while not is_expendable {
-    kept: Path = "{folder}/{file.day}-{file.kind.name}.csv.kept-{number}"
+  loop {
+    kept: Path = "{folder}/{file.name()}.kept-{number}"
     io.rename_new(file.path(folder), kept) catch io.Error { reason: :exists, .. } {
       number += 1
       continue
@@ -171,10 +184,19 @@ fn listed_stems(contents: [u8]) -> Set<(Text, Text)>? {
   stems
 }
 
+// ## A file's text
+
 const columns: List<Text> = [
   "stem", "felled_at", "judged_at", "permit", "position_at", "latitude", "longitude", "quality",
   "felled_position_at", "felled_latitude", "felled_longitude", "felled_quality", "block",
 ]
+
+fn csv_text(kind: Kind, stems: [SavedStem]) -> Text {
+  match kind {
+    :harvest => harvest_csv(stems)
+    :refused => refused_csv(stems)
+  }
+}
 
 fn harvest_csv(stems: [SavedStem]) -> Text {
   claim reads_as(result, harvest_table(stems))
