@@ -1,11 +1,15 @@
 # Harvester NMEA Stand Logger
-A UDP server that follows a tree harvester's NMEA 0183 position reports. It logs a felled stem only
-if the machine's latest position is recent, and both that and the position where the stem was felled
-are of an accepted quality and inside the active permit area, and none of the permit's no-cut zones
-covers the felling. Any other stem is refused, with the reason. The operator can also ask first.
+This UDP server gives a logging contractor a record of the trees that a harvester felled within its
+permit. The machine sends its positions as NMEA 0183 GGA sentences, and announces each stem, or felled
+tree. The server logs a stem only if recent, trustworthy positions put the machine inside the permit
+area, and the felling outside its no-cut zones. It refuses any other stem, and says why. Both kinds go
+into CSV files, one of each for every day. The operator can also ask before felling.
+
+Before you rely on it, read [what can cost a tree, or log a wrong one](#limits).
 
 ## Running it
-Write the permit, in decimal degrees, with north and east positive:
+In the project's folder, write a permit, and then build and start the server. Coordinates are in
+decimal degrees, with north and east positive.
 
 ```sh
 cat > permit.json <<'END'
@@ -34,6 +38,7 @@ sentence() {
   printf '$%s*%02X\r\n' "$1" "$sum"
 }
 exec 3<> /dev/udp/127.0.0.1/10110
+sleep 1                              # A position has to be newer than the start.
 now=$(date -u +%H%M%S)
 sentence "GNGGA,$now,6130.000,N,02430.000,E,4,12,0.8,120.5,M,19.1,M,," >&3
 sentence "PHRVS,17,$now" >&3
@@ -41,10 +46,31 @@ head -n 1 <&3                        # $PHRVR,17,LOGGED*4A
 sleep 2; cat data/log/*-harvest.csv
 ```
 
-**Keep the server's clock right,** as with NTP, since a position's age is measured from the UTC time
-in its sentence. **Keep the port on a private network,** since there's no sign-in.
+That sends a position and stem 17, and prints the reply and the stem's row. Stop the server with
+Ctrl-C or SIGTERM.
+
+### The first start's messages
+A first start prints two warnings. Neither stops the server, and each names an environment variable.
+- **`DATA_THERE`.** The data folder is new, so the server starts with no stems. Set `DATA_THERE=1` for
+  later starts. A wrong path or a missing disk then stops the server, which would otherwise begin an
+  empty log.
+- **`BACKUP_SENT`.** The server knows of no backup of its data, and says so at every start. If you back
+  up with the program that `stet deploy backup` writes, set this to the folder where that leaves its
+  receipt. `BACKUP_SENT=none` turns the warning off.
+
+### Exit codes
+| Code | Meaning |
+|-|-|
+| 0 | The server was asked to stop, and did so cleanly. |
+| 1 | It failed for a reason that isn't below, such as a port that's in use. |
+| 2 | A flag or the permit is wrong, this version can't use the data, or `DATA_THERE` is set and there's none. |
+| 3 | Another server is using the data folder, or the data is older than its last backup. |
+| 4 | The data folder is damaged. The CSV files are left as they were. |
+| 101, 102 | It hit a bug, or ran out of memory. |
+| 143 | A shutdown interrupted a write, which may or may not have been saved. |
 
 ## The permit
+A permit is a JSON file with a `name` and the members below. The server won't start without a sound one.
 - `accepted_qualities` has GGA's codes, from 1 to 9. The usual ones are 1 for plain GPS, 2 for
   differential, 4 for RTK fixed and 5 for RTK float.
 - `max_age_seconds` is how old a position may be, from 1 to 3,600. It's 5 if it's left out.
