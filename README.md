@@ -99,12 +99,11 @@ A permit is a JSON file with a `name` and the members below. The server won't st
 ```
 
 A zone covers its shape, a boundary's interior, and all ground at most the margin from them, on WGS 84.
-A distance errs only towards refusing, by at most 1% of the margin plus 1 cm. **Positions are the
-antenna's, and not the tree's, so add the crane's reach to each margin.**
+A distance errs only towards refusing, by at most 1% of the margin plus 1 cm.
 
 To switch permits, rename a new file over the old one. The server checks every second, or at SIGHUP,
-and prints the active permit's name. If the new file has a mistake, it prints that, and **the old
-permit stays active**.
+and prints the active permit's name. If the new file has a mistake, it prints that, and the old
+permit stays active.
 
 Otherwise the old permit judges nothing from 2 seconds after the rename. Checking the new one can take
 seconds if it has tens of thousands of corners. Meanwhile a new stem gets `RETRY`, a question gets
@@ -112,14 +111,14 @@ seconds if it has tens of thousands of corners. Meanwhile a new stem gets `RETRY
 or have been rejected since the start, aren't checked again, and hold nothing up.
 
 Each permit has its own stem numbers, and two permits are the same exactly when their names are, byte
-for byte. So **give each site a name of its own.** Correcting a permit under the same name frees no
-numbers, and going back to an earlier permit carries on with its numbers, even after a restart. A stem
-that an earlier version saved counts under the permit that its row names.
+for byte. Correcting a permit under the same name frees no numbers, and going back to an earlier permit
+carries on with its numbers, even after a restart. A stem that an earlier version saved counts under
+the permit that its row names.
 
 ## The sentences
-A datagram has one or more lines, and at most 8,192 bytes. A line with a bad or missing checksum is
-ignored. So is one with a second `$` or `*` or a byte that isn't printable ASCII, and any sentence
-but these:
+A datagram has at most 8,192 bytes, and one or more lines, which are separated by CR LF or just LF. A
+line with a bad or missing checksum is ignored. So is one with anything before its `$` or after its
+checksum, a second `$` or `*`, or a byte that isn't printable ASCII, and any sentence but these:
 
 | Sentence | Meaning |
 |-|-|
@@ -136,11 +135,9 @@ and dated at most `max_age_seconds` after the latest position, it gets `RETRY`, 
 It waits in the same way if the last GGA that was taken had no fix, was unreadable or conflicted with
 another, and is over `max_age_seconds` old. It doesn't if an undated or future GGA has come since.
 
-A sentence names no permit and no date, so **a new tree with an earlier stem's number and time of day is
-taken for a repeat,** even days later or at another site. It gets that stem's verdict, and no row. Have
-the machine **send its times with milliseconds,** which makes that far less likely. Whenever a repeat's
-saved stem belongs to a permit other than the active one, the server prints its number, that permit's
-name and its saved `felled_at`. Under the same permit, nothing is printed.
+Whenever a repeat's saved stem belongs to a permit other than the active one, it may really be a new
+tree. So the server prints its number, that permit's name and its saved `felled_at`. Under the same
+permit, nothing is printed.
 
 | Reply | Meaning |
 |-|-|
@@ -161,13 +158,9 @@ position's time. It changes nothing, and a later stem is judged as usual, whatev
 
 ## How a stem is judged
 A stem's **felling position** is the newest GGA that's dated at or before the stem's time, of those
-that the server has taken as its latest. That has limits:
-- A GGA that arrives after a newer one isn't taken, and doesn't fill a gap.
-- Only GGAs since the server began to listen count. A restart forgets them all, and so does tracking
-  starting afresh, after the server's clock is set back by about a minute or more. A tree that was
-  felled before then and has no verdict yet is refused.
-- If the GGA had no fix, was unreadable, or was withdrawn before the next was taken, the stem gets the
-  reason that stood just before the next was taken.
+that the server has taken as its latest since it began to listen. If that GGA had no fix, was
+unreadable, or was withdrawn before the next was taken, the stem gets the reason that stood just before
+the next was taken.
 
 A new stem's number is checked first, then the latest position, and then the felling position, each
 in the order below. The first failure is its reason. Both positions are judged by the permit that's
@@ -216,7 +209,10 @@ It's empty if there's none, if the permit had a plain `boundary`, or in a row fr
 `zone` is only filled for `no_cut_zone`, and names the first listed zone that covers that position.
 A version without those two columns can't open a data folder in which a stem has a block or a zone.
 
-The server overwrites those files, and writes them all again when it starts, so edit only a copy.
+The server overwrites those files, and writes them all again when it starts, so edit only a copy. A
+file that's removed stays missing, with no message, until that day's next stem or a start. If the files
+can't be written, as when `log` is a link out of the data folder, that's printed once. Stems are still
+saved then, and get `LOGGED`.
 
 A damaged data folder may have lost stems that a file still lists. So the first time after a start that
 a file would be replaced, it's kept if it lists a stem, by number and `felled_at`, that the new one
@@ -224,121 +220,87 @@ lacks, or if it can't be read as a log. It's renamed by adding `.kept-1`, or the
 that's free, and that name is printed. The server never changes or removes a kept file. If a file can't
 be kept, that's printed, and it isn't replaced until it can be.
 
+## Limits
+A verdict is final, so each of these can leave the log wrong for good. Three things help the most:
+**keep the server's clock right,** as with NTP, from before it starts, **keep its port on a private
+network,** and have the machine **send its times with milliseconds.**
+
+### A wrong tree can be logged
+- **A zone's margin needs the crane's reach, plus `max_age_seconds` of driving.** Positions are the
+  antenna's, and not the tree's. And a stem that overtakes its own GGA is judged by an earlier one,
+  wherever the machine has driven since. Allow for both at the permit's boundary too.
+- A stem's time isn't checked for being in the future. One that's dated up to `max_age_seconds` after
+  the latest position is judged by that position.
+- A broken, unreadable or removed permit file leaves the old permit active. To revoke one, replace it
+  or stop the server. A file that's replaced again within a second may never be seen.
+- An old GGA can pass for a new one if it arrives when the server's clock shows its time. That can
+  happen after the clock is set back, after a restart with the clock behind, or a whole day late, since
+  no sentence has a date. A stem that's 24 to 25 hours late is likewise judged by today's positions.
+- There's no sign-in, so anyone who can reach the port can report a position or use up a stem number.
+
+### A lawful tree can be lost
+- **An old site's stem that first arrives after a switch uses up a number at the new site.** The new
+  permit judges it, and the new site's own stem with that number gets `number_in_use`. So let every
+  stem get its verdict before you switch.
+- **A new tree with an earlier stem's number and time of day is taken for a repeat,** even days later or
+  at another site. It gets that stem's verdict, lawful or not, and no row.
+- Sites whose permits share a name also share their stem numbers, so give each a name of its own.
+- A stem that got `RETRY` leaves no trace, so another tree can take its number meanwhile. Any stem
+  that's still without a verdict after an hour is refused.
+- A restart forgets every position, and so does setting the server's clock back by about a minute or
+  more. A tree that was felled before then and has no verdict yet is refused. A question doesn't try
+  the disk, so it can get `CLEAR` while stems can't be saved, and a restart then loses those trees.
+- The latest position has to pass too, so a late stem is refused if the machine has since left the
+  permit area, or has just lost its fix. A GGA that arrives after a newer one doesn't fill a gap.
+- A GGA that has no readable time, or is dated over 2 seconds ahead, withdraws the position for at
+  least 2 seconds. That costs the trees without a verdict from the last GGA that was taken until the
+  next. In a replay, the rest of the backlog then comes too late to be taken.
+- Two different GGAs with one time conflict, and stems are refused. They can come from two receivers,
+  or from several reports a second with whole-second times.
+- Stems don't wait for a wrong clock to be put right. A server that starts 40 seconds ahead and is
+  corrected at once refuses them for 40 seconds more. One that's hours ahead refuses them all.
+- An ignored line gets no reply, and nothing is printed. So a machine logs nothing if it sends a tag
+  block before each sentence, or a space or a NUL after it. Sentences that are separated by just CR are
+  ignored too, and so are those that follow LF CR.
+
 ## What's proved, and what's tested
-These are proved for every input, taking the word of the store and the other libraries for what
-they do. "The position" is the latest one that the server has taken. Two limits apply throughout:
-- The rules go by the GGAs that have arrived. A stem that overtakes its own GGA is judged by an earlier
-  one, up to `max_age_seconds` before it, wherever the machine has driven since.
-- No sentence has a date, so a time is taken as the nearest one to the server's clock. "Newer", "recent"
-  and "an hour old" can be wrong for a sentence that's over 12 hours late.
+`stet prove --thorough` checks the proofs, and `stet test --thorough --scripts` runs the tests.
 
-**Reading**
-- A line with a bad checksum doesn't change the position, announce a stem or get a reply.
-- A line with a right checksum is always read, unless it has a second `$` or `*` or a byte that isn't
-  printable ASCII.
-- A GGA's time, coordinates, hemispheres and quality, a stem's number and time, and a question's
-  number are read just as they're written, to a millisecond and to nine places of a minute. A
-  well-formed one is always read, and any other is unreadable. A GGA with quality 0 means no fix, even
-  with a bad time or coordinates.
-- A GGA keeps its time even if another of its fields is wrong.
-- A datagram's lines are handled in order, and none is skipped.
+### Proved
+These hold for every input, if the store and the other libraries do what they say. They go by the
+sentences that have arrived and the times in them, so the limits above still apply.
+- **Reading.** A datagram's lines are handled in order, and their fields are read as they're written. A
+  line with a bad checksum doesn't change the position, announce a stem or get a reply.
+- **Positions.** Unless the server's clock is set back, a position is only replaced by a newer one, and
+  a GGA that's dated before it, or repeats it, changes nothing. A felling position is the newest GGA
+  that was taken and isn't dated after the stem. Only taking a GGA renews a position's real age.
+- **Verdicts.** A new stem is logged exactly when its permit may judge and it passes every check under
+  "How a stem is judged". A refusal gives the first check that failed. A stem only gets `RETRY` if it's
+  waiting for its positions or its permit, or if saving failed.
+- **Permits.** A permit has the name, qualities, age, blocks and zones that were decoded from its file.
+  It may only judge if that file was noted as seen in the last 2 seconds, with nothing new to check.
+  Nothing that's received can switch it.
+- **Questions.** A question changes nothing. It's judged by the same checks as a stem with an unused
+  number that's dated at the latest position's time.
+- **Records.** A reply gives the verdict that was handed to the store, and a repeat gets its first
+  verdict and no row. No change alters or removes a verdict, or logs a number twice under one permit.
+- **Files.** When a CSV file is written, it lists its day's stems of its kind, once each and in order,
+  with each value under its heading. The first time after a start, a file is only overwritten if a
+  comparison found no stem that would be lost. A kept file is never overwritten.
+- **Crashes.** Parsing a sentence, tracking, and checking positions against a permit never crash.
 
-**Tracking,** unless the server's clock is set back
-- A position keeps the time in its report, and is only replaced by a newer one. A newer one is always
-  taken, unless it's dated over 2 seconds ahead, or within a wait that's described below.
-- A report that's dated before the position, or repeats it, changes nothing. Any other report replaces
-  or withdraws it, and the reason for a withdrawal is true.
-- After a start, the server waits for a position that's dated over 2 seconds later. So one from before
-  the start can't get in, if the machine's clock is at most that far ahead. Noting the start's time is
-  only tested.
-- It waits in the same way after a GGA arrives that has no readable time, or is dated over 2 seconds
-  ahead. If that GGA is at most a minute ahead, the next position also has to be dated after it.
-- A stem's felling position is the newest GGA that was taken and isn't dated after it. If that was
-  withdrawn before the next was taken, it stays withdrawn. A restart forgets every position. Otherwise
-  none is forgotten while a stem from the last hour could need it.
-- The positions that are kept span 61 minutes at most, apart from the oldest and the latest.
-
-**Real age,** whatever the server's clock does
-- A position's real age counts from when the tracker took it, by a clock that can't be set back. A
-  report that isn't taken as newer never renews it. **That a repeat isn't taken for a new report after
-  tracking has started afresh is only tested.**
-
-**Judging**
-- Each new stem is judged by the positions that the last GGA left, and by the permit that's active when
-  its line is handled. Nothing else saves a stem, and nothing that's received can switch the permit.
-- A permit only judges if its file was looked at in the last 2 seconds, and no new contents were waiting
-  to be checked when the line's turn came. Otherwise a new stem waits, with nothing saved, and a repeat
-  gets its verdict. **Looking at the file, and noting what's new and when, is only tested.** The next
-  rules are for a permit that may judge.
-- Its number is in use exactly when a saved stem, logged or refused, has that number and the active
-  permit's name. So no new stem gets `number_in_use` because of another permit's stems.
-- It's logged exactly when all of these hold:
-  - Its number is unused, and it's at most an hour old.
-  - The position is recent by the server's clock. Its real age is at most `max_age_seconds` plus 2
-    seconds, with or without how old it looked when it came.
-  - Both the position and the felling position are of an accepted quality, inside the boundary or a
-    block, and dated at most `max_age_seconds` before the stem.
-  - No zone covers the felling position.
-- If it's refused, the reason is the first check that fails. For `no_cut_zone`, the zone is the first
-  listed that covers the felling position.
-- It waits, with nothing saved, in just these cases:
-  - The last GGA that was taken, with a fix or not, is over `max_age_seconds` old, and hasn't been
-    withdrawn for an undated or future one, or for a step back of the clock. The stem's number is unused,
-    and it's at most an hour old and dated at most `max_age_seconds` after that GGA.
-  - It would be logged, but for how old the position looked when it came.
-- "Inside" is exact: off the boundary, with an odd number of crossings due east. A point that's
-  further north, south, east or west than every corner is never inside.
-- A zone covers a point exactly when that's inside or on its boundary, or is measured to be within the
-  margin of its point or any one of its edges. **The measuring is only tested.**
-- Once its file has been decoded, a permit has that file's name, qualities and age, and all its blocks
-  and zones in order, each with its name, its corners in order and any margin. Converting a corner's
-  degrees is only tested.
-- Parsing a sentence, tracking, and checking positions against the permit never crash. For the rest,
-  such as checking a stem's number and saving it, that's only tested.
-
-**Asking**
-- A question gets `checking_permit` if the permit may not judge, by the same rule as for a stem.
-- Any other is judged by the same checks as a stem with an unused number that's dated at the
-  position's time, and by the same positions and permit. It gets `CLEAR` exactly when those pass, and
-  otherwise the first reason, with any zone's name. That both go by the same clock is only tested.
-- A question doesn't change the positions, the permit or the saved stems.
-
-**Recording**
-
-These rules cover the change that's handed to the store. **That the change is then kept, and is on disk
-before the reply, is only tested.**
-- A stem is saved with the positions, permit name and times that it was judged by, except that one
-  that's over an hour old has no felling position. Its block is the first listed that its saved
-  felling position is inside.
-- Its answer is the verdict in that change, and is `RETRY` only if it waits or saving failed.
-- An unreadable stem is always refused, and a line that isn't a stem or a question gets no reply.
-- A stem with a saved stem's number and time of day is a repeat. It gets that stem's verdict and no row,
-  on any day and under any permit, **even if it's really another tree.**
-- No change to the saved data alters or removes a verdict, its block or its zone. None logs a number
-  twice under one permit. Both rules are also checked at every save.
-- When a day's harvest file is written, it lists each stem that was logged that day, once, and no
-  others, with each saved value under its heading, in the order of their permits' names and then their
-  numbers. The same goes for the refused stems' file. A name gains a `'` where a spreadsheet could take
-  it for a formula.
-- The first time after a start, a file is only replaced if it's missing, has been renamed, or was found
-  to list no stem that the new one lacks. **Comparing the two is only tested.** Writing a day's files
-  overwrites or renames nothing else, and a rename never replaces a file.
-
-The rest is only tested:
-- Decoding a permit's JSON, accepting a sound boundary and refusing one that crosses itself, and
-  making the file's permit the active one, at a start or when it's replaced.
-- That stems only wait for a permit while there are new contents to check.
-- Refusing a bad or repeated name, an empty `blocks`, and a zone's margin or corner that's out of range.
-- That a distance errs only towards refusing, by at most 1% of the margin plus 1 cm. It's compared with
-  a slow model of WGS 84, for edges of every length, up to the limits of latitude and margin.
-- That a repeat of another permit's stem is printed.
-- That every datagram is handled, the words for the reasons, and framing and sending the replies.
-- That every day's files are written and kept up to date, their names and the kept files', and how
-  degrees are written.
-- That tracking recovers after the server's clock is set back, and that the server doesn't listen
-  until it can take a position.
-- That verdicts survive crashes, power failures and a full disk, and that data folders from before
-  felling positions, from before blocks, and from when all permits shared their numbers, still open.
-- That a reply takes under 20 ms with 50,000 corners. That's for one stem or question, and a datagram
-  with several takes that much longer.
-- That an hour of positions at 20 a second doesn't slow a reply. slow/history.py times that, by hand.
+### Only tested
+All the rest is only tested, including these parts that the proofs lean on:
+- **Distances.** The distance to a zone is compared with a slow model of WGS 84.
+- **Permit files.** Tests cover decoding the JSON, converting degrees, refusing mistakes such as a
+  boundary that crosses itself, noticing a new file, and making its permit the active one.
+- **Clocks.** Tests cover the wait at a start, that stems and questions go by one clock, and that
+  tracking recovers from a step back without taking a repeated GGA for a new one.
+- **Saving.** Tests show that a verdict is on disk before its reply, that it survives a crash, a power
+  failure or a full disk, and that earlier versions' data folders still open.
+- **CSV files.** Tests cover keeping them up to date, their names, how degrees are written, and the
+  comparison that decides whether to keep one.
+- **Replies and messages.** Tests cover receiving datagrams, sending replies, the reasons' words and
+  what's printed.
+- **Speed.** One stem or question takes under 20 ms with 50,000 corners. An hour of positions at 20 a
+  second doesn't slow a reply, as slow/history.py shows when it's run by hand.
