@@ -214,7 +214,7 @@ pub fn judge_question(
 // ## The rules, as the claims state them
 // These are kept apart from the checks above, so that one slip can't change both.
 
-// Rules 1 and 7 in NOTES.md.
+// Rule 1 in NOTES.md.
 pub spec fn is_permitted(
   felled_at: Moment,
   latest: Position,
@@ -235,8 +235,8 @@ pub spec fn is_permitted(
     and zones.leave_free(permit.no_cut_zones, felling_fix.point)
 }
 
-// Rule 13 in NOTES.md. A position that's recent by a clock that hasn't been set back meets this
-// too, since it can only have been 2 seconds ahead when it was taken.
+// Rule 6 in NOTES.md, for a clock that's set back. A position that's recent by any other clock
+// meets this too, since it can only have been 2 seconds ahead when it was taken.
 pub spec fn is_really_recent(latest: Latest, permit: Permit) -> Bool {
   latest.timing is some(timing)
     and timing.since_taken <= permit.max_age + 2s
