@@ -336,7 +336,7 @@ spec fn report_time(report: Report, now: Moment) -> Moment? {
 
 spec fn says(report: Report, position: Position, made_at: Moment) -> Bool {
   match report {
-    :fix(_, quality, point) => position == :known(Fix { made_at: made_at, quality, point })
+    :fix(_, quality, point) => position == :known(Fix { made_at, quality, point })
     :no_fix(_) => position == :unknown(:no_fix)
     :unreadable(_) => position == :unknown(:unreadable_position)
   }
@@ -346,5 +346,5 @@ spec fn says(report: Report, position: Position, made_at: Moment) -> Bool {
 spec fn is_late_or_repeat(report: Report, fix: Fix, now: Moment) -> Bool {
   made_at = report_time(report, now) else return false
   made_at < fix.made_at
-    or (report is :fix(_, quality, point) and fix == Fix { made_at: made_at, quality, point })
+    or (report is :fix(_, quality, point) and fix == Fix { made_at, quality, point })
 }

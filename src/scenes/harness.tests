@@ -9,6 +9,7 @@ import ../samples { stand_permit, west_permit }
 
 // ## The server and its permit
 
+// Starts the server with the west permit.
 pub fn with_server(scene: fn()) { with_permit(west_permit, scene) }
 
 pub fn with_permit(permit: Str, scene: fn()) {

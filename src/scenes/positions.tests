@@ -1,5 +1,5 @@
 // Which positions a stem is judged by.
-import server/scenarios { move_clock, power_loss, read_file, set_disk_fault, start, wait }
+import server/scenarios { move_clock, power_loss, set_disk_fault, start, wait }
 import ../nmea
 import ../samples { east_permit }
 import ./harness {
