@@ -13,9 +13,9 @@
    byte for byte.
 5. Once the machine has been told a stem's verdict, that verdict is never lost or changed, and it keeps
    its block and zone, whatever permit follows.
-6. A position never looks fresher than it is, whether it's late or repeated, or the clock is set back.
-   A late or repeated one never replaces a newer one, and a report whose time shows it to be late or a
-   repeat never withdraws a good position.
+6. A late or repeated position never replaces a newer one or looks fresher than it is, and setting the
+   clock back never revives one that has aged. Nor does a report whose time shows it to be late or a
+   repeat withdraw a good position.
 7. A sentence with a bad checksum changes nothing.
 8. A question changes nothing, and gets `CLEAR` exactly when a new stem that's dated at the latest
    position's time would be logged.

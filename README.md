@@ -272,21 +272,21 @@ sentences that have arrived and the times in them, so the limits above still app
 - **Reading.** A datagram's lines are handled in order, and their fields are read as they're written. A
   line with a bad checksum doesn't change the position, announce a stem or get a reply.
 - **Positions.** Unless the server's clock is set back, a position is only replaced by a newer one, and
-  a GGA that's dated before it, or repeats it, changes nothing. A felling position is the newest GGA
-  that was taken and isn't dated after the stem. Only taking a GGA renews a position's real age.
-- **Verdicts.** A new stem is logged exactly when its permit may judge and it passes every check under
-  "How a stem is judged". A refusal gives the first check that failed. A stem only gets `RETRY` if it's
-  waiting for its positions or its permit, or if saving failed.
+  a GGA that's dated before it, or repeats it, changes nothing. A stem from the last hour gets the
+  felling position that's described above. Only taking a GGA renews a position's real age.
+- **Verdicts.** A new stem's verdict is `LOGGED` exactly when the permit may judge and it passes every
+  check under "How a stem is judged". A refusal gives the first check that failed. A stem only gets
+  `RETRY` if it's waiting for its positions or its permit, or if saving failed.
 - **Permits.** A permit has the name, qualities, age, blocks and zones that were decoded from its file.
   It may only judge if that file was noted as seen in the last 2 seconds, with nothing new to check.
   Nothing that's received can switch it.
-- **Questions.** A question changes nothing. It's judged by the same checks as a stem with an unused
-  number that's dated at the latest position's time.
+- **Questions.** A question doesn't change the positions, the permit or the saved stems. It's judged by
+  the same checks as a stem with an unused number that's dated at the latest position's time.
 - **Records.** A reply gives the verdict that was handed to the store, and a repeat gets its first
   verdict and no row. No change alters or removes a verdict, or logs a number twice under one permit.
 - **Files.** When a CSV file is written, it lists its day's stems of its kind, once each and in order,
   with each value under its heading. The first time after a start, a file is only overwritten if a
-  comparison found no stem that would be lost. A kept file is never overwritten.
+  comparison found no stem that would be lost. Writing a day's files overwrites no other file.
 - **Crashes.** Parsing a sentence, tracking, and checking positions against a permit never crash.
 
 ### Only tested
